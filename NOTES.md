@@ -1,0 +1,15 @@
+# Notes
+
+## Open questions
+- **May a query's variable be bound?** Taken as no. `List<'a> -> 'a` asks for an operation that works for every `'a`, so it doesn't find `List<Int> -> Int`, which couldn't give exactly the requested signature.
+- **Is a generic operation that only needs bindings an exact match?** It's called `specialized`, and ranks after the exact matches and before all that are reordered or converted. That order is right under either reading.
+- **Does a conversion apply inside a type?** Taken as no. `Int` to `Float` doesn't turn `List<Int>` into `List<Float>`, since nothing says that `List` can be mapped over.
+- **May an input or an output go unused?** Taken as no. An operation must have as many of each as the query.
+
+## Rules that always hold
+1. Applying a match's bindings and adaptations gives exactly the signature that I asked for, by conversions that I declared.
+2. A variable stands for one type throughout a match.
+3. Renaming type variables, in the query, an operation or a conversion, never changes the results.
+4. Exact matches rank ahead of adapted ones, and cheaper adaptations ahead of dearer ones.
+5. No operation that fits within my limits is missed, and each comes with its cheapest adaptation.
+6. A search stays within my limits, and never passes off a partial answer as a whole one.
