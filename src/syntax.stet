@@ -1,0 +1,63 @@
+// Reads types and signatures from text, such as "(List<'a>, Int) -> 'a".
+import scan
+import ./types { Signature, Type }
+
+// How many levels a type may nest, which keeps the recursions over it within the stack.
+pub const max_type_depth = 100
+
+pub fn parse_type(text: Str) -> Type {
+  var input = scan.new(text)
+  parsed = read_type(edit input)
+  input.expect_end()
+  parsed
+}
+
+pub fn parse_signature(text: Str) -> Signature {
+  var input = scan.new(text)
+  inputs = read_side(edit input)
+  input.expect_token("->")
+  outputs = read_side(edit input)
+  input.expect_end()
+  Signature { inputs, outputs }
+}
+
+fn read_side(edit input: scan.Scanner) -> List<Type> {
+  if not input.eat_token("(") { return [read_type(edit input)] }
+  if input.eat_token(")") { return [] }
+  read_list(edit input, closer: ")")
+}
+
+fn read_list(edit input: scan.Scanner, closer: Str) -> List<Type> {
+  var items: List<Type> = [read_type(edit input)]
+  while input.eat_token(",") { items.push(read_type(edit input)) }
+  input.expect_token(closer)
+  items
+}
+
+fn read_type(edit input: scan.Scanner) -> Type {
+  max_depth max_type_depth
+
+  if input.eat_token("'") { return :variable(read_name(edit input)) }
+  name = read_name(edit input)
+  :named(name, if input.eat_token("<") { read_list(edit input, closer: ">") } else { [] })
+}
+
+fn read_name(edit input: scan.Scanner) -> Text {
+  _ = input.skip_to_token()
+  start = input.offset()
+  name = input.eat_chars_while(is_name_char)
+  if name.is_empty() { fail input.error("expected a type") }
+
+  // Whoever writes this wants a wildcard, and a type of that name would silently match nothing.
+  if name == "_" {
+    fail input.error_at(start, "expected a type, and _ isn't a wildcard")
+  }
+
+  name
+}
+
+// Outside ASCII this takes more than letters, since many scripts also need combining marks.
+fn is_name_char(char: Char) -> Bool {
+  if Int(char) > 127 { return not char.is_space() }
+  char is 'a'..='z' | 'A'..='Z' | '0'..='9' | '_' | '.' | ':'
+}

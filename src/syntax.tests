@@ -1,0 +1,28 @@
+test "a signature is read as trees" {
+  expect parse_signature(" ( Map<geo.Point,'v> , Größe)->'v ") == Signature {
+    inputs: [:named("Map", [:named("geo.Point", []), :variable("v")]), :named("Größe", [])],
+    outputs: [:variable("v")],
+  }
+}
+
+test "a signature prints as it was written" {
+  text = each("() -> ()", "Int -> 'a", "(List<'a>, Fn<'a, Map<'b, vec3>>) -> ('b, std::string)")
+  expect parse_signature(text).text() == text
+}
+
+test "malformed text is refused" {
+  text =
+    each("", "Int", "Int ->", "A, B -> C", "(A,) -> B", "A<> -> B", "'f<A> -> B", "A -> B -> C")
+  expect parse_signature(text) fails scan.ParseError { .. }
+}
+
+test "an error says where it is" {
+  expect parse_type("List<_>") fails scan.ParseError { line: 1, column: 6, .. }
+}
+
+fn nested(depth: Size) -> Text { "L<".repeat(depth - 1) + "A" + ">".repeat(depth - 1) }
+
+test "a type may nest 100 levels" {
+  expect parse_type(nested(100)).text() == nested(100)
+  expect parse_type(nested(101)) fails TooDeep {}
+}
