@@ -3,11 +3,18 @@
 pub module
 
 import scan
+import ./src/adaptation
 import ./src/syntax
 import ./src/types
 
 pub type Type = types.Type
 pub type Signature = types.Signature
+pub type Bindings = types.Bindings
+pub type Adaptation = adaptation.Adaptation
+pub type Wire = adaptation.Wire
+pub type Step = adaptation.Step
+pub type Conversion = adaptation.Conversion
+pub type Cost = adaptation.Cost
 pub type ParseError = scan.ParseError
 
 // Reads a type such as "Map<Text, 'value>", where the quote marks a variable.
