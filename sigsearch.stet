@@ -4,9 +4,17 @@ pub module
 
 import scan
 import ./src/adaptation
+import ./src/catalog
+import ./src/ranking
 import ./src/syntax
 import ./src/types
 
+pub type Catalog = catalog.Catalog
+pub type Limits = catalog.Limits
+pub type Unfinished = catalog.Unfinished
+pub type Match = ranking.Match
+pub type Kind = ranking.Kind
+pub type OperationId = ranking.OperationId
 pub type Type = types.Type
 pub type Signature = types.Signature
 pub type Bindings = types.Bindings

@@ -3,7 +3,7 @@
 // Variables are numbered in the order that they first appear, and the search never looks at their
 // names. That's why renaming them can't change its results.
 import ./syntax { max_type_depth }
-import ./types { Type }
+import ./types { Signature, Type }
 
 pub type Symbol = Size
 
@@ -15,6 +15,9 @@ pub data Pattern { terms: List<Term>, unknown_count: Size }
 
 // The types of an operation or a conversion. Unknown number i is the variable `variables[i]`.
 pub data Template { pattern: Pattern, variables: List<Text> }
+
+// A query's inputs and then its outputs, as terms with no unknowns.
+pub data Query { ports: List<Term>, input_count: Size, vocabulary: Vocabulary }
 
 // Numbers the names in a catalog.
 pub type Symbols { names: Numbering<Text> = Numbering {} }
@@ -64,8 +67,15 @@ fn Symbols.open_term(edit self, tree: Type, edit variables: Numbering<Text>) -> 
 
 pub fn Vocabulary.new(symbols: Symbols) -> Vocabulary { Vocabulary { symbols } }
 
-// Returns the term for one of the query's types, which has no unknowns.
-pub fn Vocabulary.fixed_term(edit self, tree: Type) -> Term {
+pub fn Symbols.query(self, signature: Signature) -> Query {
+  from self
+
+  var vocabulary = Vocabulary.new(self)
+  ports = (signature.inputs + signature.outputs).map(tree => vocabulary.fixed_term(tree))
+  Query { ports, input_count: signature.inputs.size, vocabulary }
+}
+
+fn Vocabulary.fixed_term(edit self, tree: Type) -> Term {
   max_depth max_type_depth
 
   match tree {

@@ -1,0 +1,88 @@
+// The registered operations, and the search over them.
+import ./ranking { Match, OperationId }
+import ./solver { Solver }
+import ./terms { Symbols, Template }
+import ./types { Signature }
+
+pub data Limits {
+  // How many of the best matches to return.
+  max_results: Size = 20,
+
+  // The work to spend on each operation. A step is about one look at one name in a type.
+  max_steps: Size = 1_000_000,
+}
+
+// The search gave up on some operations, since they took more than `max_steps`, or their types grew
+// over 1,000 levels deep. `found` has the best matches among the others.
+pub data Unfinished { max_steps: Size, undecided: List<OperationId>, found: List<Match> }
+
+Unfinished is Shown {
+  fn text(self) -> Text {
+    operations = @undecided.size.with_noun("operation", "operations")
+    "the search gave up on {operations}, with max_steps at {@max_steps}"
+  }
+}
+
+type Operation { name: Text, signature: Signature, template: Template }
+
+// How many inputs and outputs a signature has. No adaptation changes that.
+type Shape = (Size, Size)
+
+pub type Catalog {
+  symbols: Symbols = Symbols.new(),
+  operations: List<Operation> = [],
+  by_shape: Map<Shape, List<OperationId>> = Map(),
+}
+
+pub fn Catalog.new() -> Catalog { Catalog {} }
+
+// Registers an operation. Several may have one name, as overloads do.
+pub fn Catalog.add(edit self, name: Str, take signature: Signature) -> ignorable OperationId
+    fails TooDeep {
+  template = @symbols.template(signature.inputs + signature.outputs)
+  id = @operations.size
+  @by_shape.get_or_insert(shape_of(signature), []).push(id)
+  @operations.push(Operation { name, signature, template })
+  id
+}
+
+// Returns the operations that can be adapted to have the wanted signature, best first.
+pub fn Catalog.search(self, wanted: Signature, limits: Limits = Limits {}) -> List<Match>
+    fails Unfinished | TooDeep {
+  query = @symbols.query(wanted)
+  ids = @by_shape.get(shape_of(wanted)) else return []
+  var solver = Solver.new(query, limits.max_steps) catch _ {
+    fail Unfinished { max_steps: limits.max_steps, undecided: ids, found: [] }
+  }
+
+  var matches = List<Match>(), undecided = List<OperationId>()
+  for id in ids {
+    operation = @operations[id]
+    fit = solver.adapt(operation.template) catch _ {
+      undecided.push(id)
+      continue
+    }
+
+    if fit is some(adaptation) {
+      matches.push(Match { id, name: operation.name, signature: operation.signature, adaptation })
+    }
+  }
+
+  found = checked(ranking.best(matches, limits.max_results), wanted)
+  if not undecided.is_empty() {
+    fail Unfinished { max_steps: limits.max_steps, undecided, found }
+  }
+
+  found
+}
+
+// The solver only proposes. A match that doesn't give the query is a bug in it, and never leaves.
+fn checked(take matches: List<Match>, query: Signature) -> List<Match> {
+  for found in matches {
+    if found.adaptation.apply(found.signature) != query { panic("a match must give the query") }
+  }
+
+  matches
+}
+
+fn shape_of(signature: Signature) -> Shape { (signature.inputs.size, signature.outputs.size) }

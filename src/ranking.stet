@@ -1,0 +1,88 @@
+// What a search returns, and in what order.
+import ./adaptation { Adaptation, Wire }
+import ./types { Signature, Type }
+
+// Operations are numbered from 0, in the order that they were added.
+pub type OperationId = Size
+
+// An operation as it was registered, and how to make it fit the query.
+pub data Match { id: OperationId, name: Text, signature: Signature, adaptation: Adaptation }
+
+// The most that a match needs, from the best kind to the worst.
+pub type Kind =
+  | exact        // It's the query's signature, apart from its variables' names.
+  | specialized  // It's more general than the query, and only needs its variables bound.
+  | reordered
+  | converted
+
+pub fn Match.kind(self) -> Kind {
+  if @conversion_count() > 0 { return :converted }
+  if @is_reordered() { return :reordered }
+  if @only_renames() { :exact } else { :specialized }
+}
+
+// The total cost of the match's conversions.
+pub fn Match.cost(self) -> Int { cost_of(@adaptation.inputs) + cost_of(@adaptation.outputs) }
+
+fn cost_of(wires: [Wire]) -> Int {
+  wires.sum(wire => wire.steps.sum(step => Int(step.conversion.cost)))
+}
+
+fn Match.conversion_count(self) -> Int {
+  @adaptation.inputs.sum(wire => wire.steps.size) + @adaptation.outputs.sum(wire => wire.steps.size)
+}
+
+fn Match.is_reordered(self) -> Bool {
+  is_moved(@adaptation.inputs) or is_moved(@adaptation.outputs)
+}
+
+fn is_moved(wires: [Wire]) -> Bool {
+  for position, wire in wires {
+    if wire.port != position { return true }
+  }
+
+  false
+}
+
+fn Match.only_renames(self) -> Bool {
+  types = @adaptation.bindings.values()
+  types.all(bound => bound is :variable(_)) and Set.of(types).size == types.size
+}
+
+// Matches are compared by these fields in turn, and the smaller one is better.
+type Rank {
+  kind: Int,
+  cost: Int,
+  conversion_count: Int,
+  is_reordered: Bool,
+  generality: (Int, Int),
+  id: OperationId,
+}
+
+Rank is Ordered
+
+fn Match.rank(self) -> Rank {
+  // An operation that names more types, or else has fewer variables, is likelier to be the one
+  // meant.
+  names = name_count(@signature.inputs) + name_count(@signature.outputs)
+  Rank {
+    kind: Int(@kind()),
+    cost: @cost(),
+    conversion_count: @conversion_count(),
+    is_reordered: @is_reordered(),
+    generality: (-names, @adaptation.bindings.size),
+    id: @id,
+  }
+}
+
+fn name_count(types: [Type]) -> Int {
+  types.sum(tree => if tree is :named(_, arguments) { 1 + name_count(arguments) } else { 0 })
+}
+
+// Returns the best few matches, best first.
+pub fn best(take matches: List<Match>, count: Size) -> List<Match> {
+  var ranked = matches
+  ranked.sort_by(found => found.rank())
+  ranked.truncate(count)
+  ranked
+}
