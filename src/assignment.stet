@@ -1,0 +1,114 @@
+// The cheapest way to pair two sets of ports, without trying every order.
+//
+// This is the Hungarian method, by shortest augmenting paths. graph.min_cost_assignment would need
+// an Effort to fit in 32 bits, and has no way to forbid a pair or to stop early.
+
+// Efforts are compared by these fields in turn. `moves` counts the ports that change position.
+pub data Effort { cost: Int = 0, conversions: Int = 0, moves: Int = 0 }
+
+pub Effort is Ordered
+
+pub fn Effort.plus(self, other: Effort) -> Effort {
+  Effort {
+    cost: @cost + other.cost,
+    conversions: @conversions + other.conversions,
+    moves: @moves + other.moves,
+  }
+}
+
+fn Effort.minus(self, other: Effort) -> Effort {
+  Effort {
+    cost: @cost - other.cost,
+    conversions: @conversions - other.conversions,
+    moves: @moves - other.moves,
+  }
+}
+
+// A pair's effort is never less than the sum of its row's and its column's potentials, and is equal
+// to that if the two are paired.
+type Column {
+  row: Size? = none,
+  potential: Effort = Effort {},
+
+  // These belong to the search for the current row's path.
+  distance: Effort? = none,
+  previous: Size? = none,
+  is_settled: Bool = false,
+}
+
+// Returns the row for each column of a square table, for the least total effort, or none if they
+// can't all be paired. The table is in row order, with none for a pair that's forbidden. `spend` is
+// told of the work as it's done, and may fail to stop it.
+pub fn cheapest<E>(size: Size, efforts: [Effort?], spend: fn(Size) fails E) -> List<Size>? fails E {
+  require efforts.size == size * size
+
+  var columns = List.filled(size, Column {}), row_potentials = List.filled(size, Effort {})
+  for start in 0..size {
+    for edit column in columns {
+      column = Column { row: column.row, potential: column.potential }
+    }
+
+    // Settle the nearest column, and go on from its row, until one is free.
+    var row = start, last: Size? = none, reached = Effort {}
+    loop {
+      spend(size)
+      relax(
+        edit columns,
+        efforts[row * size..(row + 1) * size],
+        reached.minus(row_potentials[row]),
+        last,
+      )
+      (nearest, distance) = try nearest_unsettled(columns)
+      columns[nearest].is_settled = true
+      (last, reached) = (nearest, distance)
+      row = columns[nearest].row else break
+    }
+
+    row_potentials[start] = reached
+    for edit column in columns {
+      if column.is_settled and column.row is some(owner) and column.distance is some(distance) {
+        gap = reached.minus(distance)
+        column.potential = column.potential.minus(gap)
+        row_potentials[owner] = row_potentials[owner].plus(gap)
+      }
+    }
+
+    // Each row on the path moves on by one column, which makes room for the new row.
+    while last is some(at) {
+      previous = columns[at].previous
+      columns[at].row = if previous is some(before) { columns[before].row } else { start }
+      last = previous
+    }
+  }
+
+  columns.map(column => column.row else panic("each row took a column"))
+}
+
+// Shortens the path to each column that's nearer through this row.
+fn relax(edit columns: [Column], row: [Effort?], offset: Effort, previous: Size?) {
+  for at, edit column in columns {
+    if column.is_settled { continue }
+    effort = row[at] else continue
+    distance = offset.plus(effort).minus(column.potential)
+    if column.distance is some(known) and known <= distance { continue }
+    column.distance = distance
+    column.previous = previous
+  }
+}
+
+// A free column wins a tie, since it ends the path. That keeps many ports of one type quadratic.
+fn nearest_unsettled(columns: [Column]) -> (Size, Effort)? {
+  var nearest: (Size, Effort)? = none
+  for at, column in columns {
+    if column.is_settled { continue }
+    distance = column.distance else continue
+    if nearest is some((_, least))
+        and (least < distance or (least == distance and column.row is not none)) {
+      continue
+    }
+
+    nearest = (at, distance)
+  }
+
+  nearest
+}
