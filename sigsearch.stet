@@ -5,12 +5,13 @@ pub module
 import scan
 import ./src/adaptation
 import ./src/catalog
+import ./src/limits
 import ./src/ranking
 import ./src/syntax
 import ./src/types
 
 pub type Catalog = catalog.Catalog
-pub type Limits = catalog.Limits
+pub type Limits = limits.Limits
 pub type Unfinished = catalog.Unfinished
 pub type Match = ranking.Match
 pub type Kind = ranking.Kind

@@ -1,16 +1,9 @@
 // The registered operations, and the search over them.
+import ./limits { Limits }
 import ./ranking { Match, OperationId }
 import ./solver { Solver }
 import ./terms { Symbols, Template }
 import ./types { Signature }
-
-pub data Limits {
-  // How many of the best matches to return.
-  max_results: Size = 20,
-
-  // The work to spend on each operation. A step is about one look at one name in a type.
-  max_steps: Size = 1_000_000,
-}
 
 // The search gave up on some operations, since they took more than `max_steps`, or their types grew
 // over 1,000 levels deep. `found` has the best matches among the others.

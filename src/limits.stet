@@ -1,0 +1,21 @@
+// How far a search goes.
+
+pub data Limits {
+  // How many of the best matches to return.
+  max_results: Size = 20,
+
+  // The most that all of a match's conversions may cost together, if there's a limit.
+  max_cost: Size? = none,
+
+  // How many conversions in a row one input or output may go through.
+  max_chain: Size = 2,
+
+  // The work to spend on each operation, and on the conversions of each of the query's types. A
+  // step is about one look at one name in a type.
+  max_steps: Size = 1_000_000,
+}
+
+pub fn Limits.allows_cost(self, cost: Int) -> Bool {
+  limit = @max_cost else return true
+  cost <= limit
+}

@@ -1,0 +1,105 @@
+// The declared conversions, and where chains of them lead from one of the query's types.
+//
+// A route starts at the query, so it follows conversions forward from an input and backward from an
+// output. It can end in unknowns: going back from Int by List<'a> to Int ends at any List.
+import ./adaptation { Conversion, Side }
+import ./head_index { HeadIndex }
+import ./limits { Limits }
+import ./terms { Pattern, Symbols, Template, Term }
+import ./unifier { Instance, Ref, Unifier }
+
+// The template's terms are the source and then the target.
+pub data Declared { conversion: Conversion, template: Template }
+
+pub type Conversions {
+  pub readonly declared: List<Declared> = [],
+  by_source: HeadIndex = HeadIndex.new(),
+  by_target: HeadIndex = HeadIndex.new(),
+}
+
+// The chain holds positions in `declared`, starting with the conversion nearest the query.
+pub data Route { end: Pattern, chain: List<Size> = [], cost: Int = 0 }
+
+pub fn Conversions.new() -> Conversions { Conversions {} }
+
+pub fn Conversions.add(edit self, edit symbols: Symbols, take conversion: Conversion) {
+  template = symbols.template([conversion.source, conversion.target])
+  @by_source.push(template.pattern.terms[0].head())
+  @by_target.push(template.pattern.terms[1].head())
+  @declared.push(Declared { conversion, template })
+}
+
+// Returns the best route to each end that's within the limits, cheapest and then shortest first. So
+// the first is the empty route.
+pub fn Conversions.routes(
+  self,
+  edit unifier: Unifier,
+  side: Side,
+  start: Term,
+  limits: Limits,
+) -> List<Route> {
+  empty = Route { end: Pattern { terms: [start], unknown_count: 0 } }
+  var best = Map.of_pairs([(empty.end, empty)]), frontier: List<Route> = [empty]
+
+  // This goes by length and not by cost, as Dijkstra's method would, since a dear short route may
+  // be extended where a cheap long one to the same end can't.
+  for _ in 0..limits.max_chain {
+    var improved = Map<Pattern, Route>()
+    for route in frontier {
+      for longer in @extensions(edit unifier, side, route, limits) {
+        if best.get(longer.end) is some(known) and known.cost <= longer.cost { continue }
+        best[longer.end] = longer
+        improved[longer.end] = longer
+      }
+    }
+
+    if improved.is_empty() { break }
+    frontier = improved.values()
+  }
+
+  var routes = best.values()
+  routes.sort_by(route => (route.cost, route.chain.size))
+  routes
+}
+
+// Returns each route that's one conversion longer.
+fn Conversions.extensions(
+  self,
+  edit unifier: Unifier,
+  side: Side,
+  route: Route,
+  limits: Limits,
+) -> List<Route> {
+  before = unifier.mark()
+  end = unifier.load(route.end).term(0)
+  loaded = unifier.mark()
+  index = if side == :input { @by_source } else { @by_target }
+  var longer = List<Route>()
+  for id in index.candidates(unifier.head(end)) {
+    unifier.spend(1 + route.chain.size)
+    cost = route.cost + @declared[id].conversion.cost
+    if limits.allows_cost(cost) and @follow(edit unifier, side, id, end) is some((_, next)) {
+      longer.push(Route { end: unifier.extract(next), chain: route.chain + [id], cost })
+    }
+
+    unifier.undo(loaded)
+  }
+
+  unifier.undo(before)
+  longer
+}
+
+// Attaches a conversion to the end of a route, and returns its instance and the new end. Returns
+// none if it doesn't apply there.
+pub fn Conversions.follow(
+  self,
+  edit unifier: Unifier,
+  side: Side,
+  id: Size,
+  end: Ref,
+) -> (Instance, Ref)? {
+  instance = unifier.load(@declared[id].template.pattern)
+  (near, far) = if side == :input { (0, 1) } else { (1, 0) }
+  if not unifier.unify(instance.term(near), end) { return none }
+  (instance, instance.term(far))
+}
