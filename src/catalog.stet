@@ -1,9 +1,11 @@
 // The registered operations, and the search over them.
+import ./adaptation { Conversion, Cost }
 import ./limits { Limits }
 import ./ranking { Match, OperationId }
+import ./routes { Conversions }
 import ./solver { Solver }
 import ./terms { Symbols, Template }
-import ./types { Signature }
+import ./types { Signature, Type }
 
 // The search gave up on some operations, since they took more than `max_steps`, or their types grew
 // over 1,000 levels deep. `found` has the best matches among the others.
@@ -25,6 +27,7 @@ pub type Catalog {
   symbols: Symbols = Symbols.new(),
   operations: List<Operation> = [],
   by_shape: Map<Shape, List<OperationId>> = Map(),
+  conversions: Conversions = Conversions.new(),
 }
 
 pub fn Catalog.new() -> Catalog { Catalog {} }
@@ -39,12 +42,24 @@ pub fn Catalog.add(edit self, name: Str, take signature: Signature) -> ignorable
   id
 }
 
+// Declares that a value of one type can be turned into another. It applies in that direction only,
+// and to a whole input or output.
+pub fn Catalog.add_conversion(
+  edit self,
+  name: Str,
+  take source: Type,
+  take target: Type,
+  cost: Cost,
+) fails TooDeep {
+  @conversions.add(edit @symbols, Conversion { name, source, target, cost })
+}
+
 // Returns the operations that can be adapted to have the wanted signature, best first.
 pub fn Catalog.search(self, wanted: Signature, limits: Limits = Limits {}) -> List<Match>
     fails Unfinished | TooDeep {
   query = @symbols.query(wanted)
   ids = @by_shape.get(shape_of(wanted)) else return []
-  var solver = Solver.new(query, limits.max_steps) catch _ {
+  var solver = Solver.new(query, @conversions, limits) catch _ {
     fail Unfinished { max_steps: limits.max_steps, undecided: ids, found: [] }
   }
 

@@ -5,42 +5,49 @@
 // a lower bound, and the solver tries each choice for the port that disagreed, and solves again.
 //
 // Ports are numbered across both sides here, with the inputs first.
-import ./adaptation { Adaptation, Wire }
+import ./adaptation { Adaptation, Side, Step, Wire }
 import ./assignment { Effort }
-import ./terms { Pattern, Query, Template, Vocabulary }
+import ./limits { Limits }
+import ./query_port { QueryPort, empty_route }
+import ./routes { Conversions }
+import ./terms { Query, Template }
 import ./types { Bindings }
 import ./unifier { Instance, Mark, Ref, Unifier }
 
 // Holds what one search knows about its query.
 pub type Solver {
   query: Query,
+  conversions: read Conversions,
+  limits: Limits,
+  query_ports: List<QueryPort>,
   unifier: Unifier,
   prepared: Mark,  // The unifier's state with only the query in it.
-  query_ports: List<Ref>,
-  max_steps: Size,
 }
 
-// What one of the operation's ports is connected to.
-type Choice { query_port: Size }
+// What one of the operation's ports is connected to, and by which of that port's routes.
+type Choice { query_port: Size, route: Size = empty_route }
 
 // A choice for each of the operation's ports.
 type Plan { choices: List<Choice>, effort: Effort }
 
-pub fn Solver.new(take query: Query, max_steps: Size) -> Solver {
-  var unifier = Unifier.new(), query_ports = List<Ref>()
-  for term in query.ports {
-    unifier.allow(max_steps)
-    query_ports.push(unifier.load(Pattern { terms: [term], unknown_count: 0 }).term(0))
+// A conversion that's loaded in the unifier, as part of a route.
+type Attached { id: Size, instance: Instance }
+
+pub fn Solver.new(take query: Query, conversions: Conversions, limits: Limits) -> Solver {
+  var unifier = Unifier.new(), query_ports = List<QueryPort>()
+  for position, term in query.ports {
+    side: Side = if position < query.input_count { :input } else { :output }
+    query_ports.push(QueryPort.new(edit unifier, conversions, side, term, limits))
   }
 
   prepared = unifier.mark()
-  Solver { query, unifier, prepared, query_ports, max_steps }
+  Solver { query, conversions, limits, query_ports, unifier, prepared }
 }
 
 // The operation has to have as many inputs and outputs as the query.
 pub fn Solver.adapt(edit self, template: Template) -> Adaptation? {
   @unifier.undo(@prepared)
-  @unifier.allow(@max_steps)
+  @unifier.allow(@limits.max_steps)
   operation = @unifier.load(template.pattern)
   choices = try @best_choices(operation)
   @adaptation(template, operation, choices)
@@ -60,14 +67,13 @@ fn Solver.explore(edit self, operation: Instance, edit fixed: [Choice?], edit be
   max_depth 1000
 
   relaxed = @relaxed_plan(operation, fixed) else return
-  if not improves(relaxed.effort, best) { return }
+  if not @limits.allows_cost(relaxed.effort.cost) or not improves(relaxed.effort, best) { return }
   port = @first_conflict(operation, relaxed.choices) else {
     best = relaxed
     return
   }
 
-  for query_port in @open_query_ports(port, fixed) {
-    choice = Choice { query_port }
+  for choice in @likely_choices(operation, port, fixed) {
     mark = @unifier.mark()
     if @connect(operation, port, choice) {
       fixed[port] = choice
@@ -78,6 +84,23 @@ fn Solver.explore(edit self, operation: Instance, edit fixed: [Choice?], edit be
     @unifier.undo(mark)
     if not improves(relaxed.effort, best) { return }
   }
+}
+
+fn Solver.likely_choices(
+  edit self,
+  operation: Instance,
+  port: Size,
+  fixed: [Choice?],
+) -> List<Choice> {
+  var choices = List<Choice>()
+  for query_port in @open_query_ports(port, fixed) {
+    for route in @query_ports[query_port].likely_routes(edit @unifier, operation.term(port)) {
+      choices.push(Choice { query_port, route })
+    }
+  }
+
+  @unifier.spend(choices.size)
+  choices
 }
 
 // Only whether any port moves counts here. The ranking asks no more, and proving that a plan has
@@ -94,26 +117,27 @@ fn coarse(effort: Effort) -> Effort { Effort { ..effort, moves: min(effort.moves
 fn Solver.relaxed_plan(edit self, operation: Instance, fixed: [Choice?]) -> Plan? {
   size = fixed.size
   @unifier.spend(size * size)
-  var efforts = List<Effort?>.filled(size * size, none)
+  var options = List<Choice?>.filled(size * size, none)
   for port, fixed_choice in fixed {
     if fixed_choice is some(choice) {
-      efforts[port * size + choice.query_port] = @effort(port, choice)
+      options[port * size + choice.query_port] = choice
       continue
     }
 
     for query_port in @open_query_ports(port, fixed) {
-      choice = Choice { query_port }
-      if @fits(operation, port, choice) {
-        efforts[port * size + query_port] = @effort(port, choice)
-      }
+      route =
+        @query_ports[query_port].cheapest_route(edit @unifier, operation.term(port)) else continue
+      options[port * size + query_port] = Choice { query_port, route }
     }
   }
 
+  efforts = List.filled_by(size * size, at => options[at].map(choice => @effort(at / size, choice)))
   ports = try assignment.cheapest(size, efforts, steps => @unifier.spend(steps))
   var plan = Plan { choices: List.filled(size, Choice { query_port: 0 }), effort: Effort {} }
   for query_port, port in ports {
-    plan.choices[port] = Choice { query_port }
-    plan.effort = plan.effort.plus(@effort(port, plan.choices[port]))
+    choice = options[port * size + query_port] else panic("no forbidden pair is assigned")
+    plan.choices[port] = choice
+    plan.effort = plan.effort.plus(@effort(port, choice))
   }
 
   plan
@@ -137,19 +161,13 @@ fn Solver.open_query_ports(self, port: Size, fixed: [Choice?]) -> List<Size> {
 }
 
 fn Solver.effort(self, port: Size, choice: Choice) -> Effort {
-  Effort { moves: Int(port != choice.query_port) }
+  route = @query_ports[choice.query_port].routes[choice.route]
+  Effort { cost: route.cost, conversions: route.chain.size, moves: Int(port != choice.query_port) }
 }
 
 // Makes the bindings that a choice needs. If it returns false, the caller has to undo them.
 fn Solver.connect(edit self, operation: Instance, port: Size, choice: Choice) -> Bool {
-  @unifier.unify(operation.term(port), @query_ports[choice.query_port])
-}
-
-fn Solver.fits(edit self, operation: Instance, port: Size, choice: Choice) -> Bool {
-  mark = @unifier.mark()
-  is_connected = @connect(operation, port, choice)
-  @unifier.undo(mark)
-  is_connected
+  @unifier.unify(operation.term(port), @query_ports[choice.query_port].ends[choice.route])
 }
 
 // Returns the first port whose choice doesn't fit the choices before it, and leaves nothing bound.
@@ -168,27 +186,53 @@ fn Solver.adaptation(
   operation: Instance,
   choices: [Choice],
 ) -> Adaptation {
+  // One port's conversions can bind what another's left open, so all are attached before any is
+  // read.
+  var chains = List<List<Attached>>()
+  for port, choice in choices { chains.push(@attach_route(operation.term(port), choice)) }
+
   inputs = @query.input_count
   var wires = List.filled(choices.size, Wire { port: 0 })
   for port, choice in choices {
-    if not @connect(operation, port, choice) { panic("a plan's choices fit each other") }
-    wires[choice.query_port] = Wire { port: if port < inputs { port } else { port - inputs } }
+    var steps = chains[port].map(attached => @step(attached))
+    if port >= inputs { steps.reverse() }
+    wires[choice.query_port] = Wire {
+      port: if port < inputs { port } else { port - inputs },
+      steps,
+    }
   }
 
   outputs = wires.split_off(inputs)
-  bindings = bindings_of(edit @unifier, @query.vocabulary, template, operation)
-  Adaptation { bindings, inputs: wires, outputs }
+  Adaptation { bindings: @bindings(template.variables, operation), inputs: wires, outputs }
 }
 
-fn bindings_of(
-  edit unifier: Unifier,
-  vocabulary: Vocabulary,
-  template: Template,
-  instance: Instance,
-) -> Bindings {
+// A route only remembers its end, so this follows it again to bind each conversion's variables.
+fn Solver.attach_route(edit self, term: Ref, choice: Choice) -> List<Attached> {
+  query_port = @query_ports[choice.query_port]
+  var end = query_port.ends[empty_route], chain = List<Attached>()
+  for id in query_port.routes[choice.route].chain {
+    (instance, next) = @conversions.follow(edit @unifier, query_port.side, id, end)
+      else panic("a route can be followed again")
+    chain.push(Attached { id, instance })
+    end = next
+  }
+
+  if not @unifier.unify(term, end) { panic("a plan's choices fit each other") }
+  chain
+}
+
+fn Solver.step(edit self, attached: Attached) -> Step {
+  declared = @conversions.declared[attached.id]
+  Step {
+    conversion: declared.conversion,
+    bindings: @bindings(declared.template.variables, attached.instance),
+  }
+}
+
+fn Solver.bindings(edit self, variables: [Text], instance: Instance) -> Bindings {
   var bindings: Bindings = Map()
-  for number, name in template.variables {
-    bindings[name] = vocabulary.type_of(unifier.extract(instance.unknown(number)).terms[0])
+  for number, name in variables {
+    bindings[name] = @query.vocabulary.type_of(@unifier.extract(instance.unknown(number)).terms[0])
   }
 
   bindings

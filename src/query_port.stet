@@ -1,0 +1,56 @@
+// One of the query's inputs or outputs, with all the types that it can be converted to or from.
+import ./adaptation { Side }
+import ./head_index { HeadIndex }
+import ./limits { Limits }
+import ./routes { Conversions, Route }
+import ./terms { Term }
+import ./unifier { Ref, Unifier }
+
+// The routes are cheapest first, and each one's end stays loaded in the unifier for the whole
+// search. A match uses a port once, so an end's unknowns are never wanted in two places.
+pub type QueryPort {
+  pub readonly side: Side,
+  pub readonly routes: List<Route>,
+  pub readonly ends: List<Ref>,
+  index: HeadIndex,
+}
+
+// The position of the route that has no conversions.
+pub const empty_route = 0
+
+pub fn QueryPort.new(
+  edit unifier: Unifier,
+  conversions: Conversions,
+  side: Side,
+  term: Term,
+  limits: Limits,
+) -> QueryPort {
+  unifier.allow(limits.max_steps)
+  found = conversions.routes(edit unifier, side, term, limits)
+  var ends = List<Ref>(), index = HeadIndex.new()
+  for route in found {
+    ends.push(unifier.load(route.end).term(0))
+    index.push(route.end.terms[0].head())
+  }
+
+  QueryPort { side, routes: found, ends, index }
+}
+
+// The routes that might end at a term, cheapest first.
+pub fn QueryPort.likely_routes(self, edit unifier: Unifier, term: Ref) -> [Size] {
+  from self
+
+  @index.candidates(unifier.head(term))
+}
+
+// The cheapest route that can end at a term, with the bindings made so far. It adds none.
+pub fn QueryPort.cheapest_route(self, edit unifier: Unifier, term: Ref) -> Size? {
+  mark = unifier.mark()
+  for route in @likely_routes(edit unifier, term) {
+    fits = unifier.unify(term, @ends[route])
+    unifier.undo(mark)
+    if fits { return route }
+  }
+
+  none
+}

@@ -1,0 +1,72 @@
+import sigsearch { Limits, Unfinished, Wire, parse_type }
+import ./helpers { catalog_of, names, only_match }
+
+fn step_names(wire: Wire) -> List<Text> { wire.steps.map(step => step.conversion.name) }
+
+test "steps are listed in the order that a value takes them" {
+  catalog = catalog_of(["f: C -> D"], [("A -> B", 1), ("B -> C", 2), ("D -> E", 3), ("E -> F", 4)])
+  found = only_match(catalog, "A -> F")
+  expect found.kind() == :converted and found.cost() == 10
+  expect step_names(found.adaptation.inputs[0]) == ["A -> B", "B -> C"]
+  expect step_names(found.adaptation.outputs[0]) == ["D -> E", "E -> F"]
+  expect names(catalog, "A -> F", Limits { max_cost: 10 }) == ["f"]
+  expect names(catalog, "A -> F", each(Limits { max_cost: 9 }, Limits { max_chain: 1 })) == []
+}
+
+test "a conversion goes one way, and doesn't reach inside a type" {
+  catalog = catalog_of(["next: Int -> Int", "mean: List<Float> -> Float"], [("Int -> Float", 1)])
+  expect names(catalog, each("Float -> Int", "List<Int> -> Float")) == []
+}
+
+test "even a free conversion ranks after a reordering, and a cheap one before a dear one" {
+  catalog = catalog_of(
+    ["dear: (X, B) -> C", "cheap: (B, Y) -> C", "free: (Z, B) -> C", "swapped: (B, A) -> C"],
+    [("A -> X", 5), ("A -> Y", 4), ("A -> Z", 0)],
+  )
+  expect names(catalog, "(A, B) -> C") == ["swapped", "free", "cheap", "dear"]
+}
+
+test "ports are reordered if that saves a conversion" {
+  catalog = catalog_of(["scale: (Float, Int) -> Float"], [("Int -> Float", 0), ("Float -> Int", 0)])
+  expect only_match(catalog, "(Int, Float) -> Float").kind() == :reordered
+}
+
+test "a variable may stand for a type that the query never names" {
+  catalog = catalog_of(
+    ["equal: ('a, 'a) -> Bool"],
+    [("Int -> Json", 2), ("Date -> Json", 2), ("Int -> Text", 1), ("Date -> Text", 4)],
+  )
+  found = only_match(catalog, "(Int, Date) -> Bool")
+  expect found.adaptation.bindings.get("a") == parse_type("Json") and found.cost() == 4
+}
+
+test "each use of a generic conversion has its own bindings" {
+  catalog = catalog_of(["rows: List<List<'a>> -> Int"], [("'a -> List<'a>", 1)])
+  steps = only_match(catalog, "Text -> Int").adaptation.inputs[0].steps
+  expect steps.map(step => step.source()) == [parse_type("Text"), parse_type("List<Text>")]
+}
+
+test "a type that a conversion leaves open is bound by another port" {
+  catalog = catalog_of(["check: (Result<'a, 'e>, 'e) -> 'a"], [("'v -> Result<'v, 'x>", 1)])
+  step = only_match(catalog, "(Int, Text) -> Int").adaptation.inputs[0].steps[0]
+  expect step.target() == parse_type("Result<Int, Text>")
+}
+
+test "a variable that any type would suit is bound to _" {
+  catalog = catalog_of(["empty: () -> List<'a>"], [("List<'b> -> Int", 1)])
+  expect only_match(catalog, "() -> Int").adaptation.bindings.get("a") == :named("_", [])
+}
+
+test "the largest costs add up" {
+  catalog = catalog_of(["f: C -> C"], [("A -> B", 0xffff_ffff), ("B -> C", 0xffff_ffff)])
+  expect only_match(catalog, "A -> C").cost() == 2 * 0xffff_ffff
+}
+
+test "conversions that grow a type without end make the search give up" {
+  growing = each("'a -> List<'a>", "'a -> Pair<'a, 'a>")
+  catalog = catalog_of(["f: A -> B"], [(growing, 0)])
+  expect names(catalog, "A -> B", Limits {
+    max_chain: 1 << 50,
+    max_steps: 50_000,
+  }) fails Unfinished { undecided: [0], found: [], .. }
+}
