@@ -1,0 +1,163 @@
+// Compares the search with one that tries every binding, order and chain of conversions.
+//
+// Types are endless, so the model binds variables only to small ones, and the search may beat it.
+// The test therefore asks that each match is sound, and that none is worse than the model's.
+import random
+import sigsearch { Bindings, Kind, Limits, Match, Signature, Type, Wire, parse_type }
+import ./worlds { World, random_world, replaced, replaced_in, search }
+
+// A cost and a number of conversions.
+type Price = (Int, Int)
+
+// A conversion between two types that have nothing left to bind.
+data Edge { start: Type, end: Type, cost: Int }
+
+fn small_bindings() -> List<Bindings> {
+  leaves = ["A", "B", "'a", "'b"].map(text => parse_type(text))
+  types = leaves
+    + leaves.map(leaf => Type.named("List", [leaf]))
+    + ["List<List<A>>", "Pair<A, A>", "Pair<A, B>", "Pair<B, A>", "Pair<B, B>"].map(
+      text => parse_type(text)
+    )
+  types.flat_map(a => types.map(b => Map.of_pairs([(Text("a"), a), (Text("b"), b)])))
+}
+
+// The least price of each type that's at most `max_chain` edges from the start.
+fn prices(start: Type, edges: [Edge], max_chain: Size) -> Map<Type, Price> {
+  var reached: Map<Type, Price> = Map.of_pairs([(start, (0, 0))])
+  for _ in 0..max_chain {
+    before = copy reached
+    for edge in edges {
+      (cost, count) = before.get(edge.start) else continue
+      price = (cost + edge.cost, count + 1)
+      if price < (reached.get(edge.end) else (Int.max_value(), 0)) { reached[edge.end] = price }
+    }
+  }
+
+  reached
+}
+
+fn orders(size: Int) -> List<List<Int>> {
+  if size == 0 { return [[]] }
+  orders(size - 1)
+    .flat_map(order => List.filled_by(size, at => order[..at] + [size - 1] + order[at..]))
+}
+
+// The least price of wiring one side, and whether that takes a reordering.
+fn side_price(ports: [Type], reachable: [Map<Type, Price>]) -> (Int, Int, Bool)? {
+  if not ports.all(port => reachable.any(types => types.has(port))) { return none }
+  orders(ports.size)
+    .filter_map(order => {
+      var cost = 0, count = 0
+      for position, port in order {
+        price = try reachable[position].get(ports[port])
+        cost += price.0
+        count += price.1
+      }
+
+      (cost, count, not order.is_sorted())
+    })
+    .min()
+}
+
+// The least price of each operation, and whether that takes a reordering.
+fn best_prices(world: World, all_bindings: [Bindings]) -> List<(Int, Int, Bool)?> {
+  forward = Set.of(world.conversions.flat_map(conversion => all_bindings.map(bindings => Edge {
+    start: replaced(conversion.source, bindings),
+    end: replaced(conversion.target, bindings),
+    cost: conversion.cost,
+  }))).keys()
+
+  backward = forward.map(edge => Edge { start: edge.end, end: edge.start, cost: edge.cost })
+  from_inputs = world.query.inputs.map(tree => prices(tree, forward, world.limits.max_chain))
+  to_outputs = world.query.outputs.map(tree => prices(tree, backward, world.limits.max_chain))
+  world.operations.map(
+    operation => all_bindings
+      .filter_map(bindings => {
+        bound = replaced_in(operation, bindings)
+        inputs = try side_price(bound.inputs, from_inputs)
+        outputs = try side_price(bound.outputs, to_outputs)
+        cost = inputs.0 + outputs.0
+        if cost > (world.limits.max_cost else cost) { return none }
+        some((cost, inputs.1 + outputs.1, inputs.2 or outputs.2))
+      })
+      .min()
+  )
+}
+
+// Sends a type down a wire, and returns what comes out.
+fn carried(world: World, wire: Wire, start: Type) -> Type {
+  expect wire.steps.size <= world.limits.max_chain
+  var current = start
+  for step in wire.steps {
+    expect world.conversions.has(step.conversion)
+    expect replaced(step.conversion.source, step.bindings) == current
+    current = replaced(step.conversion.target, step.bindings)
+  }
+
+  current
+}
+
+// Checks that a match gives the query, and returns its price and whether it's reordered.
+fn verified_price(world: World, found: Match) -> (Int, Int, Bool) {
+  expect found.signature == world.operations[found.id] and found.name == "operation {found.id}"
+  bound = replaced_in(found.signature, found.adaptation.bindings)
+  (inputs, outputs) = (found.adaptation.inputs, found.adaptation.outputs)
+  for position, wire in inputs {
+    expect carried(world, wire, world.query.inputs[position]) == bound.inputs[wire.port]
+  }
+
+  for position, wire in outputs {
+    expect carried(world, wire, bound.outputs[wire.port]) == world.query.outputs[position]
+  }
+
+  input_order = inputs.map(wire => Int(wire.port))
+  output_order = outputs.map(wire => Int(wire.port))
+  expect orders(world.query.inputs.size).has(input_order)
+  expect orders(world.query.outputs.size).has(output_order)
+  steps = (inputs + outputs).flat_map(wire => copy wire.steps)
+  cost = steps.sum(step => Int(step.conversion.cost))
+  expect found.cost() == cost <= (world.limits.max_cost else cost)
+  (cost, steps.size, not input_order.is_sorted() or not output_order.is_sorted())
+}
+
+fn is_renaming(operation: Signature, query: Signature) -> Bool {
+  swapped = Map.of_pairs([(Text("a"), Type.variable("b")), (Text("b"), Type.variable("a"))])
+  operation == query or replaced_in(operation, swapped) == query
+}
+
+test "every match is sound, none is missed or dearer than it need be, and the best come first" (
+  seed: u64,
+) {
+  set_time_limit(120s)
+  var rng = random.new(seed)
+  all_bindings = small_bindings()
+  for _ in 0..10 {
+    world = random_world(edit rng)
+    matches = search(world)
+    ranks = matches.map(
+      found => (verified_price(world, found), not is_renaming(found.signature, world.query))
+    )
+    expect ranks.is_sorted()
+    expect Set.of(matches.map(found => found.id)).size == matches.size
+    expect matches.all(
+      found => (found.kind() == :exact) == is_renaming(found.signature, world.query)
+    )
+    for id, best in best_prices(world, all_bindings) {
+      price = best else continue
+      expect matches.find_where(found => found.id == id) is some(at) and ranks[at].0 <= price
+    }
+
+    world_with_two = World { ..world, limits: Limits { ..world.limits, max_results: 2 } }
+    expect search(world_with_two) == matches.first_items(2)
+  }
+}
+
+test "the random worlds have plenty of each kind of match" {
+  var rng = random.new(1), counts = Map<Kind, Int>()
+  for _ in 0..1000 {
+    for found in search(random_world(edit rng)) { counts.increment(found.kind()) }
+  }
+
+  expect Kind.all.all(kind => (counts.get(kind) else 0) >= 100)
+}
