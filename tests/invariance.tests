@@ -1,0 +1,97 @@
+import random
+import sigsearch { Bindings, Conversion, Limits, Match, Step, Type, Unfinished, Wire }
+import ./worlds { World, random_world, replaced, replaced_in, search, variable_names }
+
+// Gives the variables new names, which may be each other's or a type's.
+fn random_renaming(edit rng: random.Rng) -> Bindings {
+  var names: List<Text> = ["a", "b", "A", "List", "_", ""]
+  rng.shuffle(edit names)
+  Map.of_pairs(List.filled_by(2, i => (variable_names[i], Type.variable(names[i]))))
+}
+
+// A separate renaming for the query, for each operation, and for each conversion by its name.
+data Renamings { query: Bindings, operations: List<Bindings>, conversions: Map<Text, Bindings> }
+
+fn Renamings.conversion(self, conversion: Conversion) -> Conversion {
+  renaming = @conversions.get(conversion.name) else panic("each conversion has a renaming")
+  Conversion {
+    ..conversion,
+    source: replaced(conversion.source, renaming),
+    target: replaced(conversion.target, renaming),
+  }
+}
+
+fn Renamings.world(self, world: World) -> World {
+  World {
+    operations: List.filled_by(
+      world.operations.size,
+      id => replaced_in(world.operations[id], @operations[id]),
+    ),
+    conversions: world.conversions.map(conversion => @conversion(conversion)),
+    query: replaced_in(world.query, @query),
+    limits: world.limits,
+  }
+}
+
+// The keys are an operation's or a conversion's variables, and the values are in the query's.
+fn Renamings.bindings(self, bindings: Bindings, own: Bindings) -> Bindings {
+  Map.of_pairs(bindings.map((name, bound) => {
+    :variable(new_name) = replaced(:variable(name), own) else panic("a renaming gives a variable")
+    (new_name, replaced(bound, @query))
+  }))
+}
+
+fn Renamings.wire(self, wire: Wire) -> Wire {
+  steps = wire.steps.map(step => {
+    own = @conversions.get(step.conversion.name) else panic("each conversion has a renaming")
+    Step { conversion: @conversion(step.conversion), bindings: @bindings(step.bindings, own) }
+  })
+
+  Wire { port: wire.port, steps }
+}
+
+fn Renamings.found(self, found: Match) -> Match {
+  var renamed = Match { ..found, signature: replaced_in(found.signature, @operations[found.id]) }
+  renamed.adaptation.bindings = @bindings(found.adaptation.bindings, @operations[found.id])
+  renamed.adaptation.inputs = found.adaptation.inputs.map(wire => @wire(wire))
+  renamed.adaptation.outputs = found.adaptation.outputs.map(wire => @wire(wire))
+  renamed
+}
+
+// The matches, and the operations that were given up on.
+fn outcome(world: World) -> (List<Match>, List<Size>) {
+  matches = search(world) catch Unfinished(e) { return (e.found, e.undecided) }
+  (matches, [])
+}
+
+test "renaming variables changes only their names in the results, even when steps run out" (
+  seed: u64,
+) {
+  var rng = random.new(seed)
+  for round in 0..20 {
+    var world = random_world(edit rng)
+    if round % 2 == 0 { world.limits.max_steps = rng.below(300) }
+    renamings = Renamings {
+      query: random_renaming(edit rng),
+      operations: world.operations.map(_ => random_renaming(edit rng)),
+      conversions: Map.of(
+        world.conversions,
+        conversion => (conversion.name, random_renaming(edit rng)),
+      ),
+    }
+
+    (matches, undecided) = outcome(world)
+    expect outcome(renamings.world(world))
+      == (matches.map(found => renamings.found(found)), undecided)
+  }
+}
+
+test "running out of steps changes no match, and loses none without saying so" (seed: u64) {
+  var rng = random.new(seed)
+  for _ in 0..20 {
+    world = random_world(edit rng)
+    (matches, undecided) =
+      outcome(World { ..world, limits: Limits { ..world.limits, max_steps: rng.below(300) } })
+    expect matches == search(world).filter(found => not undecided.has(found.id))
+  }
+}
