@@ -16,7 +16,7 @@ pub fn Effort.plus(self, other: Effort) -> Effort {
   }
 }
 
-fn Effort.minus(self, other: Effort) -> Effort {
+pub fn Effort.minus(self, other: Effort) -> Effort {
   Effort {
     cost: @cost - other.cost,
     conversions: @conversions - other.conversions,

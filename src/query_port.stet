@@ -3,11 +3,12 @@ import ./adaptation { Side }
 import ./head_index { HeadIndex }
 import ./limits { Limits }
 import ./routes { Conversions, Route }
-import ./terms { Term }
+import ./terms { Pattern, Term }
 import ./unifier { Ref, Unifier }
 
 // The routes are cheapest first, and each one's end stays loaded in the unifier for the whole
-// search. A match uses a port once, so an end's unknowns are never wanted in two places.
+// search. A match uses a port once, so an end's unknowns are never wanted in two places. Ends that
+// are the same type, with no unknowns, have the same Ref in every port.
 pub type QueryPort {
   pub readonly side: Side,
   pub readonly routes: List<Route>,
@@ -20,6 +21,7 @@ pub const empty_route = 0
 
 pub fn QueryPort.new(
   edit unifier: Unifier,
+  edit shared_ends: Map<Pattern, Ref>,
   conversions: Conversions,
   side: Side,
   term: Term,
@@ -29,7 +31,9 @@ pub fn QueryPort.new(
   found = conversions.routes(edit unifier, side, term, limits)
   var ends = List<Ref>(), index = HeadIndex.new()
   for route in found {
-    ends.push(unifier.load(route.end).term(0))
+    end = shared_ends.get(route.end) else { unifier.load(route.end).term(0) }
+    if route.has_known_end() { shared_ends[route.end] = end }
+    ends.push(end)
     index.push(route.end.terms[0].head())
   }
 

@@ -2,15 +2,15 @@
 //
 // If no two ports shared a variable, this would be an assignment problem. So the solver first
 // solves that, as though they didn't. If the answer's bindings agree, it's the best. Otherwise it's
-// a lower bound, and the solver tries each choice for the port that disagreed, and solves again.
+// a lower bound, and the solver tries each type for the port that disagreed, and solves again.
 //
 // Ports are numbered across both sides here, with the inputs first.
 import ./adaptation { Adaptation, Side, Step, Wire }
 import ./assignment { Effort }
 import ./limits { Limits }
 import ./query_port { QueryPort, empty_route }
-import ./routes { Conversions }
-import ./terms { Query, Template }
+import ./routes { Conversions, Route }
+import ./terms { Pattern, Query, Template }
 import ./types { Bindings }
 import ./unifier { Instance, Mark, Ref, Unifier }
 
@@ -30,14 +30,17 @@ type Choice { query_port: Size, route: Size = empty_route }
 // A choice for each of the operation's ports.
 type Plan { choices: List<Choice>, effort: Effort }
 
+// A choice to explore, and the least effort of any plan that makes it.
+type Branch { choice: Choice, bound: Effort }
+
 // A conversion that's loaded in the unifier, as part of a route.
 type Attached { id: Size, instance: Instance }
 
 pub fn Solver.new(take query: Query, conversions: Conversions, limits: Limits) -> Solver {
-  var unifier = Unifier.new(), query_ports = List<QueryPort>()
+  var unifier = Unifier.new(), shared_ends = Map<Pattern, Ref>(), query_ports = List<QueryPort>()
   for position, term in query.ports {
     side: Side = if position < query.input_count { :input } else { :output }
-    query_ports.push(QueryPort.new(edit unifier, conversions, side, term, limits))
+    query_ports.push(QueryPort.new(edit unifier, edit shared_ends, conversions, side, term, limits))
   }
 
   prepared = unifier.mark()
@@ -67,49 +70,68 @@ fn Solver.explore(edit self, operation: Instance, edit fixed: [Choice?], edit be
   max_depth 1000
 
   relaxed = @relaxed_plan(operation, fixed) else return
-  if not @limits.allows_cost(relaxed.effort.cost) or not improves(relaxed.effort, best) { return }
+  if not @is_worthwhile(relaxed.effort, best) { return }
   port = @first_conflict(operation, relaxed.choices) else {
     best = relaxed
     return
   }
 
-  for choice in @likely_choices(operation, port, fixed) {
+  var tried = Set<Ref>()
+  for branch in @branches(operation, port, fixed, relaxed.effort) {
+    if not @is_worthwhile(branch.bound, best) { return }
+    choice = branch.choice
+    if not tried.add(@end(choice)) { continue }
+
     mark = @unifier.mark()
     if @connect(operation, port, choice) {
-      fixed[port] = choice
+      // A port whose type is known can't conflict again, so it's left free to take any of the
+      // query's ports. One branch then covers all that reach that type.
+      if not @route(choice).has_known_end() { fixed[port] = choice }
       @explore(operation, edit fixed, edit best)
       fixed[port] = none
     }
 
     @unifier.undo(mark)
-    if not improves(relaxed.effort, best) { return }
   }
 }
 
-fn Solver.likely_choices(
+// Lists the choices for a port, most promising first. The relaxed plan could only use each pair's
+// cheapest route, so a dearer one adds at least the difference to its effort.
+fn Solver.branches(
   edit self,
   operation: Instance,
   port: Size,
   fixed: [Choice?],
-) -> List<Choice> {
-  var choices = List<Choice>()
+  relaxed: Effort,
+) -> List<Branch> {
+  term = operation.term(port)
+  var branches = List<Branch>()
   for query_port in @open_query_ports(port, fixed) {
-    for route in @query_ports[query_port].likely_routes(edit @unifier, operation.term(port)) {
-      choices.push(Choice { query_port, route })
+    cheapest = @query_ports[query_port].cheapest_route(edit @unifier, term) else continue
+    others = relaxed.minus(@effort(port, Choice { query_port, route: cheapest }))
+    for route in @query_ports[query_port].likely_routes(edit @unifier, term) {
+      choice = Choice { query_port, route }
+      if route >= cheapest {
+        branches.push(Branch { choice, bound: others.plus(@effort(port, choice)) })
+      }
     }
   }
 
-  @unifier.spend(choices.size)
-  choices
+  @unifier.spend(branches.size)
+  branches.sort_by(branch => branch.bound)
+  branches
 }
 
-// Only whether any port moves counts here. The ranking asks no more, and proving that a plan has
-// the fewest moves can take factorial time.
-fn improves(effort: Effort, best: Plan?) -> Bool {
-  plan = best else return true
-  coarse(effort) < coarse(plan.effort)
+fn Solver.is_worthwhile(self, effort: Effort, best: Plan?) -> Bool {
+  if best is some(plan) {
+    coarse(effort) < coarse(plan.effort)
+  } else {
+    @limits.allows_cost(effort.cost)
+  }
 }
 
+// Only whether any port moves counts in choosing between plans. The ranking asks no more, and
+// showing that a plan has the fewest moves can take factorial time.
 fn coarse(effort: Effort) -> Effort { Effort { ..effort, moves: min(effort.moves, 1) } }
 
 // Returns the cheapest plan in which each choice fits the bindings so far, though they may not fit
@@ -129,6 +151,8 @@ fn Solver.relaxed_plan(edit self, operation: Instance, fixed: [Choice?]) -> Plan
         @query_ports[query_port].cheapest_route(edit @unifier, operation.term(port)) else continue
       options[port * size + query_port] = Choice { query_port, route }
     }
+
+    if options[port * size..(port + 1) * size].all(option => option is none) { return none }
   }
 
   efforts = List.filled_by(size * size, at => options[at].map(choice => @effort(at / size, choice)))
@@ -160,14 +184,20 @@ fn Solver.open_query_ports(self, port: Size, fixed: [Choice?]) -> List<Size> {
   open
 }
 
+fn Solver.route(self, choice: Choice) -> read Route {
+  @query_ports[choice.query_port].routes[choice.route]
+}
+
+fn Solver.end(self, choice: Choice) -> Ref { @query_ports[choice.query_port].ends[choice.route] }
+
 fn Solver.effort(self, port: Size, choice: Choice) -> Effort {
-  route = @query_ports[choice.query_port].routes[choice.route]
+  route = @route(choice)
   Effort { cost: route.cost, conversions: route.chain.size, moves: Int(port != choice.query_port) }
 }
 
 // Makes the bindings that a choice needs. If it returns false, the caller has to undo them.
 fn Solver.connect(edit self, operation: Instance, port: Size, choice: Choice) -> Bool {
-  @unifier.unify(operation.term(port), @query_ports[choice.query_port].ends[choice.route])
+  @unifier.unify(operation.term(port), @end(choice))
 }
 
 // Returns the first port whose choice doesn't fit the choices before it, and leaves nothing bound.

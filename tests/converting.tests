@@ -70,3 +70,13 @@ test "conversions that grow a type without end make the search give up" {
     max_steps: 50_000,
   }) fails Unfinished { undecided: [0], found: [], .. }
 }
+
+test "a wide generic operation is decided among many conversions" {
+  types = List.filled_by(20, i => "T{i}")
+  texts = types.flat_map(source => types.map(target => "{source} -> {target}"))
+  catalog = catalog_of(
+    ["merge: ('a, 'b, 'a, 'b, 'a, 'b, 'a, 'b) -> 'a"],
+    texts.map(text => (text[..], u32(1))),
+  )
+  expect only_match(catalog, "({types[..8].join(", ")}) -> T0").cost() == 6
+}
