@@ -14,6 +14,8 @@ pub type QueryPort {
   pub readonly routes: List<Route>,
   pub readonly ends: List<Ref>,
   index: HeadIndex,
+  by_fingerprint: Map<u64, List<Size>>,  // The routes whose ends have no unknowns.
+  open_ended: List<Size>,                // The others.
 }
 
 // The position of the route that has no conversions.
@@ -29,15 +31,29 @@ pub fn QueryPort.new(
 ) -> QueryPort {
   unifier.allow(limits.max_steps)
   found = conversions.routes(edit unifier, side, term, limits)
-  var ends = List<Ref>(), index = HeadIndex.new()
-  for route in found {
-    end = shared_ends.get(route.end) else { unifier.load(route.end).term(0) }
-    if route.has_known_end() { shared_ends[route.end] = end }
-    ends.push(end)
-    index.push(route.end.terms[0].head())
+  var port = QueryPort {
+    side,
+    routes: [],
+    ends: [],
+    index: HeadIndex.new(),
+    by_fingerprint: Map(),
+    open_ended: [],
   }
 
-  QueryPort { side, routes: found, ends, index }
+  for position, route in found {
+    end = shared_ends.get(route.end) else { unifier.load(route.end).term(0) }
+    port.ends.push(end)
+    port.index.push(route.end.terms[0].head())
+    if unifier.fingerprint(end) is some(fingerprint) {
+      shared_ends[route.end] = end
+      port.by_fingerprint.get_or_insert(fingerprint, []).push(position)
+    } else {
+      port.open_ended.push(position)
+    }
+  }
+
+  port.routes = found
+  port
 }
 
 // The routes that might end at a term, cheapest first.
@@ -47,10 +63,24 @@ pub fn QueryPort.likely_routes(self, edit unifier: Unifier, term: Ref) -> [Size]
   @index.candidates(unifier.head(term))
 }
 
-// The cheapest route that can end at a term, with the bindings made so far. It adds none.
-pub fn QueryPort.cheapest_route(self, edit unifier: Unifier, term: Ref) -> Size? {
+// The cheapest route that can end at a term, with the bindings made so far. It adds none. The
+// fingerprint is the term's, and saves trying List<Int> against every other List.
+pub fn QueryPort.cheapest_route(
+  self,
+  edit unifier: Unifier,
+  term: Ref,
+  fingerprint: u64?,
+) -> Size? {
+  key = fingerprint else return @first_fit(edit unifier, term, @likely_routes(edit unifier, term))
+  open = @first_fit(edit unifier, term, @open_ended)
+  routes = @by_fingerprint.get(key) else return open
+  known = @first_fit(edit unifier, term, routes) else return open
+  min(known, open else known)
+}
+
+fn QueryPort.first_fit(self, edit unifier: Unifier, term: Ref, routes: [Size]) -> Size? {
   mark = unifier.mark()
-  for route in @likely_routes(edit unifier, term) {
+  for route in routes {
     fits = unifier.unify(term, @ends[route])
     unifier.undo(mark)
     if fits { return route }

@@ -105,9 +105,11 @@ fn Solver.branches(
   relaxed: Effort,
 ) -> List<Branch> {
   term = operation.term(port)
+  fingerprint = @unifier.fingerprint(term)
   var branches = List<Branch>()
   for query_port in @open_query_ports(port, fixed) {
-    cheapest = @query_ports[query_port].cheapest_route(edit @unifier, term) else continue
+    cheapest =
+      @query_ports[query_port].cheapest_route(edit @unifier, term, fingerprint) else continue
     others = relaxed.minus(@effort(port, Choice { query_port, route: cheapest }))
     for route in @query_ports[query_port].likely_routes(edit @unifier, term) {
       choice = Choice { query_port, route }
@@ -146,9 +148,11 @@ fn Solver.relaxed_plan(edit self, operation: Instance, fixed: [Choice?]) -> Plan
       continue
     }
 
+    term = operation.term(port)
+    fingerprint = @unifier.fingerprint(term)
     for query_port in @open_query_ports(port, fixed) {
       route =
-        @query_ports[query_port].cheapest_route(edit @unifier, operation.term(port)) else continue
+        @query_ports[query_port].cheapest_route(edit @unifier, term, fingerprint) else continue
       options[port * size + query_port] = Choice { query_port, route }
     }
 

@@ -89,6 +89,20 @@ pub fn Unifier.head(edit self, ref: Ref) -> Symbol? {
   if @cells[at] is :node(symbol, _, _) { symbol } else { none }
 }
 
+// A hash of a term with its bindings filled in, or none while any part of it is unbound.
+pub fn Unifier.fingerprint(edit self, ref: Ref) -> u64? {
+  max_depth max_bound_depth
+
+  at = @resolve(ref)
+  :node(symbol, first, count) = @cells[at] else return none
+  var hash = u64(symbol)
+  for i in 0..count {
+    hash = ((hash +% 1) *% 0x9e37_79b9_7f4a_7c15).rotate_left(23) ^ (try @fingerprint(first + i))
+  }
+
+  hash
+}
+
 // Makes two terms equal, binding no more than it must. If it returns false they can't be equal,
 // and the caller has to undo what was bound on the way.
 pub fn Unifier.unify(edit self, left: Ref, right: Ref) -> Bool {

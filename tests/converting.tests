@@ -80,3 +80,13 @@ test "a wide generic operation is decided among many conversions" {
   )
   expect only_match(catalog, "({types[..8].join(", ")}) -> T0").cost() == 6
 }
+
+test "a known type finds its route without trying the others" {
+  types = List.filled_by(400, i => "List<T{i}>")
+  texts = types.map(target => "A -> {target}") + types.map(target => "B -> {target}")
+  catalog = catalog_of(
+    ["f: ('a, 'a) -> 'a"],
+    texts.map(text => (text[..], u32(1))) + [("List<T399> -> C", u32(1))],
+  )
+  expect only_match(catalog, "(A, B) -> C", Limits { max_steps: 50_000 }).cost() == 3
+}
