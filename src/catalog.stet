@@ -1,7 +1,7 @@
 // The registered operations, and the search over them.
 import ./adaptation { Conversion, Cost }
 import ./limits { Limits }
-import ./ranking { Match, OperationId }
+import ./ranking { Match, OperationId, Shortlist }
 import ./routes { Conversions }
 import ./solver { Solver }
 import ./terms { Symbols, Template }
@@ -63,7 +63,7 @@ pub fn Catalog.search(self, wanted: Signature, limits: Limits = Limits {}) -> Li
     fail Unfinished { max_steps: limits.max_steps, undecided: ids, found: [] }
   }
 
-  var matches = List<Match>(), undecided = List<OperationId>()
+  var shortlist = Shortlist.new(limits.max_results), undecided = List<OperationId>()
   for id in ids {
     operation = @operations[id]
     fit = solver.adapt(operation.template) catch _ {
@@ -72,11 +72,18 @@ pub fn Catalog.search(self, wanted: Signature, limits: Limits = Limits {}) -> Li
     }
 
     if fit is some(adaptation) {
-      matches.push(Match { id, name: operation.name, signature: operation.signature, adaptation })
+      shortlist.offer(Match {
+        id,
+        name: operation.name,
+        signature: operation.signature,
+        adaptation,
+      })
+
+      if shortlist.max_cost is some(cost) { solver.lower_max_cost(cost) }
     }
   }
 
-  found = checked(ranking.best(matches, limits.max_results), wanted)
+  found = checked(shortlist.best_first(), wanted)
   if not undecided.is_empty() {
     fail Unfinished { max_steps: limits.max_steps, undecided, found }
   }

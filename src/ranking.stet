@@ -80,9 +80,32 @@ fn name_count(types: [Type]) -> Int {
 }
 
 // Returns the best few matches, best first.
-pub fn best(take matches: List<Match>, count: Size) -> List<Match> {
+fn best(take matches: List<Match>, count: Size) -> List<Match> {
   var ranked = matches
   ranked.sort_by(found => found.rank())
   ranked.truncate(count)
   ranked
 }
+
+// Collects the best few of the matches that it's offered.
+pub type Shortlist {
+  capacity: Size,
+  matches: List<Match> = [],
+
+  // Once the list has been full, a match that costs more than this can't get in.
+  pub readonly max_cost: Int? = none,
+}
+
+pub fn Shortlist.new(capacity: Size) -> Shortlist { Shortlist { capacity } }
+
+pub fn Shortlist.offer(edit self, take found: Match) {
+  @matches.push(found)
+
+  // Trimming in batches shares the cost of a sort among many matches.
+  if @matches.size >= 2 * @capacity {
+    @matches = best(replace(edit @matches, []), @capacity)
+    @max_cost = @matches.last()?.cost() else 0
+  }
+}
+
+pub fn Shortlist.best_first(take self) -> List<Match> { best(@matches, @capacity) }

@@ -47,6 +47,11 @@ pub fn Solver.new(take query: Query, conversions: Conversions, limits: Limits) -
   Solver { query, conversions, limits, query_ports, unifier, prepared }
 }
 
+// Stops looking for adaptations that cost more than this.
+pub fn Solver.lower_max_cost(edit self, cost: Size) {
+  @limits.max_cost = min(cost, @limits.max_cost else cost)
+}
+
 // The operation has to have as many inputs and outputs as the query.
 pub fn Solver.adapt(edit self, template: Template) -> Adaptation? {
   @unifier.undo(@prepared)

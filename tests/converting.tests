@@ -90,3 +90,12 @@ test "a known type finds its route without trying the others" {
   )
   expect only_match(catalog, "(A, B) -> C", Limits { max_steps: 50_000 }).cost() == 3
 }
+
+test "a cheap match gets in after many dear ones, and a tie goes to the less general" {
+  dear = List.filled(50, "dear: Y -> C"[..])
+  catalog = catalog_of(dear + ["generic: X -> 'a", "generic: X -> 'a", "plain: X -> C"], [
+    ("A -> X", 1),
+    ("A -> Y", 2),
+  ])
+  expect names(catalog, "A -> C", Limits { max_results: 1 }) == ["plain"]
+}
