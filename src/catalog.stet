@@ -4,6 +4,7 @@ import ./limits { Limits }
 import ./ranking { Match, OperationId, Shortlist }
 import ./routes { Conversions }
 import ./solver { Solver }
+import ./summary { Shape, Shelf, shape_of }
 import ./terms { Symbols, Template }
 import ./types { Signature, Type }
 
@@ -20,13 +21,10 @@ Unfinished is Shown {
 
 type Operation { name: Text, signature: Signature, template: Template }
 
-// How many inputs and outputs a signature has. No adaptation changes that.
-type Shape = (Size, Size)
-
 pub type Catalog {
   symbols: Symbols = Symbols.new(),
   operations: List<Operation> = [],
-  by_shape: Map<Shape, List<OperationId>> = Map(),
+  shelves: Map<Shape, Shelf> = Map(),
   conversions: Conversions = Conversions.new(),
 }
 
@@ -37,7 +35,8 @@ pub fn Catalog.add(edit self, name: Str, take signature: Signature) -> ignorable
     fails TooDeep {
   template = @symbols.template(signature.inputs + signature.outputs)
   id = @operations.size
-  @by_shape.get_or_insert(shape_of(signature), []).push(id)
+  shape = shape_of(signature)
+  @shelves.get_or_insert(shape, Shelf.new(shape)).add(id, template.pattern)
   @operations.push(Operation { name, signature, template })
   id
 }
@@ -58,13 +57,14 @@ pub fn Catalog.add_conversion(
 pub fn Catalog.search(self, wanted: Signature, limits: Limits = Limits {}) -> List<Match>
     fails Unfinished | TooDeep {
   query = @symbols.query(wanted)
-  ids = @by_shape.get(shape_of(wanted)) else return []
+  shelf = @shelves.get(shape_of(wanted)) else return []
   var solver = Solver.new(query, @conversions, limits) catch _ {
-    fail Unfinished { max_steps: limits.max_steps, undecided: ids, found: [] }
+    fail Unfinished { max_steps: limits.max_steps, undecided: shelf.ids, found: [] }
   }
 
   var shortlist = Shortlist.new(limits.max_results), undecided = List<OperationId>()
-  for id in ids {
+  for position, id in shelf.ids {
+    if not solver.might_fit(shelf.heads_at(position)) { continue }
     operation = @operations[id]
     fit = solver.adapt(operation.template) catch _ {
       undecided.push(id)
@@ -99,5 +99,3 @@ fn checked(take matches: List<Match>, query: Signature) -> List<Match> {
 
   matches
 }
-
-fn shape_of(signature: Signature) -> Shape { (signature.inputs.size, signature.outputs.size) }

@@ -10,7 +10,8 @@ import ./assignment { Effort }
 import ./limits { Limits }
 import ./query_port { QueryPort, empty_route }
 import ./routes { Conversions, Route }
-import ./terms { Pattern, Query, Template }
+import ./summary { Filter }
+import ./terms { Pattern, Query, Symbol, Template }
 import ./types { Bindings }
 import ./unifier { Instance, Mark, Ref, Unifier }
 
@@ -20,6 +21,7 @@ pub type Solver {
   conversions: read Conversions,
   limits: Limits,
   query_ports: List<QueryPort>,
+  filter: Filter,
   unifier: Unifier,
   prepared: Mark,  // The unifier's state with only the query in it.
 }
@@ -43,13 +45,19 @@ pub fn Solver.new(take query: Query, conversions: Conversions, limits: Limits) -
     query_ports.push(QueryPort.new(edit unifier, edit shared_ends, conversions, side, term, limits))
   }
 
+  filter = Filter.new(query_ports, query.input_count)
   prepared = unifier.mark()
-  Solver { query, conversions, limits, query_ports, unifier, prepared }
+  Solver { query, conversions, limits, query_ports, filter, unifier, prepared }
 }
 
 // Stops looking for adaptations that cost more than this.
 pub fn Solver.lower_max_cost(edit self, cost: Size) {
   @limits.max_cost = min(cost, @limits.max_cost else cost)
+}
+
+// If this is false, `adapt` would find nothing for an operation whose ports have these heads.
+pub fn Solver.might_fit(self, heads: [Symbol?]) -> Bool {
+  @filter.least_cost(heads) is some(cost) and @limits.allows_cost(cost)
 }
 
 // The operation has to have as many inputs and outputs as the query.

@@ -99,3 +99,12 @@ test "a cheap match gets in after many dear ones, and a tie goes to the less gen
   ])
   expect names(catalog, "A -> C", Limits { max_results: 1 }) == ["plain"]
 }
+
+test "an operation that its summary rules out takes no steps" {
+  columns = List.filled(500, "Int"[..]).join(", ")
+  catalog = catalog_of(
+    ["unreachable: Row<{columns}> -> Int", "dear: Table<{columns}> -> Int"],
+    [("Text -> Table<Int>", 2)],
+  )
+  expect names(catalog, "Text -> Int", Limits { max_steps: 100, max_cost: 1 }) == []
+}
