@@ -12,7 +12,7 @@ pub data Limits {
 
   // The work to spend on each operation, and on the conversions of each of the query's types. A
   // step is about one look at one name in a type.
-  max_steps: Size = 1_000_000,
+  max_steps: Size = 10_000_000,
 }
 
 pub fn Limits.allows_cost(self, cost: Int) -> Bool {

@@ -1,0 +1,58 @@
+// Runs searches that are very wide or have no end, at the default number of steps.
+import sigsearch { Catalog, Limits, Unfinished, parse_signature, parse_type }
+
+// Prints how long the search took, and panics unless it finds those names or gives up as expected.
+fn run(title: Str, catalog: Catalog, query: Str, expected: Str, limits: Limits = Limits {}) {
+  start = Clock.monotonic()
+  outcome = search_outcome(catalog, query, limits)
+  Console.print("{title}: {outcome}, in {Clock.monotonic() - start}")
+  if outcome != expected { panic("expected {expected}") }
+}
+
+fn search_outcome(catalog: Catalog, query: Str, limits: Limits) -> Text {
+  matches = catalog.search(parse_signature(query), limits) catch Unfinished(e) {
+    return "found {e.found.map(found => found.id)}, gave up on {e.undecided}"
+  }
+
+  "found {matches.map(found => found.id)}"
+}
+
+fn wide_operation() {
+  var catalog = Catalog.new()
+  types = List.filled_by(1000, i => "T{i % 100}")
+  catalog.add("wide", parse_signature("({types.join(", ")}) -> A"))
+  run("1,000 inputs reversed", catalog, "({types.reversed().join(", ")}) -> A", "found [0]")
+}
+
+// A ring of 13 variables can't be laid over edges that all go between two halves, and the search
+// can only learn that by trying every path.
+fn odd_ring() {
+  var catalog = Catalog.new()
+  ring = List.filled_by(13, i => "Edge<'v{i}, 'v{(i + 1) % 13}>")
+  spare = List.filled_by(37, i => "'spare{i}")
+  edges = List.filled_by(25, i => "Edge<L{i / 5}, R{i % 5}>, Edge<R{i % 5}, L{i / 5}>")
+  query = "({edges.join(", ")}) -> ()"
+  catalog.add("ring", parse_signature("({(ring + spare).join(", ")}) -> ()"))
+  catalog.add("exact", parse_signature(query))
+  run("an odd ring", catalog, query, "found [1], gave up on [0]")
+}
+
+fn endless_conversions(targets: [Str]) {
+  var catalog = Catalog.new()
+  catalog.add("f", parse_signature("A -> B"))
+  for target in targets {
+    catalog.add_conversion("wrap", parse_type("'a"), parse_type(target), cost: 0)
+  }
+
+  run("wrapping in {targets}", catalog, "A -> B", "found [], gave up on [0]", Limits {
+    max_chain: 1 << 50,
+  })
+}
+
+fn main() {
+  wide_operation()
+  odd_ring()
+  endless_conversions(["List<'a>"])
+  endless_conversions(["Pair<'a, 'a>"])
+  endless_conversions(["List<'a>", "Option<'a>", "Set<'a>"])
+}
