@@ -56,6 +56,9 @@ pub fn Catalog.add_conversion(
 // Returns the operations that can be adapted to have the wanted signature, best first.
 pub fn Catalog.search(self, wanted: Signature, limits: Limits = Limits {}) -> List<Match>
     fails Unfinished | TooDeep {
+  claim if succeeds { is_answer(result, wanted, limits) }
+  claim if fails Unfinished(partial) { is_answer(partial.found, wanted, limits) }
+
   query = @symbols.query(wanted)
   shelf = @shelves.get(shape_of(wanted)) else return []
   var solver = Solver.new(query, @conversions, limits) catch _ {
@@ -93,9 +96,18 @@ pub fn Catalog.search(self, wanted: Signature, limits: Limits = Limits {}) -> Li
 
 // The solver only proposes. A match that doesn't give the query is a bug in it, and never leaves.
 fn checked(take matches: List<Match>, query: Signature) -> List<Match> {
+  claim identical(result, old matches)
+  claim every found in result { found.adaptation.apply(found.signature) == query }
+
   for found in matches {
     if found.adaptation.apply(found.signature) != query { panic("a match must give the query") }
   }
 
   matches
+}
+
+spec fn is_answer(matches: [Match], wanted: Signature, limits: Limits) -> Bool {
+  matches.size <= limits.max_results
+    and ranking.is_ranked(matches)
+    and every found in matches { found.adaptation.apply(found.signature) == wanted }
 }

@@ -16,6 +16,9 @@ pub type Kind =
   | converted
 
 pub fn Match.kind(self) -> Kind {
+  claim (result is :exact | :specialized) == not is_adapted(self)
+  claim result == :converted or @cost() == 0
+
   if @conversion_count() > 0 { return :converted }
   if @is_reordered() { return :reordered }
   if @only_renames() { :exact } else { :specialized }
@@ -25,6 +28,9 @@ pub fn Match.kind(self) -> Kind {
 pub fn Match.cost(self) -> Int { cost_of(@adaptation.inputs) + cost_of(@adaptation.outputs) }
 
 fn cost_of(wires: [Wire]) -> Int {
+  claim result >= 0
+  claim if every wire in wires { wire.steps.size == 0 } { result == 0 }
+
   wires.sum(wire => wire.steps.sum(step => Int(step.conversion.cost)))
 }
 
@@ -37,6 +43,8 @@ fn Match.is_reordered(self) -> Bool {
 }
 
 fn is_moved(wires: [Wire]) -> Bool {
+  claim result == any position, wire in wires { wire.port != position }
+
   for position, wire in wires {
     if wire.port != position { return true }
   }
@@ -62,6 +70,9 @@ type Rank {
 Rank is Ordered
 
 fn Match.rank(self) -> Rank {
+  claim result.kind == Int(@kind()) and result.cost == @cost()
+  claim result.cost >= 0 and (result.cost == 0 or @kind() == :converted)
+
   // An operation that names more types, or else has fewer variables, is likelier to be the one
   // meant.
   names = name_count(@signature.inputs) + name_count(@signature.outputs)
@@ -81,6 +92,8 @@ fn name_count(types: [Type]) -> Int {
 
 // Returns the best few matches, best first.
 fn best(take matches: List<Match>, count: Size) -> List<Match> {
+  claim is_ranked(result) and result.size == min(count, (old matches).size)
+
   var ranked = matches
   ranked.sort_by(found => found.rank())
   ranked.truncate(count)
@@ -89,7 +102,7 @@ fn best(take matches: List<Match>, count: Size) -> List<Match> {
 
 // Collects the best few of the matches that it's offered.
 pub type Shortlist {
-  capacity: Size,
+  pub readonly capacity: Size,
   matches: List<Match> = [],
 
   // Once the list has been full, a match that costs more than this can't get in.
@@ -108,4 +121,28 @@ pub fn Shortlist.offer(edit self, take found: Match) {
   }
 }
 
-pub fn Shortlist.best_first(take self) -> List<Match> { best(@matches, @capacity) }
+pub fn Shortlist.best_first(take self) -> List<Match> {
+  claim is_ranked(result) and result.size <= old @capacity
+
+  best(@matches, @capacity)
+}
+
+// Whether any value goes to another position, or through a conversion.
+pub spec fn is_adapted(found: Match) -> Bool {
+  not (is_straight(found.adaptation.inputs) and is_straight(found.adaptation.outputs))
+}
+
+spec fn is_straight(wires: [Wire]) -> Bool {
+  every position, wire in wires { wire.port == position and wire.steps.size == 0 }
+}
+
+// No match comes after one that's of a worse kind, costs more, or is adapted when it isn't.
+pub spec fn is_ranked(matches: [Match]) -> Bool {
+  every j in 0..matches.size {
+    every i in 0..j {
+      Int(matches[i].kind()) <= Int(matches[j].kind())
+        and matches[i].cost() <= matches[j].cost()
+        and (is_adapted(matches[j]) or not is_adapted(matches[i]))
+    }
+  }
+}
