@@ -28,6 +28,11 @@ pub fn Step.target(self) -> Type? { @conversion.target.substitute(@bindings) }
 // Returns the signature that an operation has once it's adapted. Returns none if a variable has no
 // binding, a port has no wire or several, or a wire joins two types that differ.
 pub fn Adaptation.apply(self, operation: Signature) -> Signature? {
+  claim if result is some(adapted) {
+    connects(:input, operation.inputs, @bindings, @inputs, adapted.inputs)
+      and connects(:output, operation.outputs, @bindings, @outputs, adapted.outputs)
+  }
+
   Signature {
     inputs: try outer_types(:input, operation.inputs, @bindings, @inputs),
     outputs: try outer_types(:output, operation.outputs, @bindings, @outputs),
@@ -36,10 +41,17 @@ pub fn Adaptation.apply(self, operation: Signature) -> Signature? {
 
 // Returns the type at the far end of each wire, seen from the operation.
 fn outer_types(side: Side, ports: [Type], bindings: Bindings, wires: [Wire]) -> List<Type>? {
+  claim if result is some(outer) { connects(side, ports, bindings, wires, outer) }
+
   if not wires_each_port_once(wires, ports.size) { return none }
 
   var types = List<Type>()
-  for wire in wires {
+  for at, wire in wires {
+    invariant types.size == at
+    invariant every i in 0..at {
+      joins(side, ports[wires[i].port], bindings, wires[i].steps, types[i])
+    }
+
     inner = try ports[wire.port].substitute(bindings)
     types.push(try match side {
       :input => type_before(wire.steps, inner)
@@ -51,8 +63,15 @@ fn outer_types(side: Side, ports: [Type], bindings: Bindings, wires: [Wire]) -> 
 }
 
 fn wires_each_port_once(wires: [Wire], port_count: Size) -> Bool {
+  claim if result { is_one_to_one(wires, port_count) }
+
   var is_wired = List.filled(port_count, false)
-  for wire in wires {
+  for at, wire in wires {
+    invariant every i in 0..at { wires[i].port < port_count and is_wired[wires[i].port] }
+    invariant every j in 0..at {
+      every i in 0..j { wires[i].port != wires[j].port }
+    }
+
     if wire.port >= port_count or is_wired[wire.port] { return false }
     is_wired[wire.port] = true
   }
@@ -61,8 +80,12 @@ fn wires_each_port_once(wires: [Wire], port_count: Size) -> Bool {
 }
 
 fn type_before(steps: [Step], take last: Type) -> Type? {
+  claim if result is some(first) { carries(steps, first, old last) }
+
   var current = last
-  for step in reverse steps {
+  for at, step in reverse steps {
+    invariant carries(steps[at..], current, old last)
+
     if (try step.target()) != current { return none }
     current = try step.source()
   }
@@ -71,11 +94,50 @@ fn type_before(steps: [Step], take last: Type) -> Type? {
 }
 
 fn type_after(steps: [Step], take first: Type) -> Type? {
+  claim if result is some(last) { carries(steps, old first, last) }
+
   var current = first
-  for step in steps {
+  for at, step in steps {
+    invariant carries(steps[..at], old first, current)
+
     if (try step.source()) != current { return none }
     current = try step.target()
   }
 
   current
+}
+
+// Whether the wires give each port of one side its own outer type, all under the same bindings.
+pub spec fn connects(
+  side: Side,
+  ports: [Type],
+  bindings: Bindings,
+  wires: [Wire],
+  outer: [Type],
+) -> Bool {
+  is_one_to_one(wires, ports.size) and outer.size == wires.size and every i in 0..wires.size {
+    joins(side, ports[wires[i].port], bindings, wires[i].steps, outer[i])
+  }
+}
+
+spec fn is_one_to_one(wires: [Wire], port_count: Int) -> Bool {
+  wires.size == port_count and every j in 0..wires.size {
+    wires[j].port < port_count and every i in 0..j { wires[i].port != wires[j].port }
+  }
+}
+
+// A value goes from the outer type to an input, or from an output to the outer type.
+spec fn joins(side: Side, port: Type, bindings: Bindings, steps: [Step], outer: Type) -> Bool {
+  port.substitute(bindings) is some(inner)
+    and if side == :input { carries(steps, outer, inner) } else { carries(steps, inner, outer) }
+}
+
+// Whether each step takes just what the one before it gives, from the first type to the last.
+spec fn carries(steps: [Step], first: Type, last: Type) -> Bool {
+  if steps.size == 0 { return first == last }
+  steps[0].source() == first
+    and steps[steps.size - 1].target() == last
+    and every i in 1..steps.size {
+      steps[i - 1].target() is some(between) and steps[i].source() == between
+    }
 }

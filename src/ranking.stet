@@ -1,6 +1,6 @@
 // What a search returns, and in what order.
 import ./adaptation { Adaptation, Wire }
-import ./types { Signature, Type }
+import ./types { Bindings, Signature, Type }
 
 // Operations are numbered from 0, in the order that they were added.
 pub type OperationId = Size
@@ -17,6 +17,8 @@ pub type Kind =
 
 pub fn Match.kind(self) -> Kind {
   claim (result is :exact | :specialized) == not is_adapted(self)
+  claim if result == :exact { is_renaming(@adaptation.bindings) }
+  claim if result == :specialized { not is_renaming(@adaptation.bindings) }
   claim result == :converted or @cost() == 0
 
   if @conversion_count() > 0 { return :converted }
@@ -53,8 +55,24 @@ fn is_moved(wires: [Wire]) -> Bool {
 }
 
 fn Match.only_renames(self) -> Bool {
-  types = @adaptation.bindings.values()
-  types.all(bound => bound is :variable(_)) and Set.of(types).size == types.size
+  claim result == is_renaming(@adaptation.bindings)
+
+  bindings = @adaptation.bindings
+  var renamed_from = Map<Type, Text>()
+  for name, bound in bindings {
+    invariant every done, value in bindings {
+      _rest.has(done) or (value is :variable(_) and renamed_from.get(value) == done)
+    }
+
+    invariant every value, done in renamed_from {
+      not _rest.has(done) and bindings.get(done) == value
+    }
+
+    if bound is not :variable(_) or renamed_from.has(bound) { return false }
+    renamed_from[bound] = name
+  }
+
+  true
 }
 
 // Matches are compared by these fields in turn, and the smaller one is better.
@@ -134,6 +152,14 @@ pub spec fn is_adapted(found: Match) -> Bool {
 
 spec fn is_straight(wires: [Wire]) -> Bool {
   every position, wire in wires { wire.port == position and wire.steps.size == 0 }
+}
+
+// Whether each variable is bound to a variable, and no two to the same one.
+spec fn is_renaming(bindings: Bindings) -> Bool {
+  every name, bound in bindings {
+    bound is :variable(_)
+      and every other, other_bound in bindings { other == name or other_bound != bound }
+  }
 }
 
 // No match comes after one that's of a worse kind, costs more, or is adapted when it isn't.

@@ -12,13 +12,32 @@ pub type Bindings = Map<Text, Type>
 // Replaces every variable at once, so the variables inside a binding are left as they are. Returns
 // none if a variable has no binding.
 pub fn Type.substitute(self, bindings: Bindings) -> Type? {
+  claim if result is some(tree) { is_instance(self, bindings, tree) }
+
   match self {
     :variable(name) => try bindings.get(name)
     :named(name, arguments) => {
       var replaced = List<Type>()
-      for argument in arguments { replaced.push(try argument.substitute(bindings)) }
+      for at, argument in arguments {
+        invariant replaced.size == at
+        invariant every i in 0..at { is_instance(arguments[i], bindings, replaced[i]) }
+
+        replaced.push(try argument.substitute(bindings))
+      }
+
       Type.named(name, replaced)
     }
+  }
+}
+
+// Whether a tree is the pattern, with each variable's one binding wherever that variable appears.
+pub spec fn is_instance(pattern: Type, bindings: Bindings, tree: Type) -> Bool {
+  match pattern {
+    :variable(name) => bindings.get(name) == tree
+    :named(name, arguments) => tree is :named(tree_name, tree_arguments)
+      and tree_name == name
+      and tree_arguments.size == arguments.size
+      and every i in 0..arguments.size { is_instance(arguments[i], bindings, tree_arguments[i]) }
   }
 }
 
