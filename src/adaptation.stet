@@ -66,12 +66,7 @@ fn wires_each_port_once(wires: [Wire], port_count: Size) -> Bool {
   claim if result { is_one_to_one(wires, port_count) }
 
   var is_wired = List.filled(port_count, false)
-  for at, wire in wires {
-    invariant every i in 0..at { wires[i].port < port_count and is_wired[wires[i].port] }
-    invariant every j in 0..at {
-      every i in 0..j { wires[i].port != wires[j].port }
-    }
-
+  for wire in wires {
     if wire.port >= port_count or is_wired[wire.port] { return false }
     is_wired[wire.port] = true
   }
@@ -83,9 +78,7 @@ fn type_before(steps: [Step], take last: Type) -> Type? {
   claim if result is some(first) { carries(steps, first, old last) }
 
   var current = last
-  for at, step in reverse steps {
-    invariant carries(steps[at..], current, old last)
-
+  for step in reverse steps {
     if (try step.target()) != current { return none }
     current = try step.source()
   }
@@ -97,9 +90,7 @@ fn type_after(steps: [Step], take first: Type) -> Type? {
   claim if result is some(last) { carries(steps, old first, last) }
 
   var current = first
-  for at, step in steps {
-    invariant carries(steps[..at], old first, current)
-
+  for step in steps {
     if (try step.source()) != current { return none }
     current = try step.target()
   }

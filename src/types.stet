@@ -18,12 +18,7 @@ pub fn Type.substitute(self, bindings: Bindings) -> Type? {
     :variable(name) => try bindings.get(name)
     :named(name, arguments) => {
       var replaced = List<Type>()
-      for at, argument in arguments {
-        invariant replaced.size == at
-        invariant every i in 0..at { is_instance(arguments[i], bindings, replaced[i]) }
-
-        replaced.push(try argument.substitute(bindings))
-      }
+      for argument in arguments { replaced.push(try argument.substitute(bindings)) }
 
       Type.named(name, replaced)
     }
