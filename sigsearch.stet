@@ -1,4 +1,7 @@
 // Finds operations by the types of their inputs and outputs.
+//
+// Register operations and conversions in a Catalog, and search it with the signature that you want.
+// Each Match says how to bind, reorder and convert its operation to get exactly that signature.
 
 pub module
 

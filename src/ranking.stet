@@ -1,5 +1,6 @@
 // What a search returns, and in what order.
 import ./adaptation { Adaptation, Wire }
+import ./explanation
 import ./types { Bindings, Signature, Type }
 
 // Operations are numbered from 0, in the order that they were added.
@@ -14,6 +15,16 @@ pub type Kind =
   | specialized  // It's more general than the query, and only needs its variables bound.
   | reordered
   | converted
+
+Match is Shown {
+  fn text(self) -> Text {
+    kind = @kind()
+    price = if kind == :converted { ", cost {@cost()}" } else { "" }
+    var text = "{@name}: {@signature}  [{kind.name}{price}]"
+    for line in explanation.lines(@adaptation) { text.add("\n  {line}") }
+    text
+  }
+}
 
 pub fn Match.kind(self) -> Kind {
   claim (result is :exact | :specialized) == not is_adapted(self)

@@ -108,3 +108,14 @@ test "an operation that its summary rules out takes no steps" {
   )
   expect names(catalog, "Text -> Int", Limits { max_steps: 100, max_cost: 1 }) == []
 }
+
+test "a match prints its bindings, and the wires that aren't straight" {
+  catalog = catalog_of(["f: ('a, B, C) -> ('a, D)"], [("X -> B", 1), ("D -> E", 2), ("E -> Y", 3)])
+  expect only_match(catalog, "(A, C, X) -> (A, Y)").text() == """
+    f: ('a, B, C) -> ('a, D)  [converted, cost 6]
+      'a = A
+      your input 1 -> its input 2
+      your input 2 -> X -> B -> its input 1
+      its output 1 -> D -> E -> E -> Y -> your output 1
+    """
+}
