@@ -13,3 +13,12 @@
 4. Exact matches rank ahead of adapted ones, and cheaper adaptations ahead of dearer ones.
 5. No operation that fits within my limits is missed, and each comes with its cheapest adaptation.
 6. A search stays within my limits, and never passes off a partial answer as a whole one.
+
+## Other rules
+- Each operation appears once in the results, with one adaptation, even if others are as good.
+- A reordered match keeps ports in place where it easily can, but may not have the fewest moves.
+- Operations may share a name or a signature, and each gets its own id. Nothing can be removed from a catalog.
+- A name with another number of arguments is another type, so `Tuple<A>` never matches `Tuple<A, B>`.
+- In text, a name is made of letters, digits, `_`, `.`, `:` and any character outside ASCII but a space. `_` alone is refused, since it isn't a wildcard.
+- If the conversions of one of the query's types run out of steps, every operation with the query's number of inputs and outputs is undecided.
+- An operation whose bindings grow over 1,000 levels deep is undecided too.
