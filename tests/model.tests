@@ -1,9 +1,14 @@
-// Compares the search with one that tries every binding, order and chain of conversions.
+// Compares the search with two slow ones.
 //
-// Types are endless, so the model binds variables only to small ones, and the search may beat it.
-// The test therefore asks that each match is sound, and that none is worse than the model's.
+// The model here tries every binding, order and chain of conversions, and so needs no unification.
+// Types are endless, so it binds variables only to small ones, and the search may beat it. Its test
+// therefore asks that each match is sound, and that none is worse than the model's.
+//
+// The search in reference.tests has no such limit, so the results have to be just the same.
 import random
 import sigsearch { Bindings, Kind, Limits, Match, Signature, Type, Wire, parse_type }
+import ./reference
+import ./rich_worlds { rich_world }
 import ./worlds { World, random_world, replaced, replaced_in, search }
 
 // A cost and a number of conversions.
@@ -151,6 +156,50 @@ test "every match is sound, none is missed or dearer than it need be, and the be
     world_with_two = World { ..world, limits: Limits { ..world.limits, max_results: 2 } }
     expect search(world_with_two) == matches.first_items(2)
   }
+}
+
+fn expect_same_as_reference(world: World) {
+  matches = search(world)
+  expect matches.map(found => (found.id, verified_price(world, found)))
+    == reference.ranked_prices(world)
+  for found in matches {
+    (_, conversions, is_reordered) = verified_price(world, found)
+    expect found.kind()
+      == kind_of(conversions > 0, is_reordered, reference.is_exact(found.signature, world.query))
+    expect found.adaptation.bindings.keys() == reference.variables(reference.ports(found.signature))
+  }
+
+  for max_results in 0..matches.size {
+    expect search(World { ..world, limits: Limits { ..world.limits, max_results } })
+      == matches[..max_results]
+  }
+}
+
+table kind_of(is_converted: Bool, is_reordered: Bool, is_exact: Bool) -> Kind {
+  true | _    | _    => :converted
+  _    | true | _    => :reordered
+  _    | _    | true => :exact
+  _    | _    | _    => :specialized
+}
+
+test "the matches, their prices and their order are the reference's, at every max_results" (
+  seed: u64,
+) {
+  set_time_limit(120s)
+  var rng = random.new(seed)
+  for _ in 0..5 {
+    expect_same_as_reference(random_world(edit rng))
+    expect_same_as_reference(rich_world(edit rng))
+  }
+}
+
+test "the rich worlds have plenty of misses, of each kind of match, and of hard matches" {
+  var rng = random.new(1)
+  matches = List.filled_by(500, _ => search(rich_world(edit rng))).join([])
+  expect matches.size < 500 * 12 * 3 / 4
+  expect Kind.all.all(kind => matches.count(found => found.kind() == kind) >= 100)
+  expect matches.count(found => found.adaptation.bindings.size > 2) >= 100
+  expect matches.count(found => found.adaptation.inputs.any(wire => wire.steps.size > 1)) >= 30
 }
 
 test "the random worlds have plenty of each kind of match" {
