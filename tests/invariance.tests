@@ -1,12 +1,15 @@
 import random
-import sigsearch { Bindings, Conversion, Limits, Match, Step, Type, Unfinished, Wire }
-import ./worlds { World, random_world, replaced, replaced_in, search, variable_names }
+import sigsearch { Bindings, Catalog, Conversion, Limits, Match, Step, Type, Unfinished, Wire }
+import ./rich_worlds { rich_world, variable_names }
+import ./worlds { World, random_world, replaced, replaced_in, search }
 
 // Gives the variables new names, which may be each other's or a type's.
 fn random_renaming(edit rng: random.Rng) -> Bindings {
-  var names: List<Text> = ["a", "b", "A", "List", "_", ""]
+  var names: List<Text> = variable_names + ["A", "List", "_", ""]
   rng.shuffle(edit names)
-  Map.of_pairs(List.filled_by(2, i => (variable_names[i], Type.variable(names[i]))))
+  Map.of_pairs(
+    List.filled_by(variable_names.size, i => (variable_names[i], Type.variable(names[i])))
+  )
 }
 
 // A separate renaming for the query, for each operation, and for each conversion by its name.
@@ -68,8 +71,8 @@ test "renaming variables changes only their names in the results, even when step
   seed: u64,
 ) {
   var rng = random.new(seed)
-  for round in 0..20 {
-    var world = random_world(edit rng)
+  for round in 0..40 {
+    var world = if round < 20 { random_world(edit rng) } else { rich_world(edit rng) }
     if round % 2 == 0 { world.limits.max_steps = rng.below(300) }
     renamings = Renamings {
       query: random_renaming(edit rng),
@@ -88,10 +91,31 @@ test "renaming variables changes only their names in the results, even when step
 
 test "running out of steps changes no match, and loses none without saying so" (seed: u64) {
   var rng = random.new(seed)
-  for _ in 0..20 {
-    world = random_world(edit rng)
-    (matches, undecided) =
-      outcome(World { ..world, limits: Limits { ..world.limits, max_steps: rng.below(300) } })
-    expect matches == search(world).filter(found => not undecided.has(found.id))
+  for round in 0..40 {
+    world = if round < 20 { random_world(edit rng) } else { rich_world(edit rng) }
+    whole = search(world)
+    for max_results in [world.limits.max_results, rng.below(4)] {
+      limits = Limits { ..world.limits, max_results, max_steps: rng.below(300) }
+      (matches, undecided) = outcome(World { ..world, limits })
+      expect matches == whole.filter(found => not undecided.has(found.id)).first_items(max_results)
+    }
+  }
+}
+
+test "a catalog gives the same matches however its operations and conversions were interleaved" (
+  seed: u64,
+) {
+  var rng = random.new(seed), catalog = Catalog.new()
+  world = rich_world(edit rng)
+  var so_far = World { ..world, operations: [], conversions: [] }
+  for id, signature in world.operations {
+    if world.conversions.get(id) is some(conversion) {
+      catalog.add_conversion(conversion.name, conversion.source, conversion.target, conversion.cost)
+      so_far.conversions.push(conversion)
+    }
+
+    expect catalog.add("operation {id}", signature) == id
+    so_far.operations.push(signature)
+    expect catalog.search(world.query, world.limits) == search(so_far)
   }
 }

@@ -10,7 +10,7 @@ pub data World {
 }
 
 // Everything uses these two names for its variables, so any mix-up between scopes would show.
-pub const variable_names: List<Text> = ["a", "b"]
+const variable_names: List<Text> = ["a", "b"]
 
 pub fn random_world(edit rng: random.Rng) -> World {
   inputs = rng.below(4)
