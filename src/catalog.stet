@@ -27,12 +27,31 @@ pub type Catalog {
   shelves: Map<Shape, Shelf> = Map(),
   conversions: Conversions = Conversions.new(),
 }
+  // Each shelf has just the operations of its shape.
+  claim every shape, shelf in @shelves {
+    every id in shelf.ids {
+      id < @operations.size and shape_of(@operations[id].signature) == shape
+    }
+  }
+  claim every id, operation in @operations {
+    @shelves.get(shape_of(operation.signature)) is some(shelf) and shelf.ids.has(id)
+  }
 
 pub fn Catalog.new() -> Catalog { Catalog {} }
 
 // Registers an operation. Several may have one name, as overloads do.
 pub fn Catalog.add(edit self, name: Str, take signature: Signature) -> ignorable OperationId
     fails TooDeep {
+  claim if succeeds {
+    result == old @operations.size
+      and @operations.size == result + 1
+      and @operations[..result] == old @operations
+      and @operations[result].name == name
+      and @operations[result].signature == old signature
+  } else {
+    @operations == old @operations
+  }
+
   template = @symbols.template(signature.inputs + signature.outputs)
   id = @operations.size
   shape = shape_of(signature)
@@ -56,8 +75,8 @@ pub fn Catalog.add_conversion(
 // Returns the operations that can be adapted to have the wanted signature, best first.
 pub fn Catalog.search(self, wanted: Signature, limits: Limits = Limits {}) -> List<Match>
     fails Unfinished | TooDeep {
-  claim if succeeds { is_answer(result, wanted, limits) }
-  claim if fails Unfinished(partial) { is_answer(partial.found, wanted, limits) }
+  claim if succeeds { @is_answer(result, wanted, limits) }
+  claim if fails Unfinished(partial) { @is_answer(partial.found, wanted, limits) }
 
   query = @symbols.query(wanted)
   shelf = @shelves.get(shape_of(wanted)) else return []
@@ -67,6 +86,11 @@ pub fn Catalog.search(self, wanted: Signature, limits: Limits = Limits {}) -> Li
 
   var shortlist = Shortlist.new(limits.max_results), undecided = List<OperationId>()
   for position, id in shelf.ids {
+    invariant shortlist.matches.all_distinct(found => found.id)
+    invariant every found in shortlist.matches {
+      @is_registered(found) and (position == shelf.ids.size or found.id < shelf.ids[position])
+    }
+
     if not solver.might_fit(shelf.heads_at(position)) { continue }
     operation = @operations[id]
     fit = solver.adapt(operation.template) catch _ {
@@ -106,8 +130,17 @@ fn checked(take matches: List<Match>, query: Signature) -> List<Match> {
   matches
 }
 
-spec fn is_answer(matches: [Match], wanted: Signature, limits: Limits) -> Bool {
+spec fn Catalog.is_answer(self, matches: [Match], wanted: Signature, limits: Limits) -> Bool {
   matches.size <= limits.max_results
     and ranking.is_ranked(matches)
-    and every found in matches { found.adaptation.apply(found.signature) == wanted }
+    and matches.all_distinct(found => found.id)
+    and every found in matches {
+      @is_registered(found) and found.adaptation.apply(found.signature) == wanted
+    }
+}
+
+spec fn Catalog.is_registered(self, found: Match) -> Bool {
+  @operations.get(found.id) is some(operation)
+    and found.name == operation.name
+    and found.signature == operation.signature
 }

@@ -122,6 +122,8 @@ fn name_count(types: [Type]) -> Int {
 // Returns the best few matches, best first.
 fn best(take matches: List<Match>, count: Size) -> List<Match> {
   claim is_ranked(result) and result.size == min(count, (old matches).size)
+  claim every kept in result { is_among(kept, old matches) }
+  claim if (old matches).all_distinct(found => found.id) { result.all_distinct(found => found.id) }
 
   var ranked = matches
   ranked.sort_by(found => found.rank())
@@ -132,7 +134,7 @@ fn best(take matches: List<Match>, count: Size) -> List<Match> {
 // Collects the best few of the matches that it's offered.
 pub type Shortlist {
   pub readonly capacity: Size,
-  matches: List<Match> = [],
+  pub readonly matches: List<Match> = [],
 
   // Once the list has been full, a match that costs more than this can't get in.
   pub readonly max_cost: Int? = none,
@@ -154,6 +156,10 @@ pub fn Shortlist.best_first(take self) -> List<Match> {
   claim is_ranked(result) and result.size <= old @capacity
 
   best(@matches, @capacity)
+}
+
+pub spec fn is_among(found: Match, matches: [Match]) -> Bool {
+  any other in matches { identical(other, found) }
 }
 
 // Whether any value goes to another position, or through a conversion.

@@ -18,11 +18,15 @@ pub type Shelf {
   port_count: Size,
   heads: List<Symbol?> = [],
 }
+  claim every j in 0..@ids.size {
+    every i in 0..j { @ids[i] < @ids[j] }
+  }
 
 pub fn Shelf.new(shape: Shape) -> Shelf { Shelf { port_count: shape.0 + shape.1 } }
 
 pub fn Shelf.add(edit self, id: OperationId, pattern: Pattern) {
   require pattern.terms.size == @port_count
+  proved require every earlier in @ids { earlier < id }
 
   @ids.push(id)
   for term in pattern.terms { @heads.push(term.head()) }
