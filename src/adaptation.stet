@@ -98,6 +98,13 @@ fn type_after(steps: [Step], take first: Type) -> Type? {
   current
 }
 
+// The declared costs of all of its conversions, added up.
+pub spec fn Adaptation.total_cost(self) -> Int { wiring_cost(@inputs) + wiring_cost(@outputs) }
+
+pub spec fn wiring_cost(wires: [Wire]) -> Int {
+  wires.sum(wire => wire.steps.sum(step => Int(step.conversion.cost)))
+}
+
 // Whether the wires give each port of one side its own outer type, all under the same bindings.
 pub spec fn connects(
   side: Side,

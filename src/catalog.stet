@@ -1,6 +1,6 @@
 // The registered operations, and the search over them.
-import ./adaptation { Conversion, Cost }
-import ./limits { Limits }
+import ./adaptation { Adaptation, Conversion, Cost }
+import ./limits { Limits, is_within }
 import ./ranking { Match, OperationId, Shortlist }
 import ./routes { Conversions }
 import ./solver { Solver }
@@ -69,6 +69,10 @@ pub fn Catalog.add_conversion(
   take target: Type,
   cost: Cost,
 ) fails TooDeep {
+  spec before = (old @conversions).all()
+  spec added = Conversion { name, source: old source, target: old target, cost }
+  claim @conversions.all() == if succeeds { before + [added] } else { before }
+
   @conversions.add(edit @symbols, Conversion { name, source, target, cost })
 }
 
@@ -86,9 +90,17 @@ pub fn Catalog.search(self, wanted: Signature, limits: Limits = Limits {}) -> Li
 
   var shortlist = Shortlist.new(limits.max_results), undecided = List<OperationId>()
   for position, id in shelf.ids {
+    invariant identical(solver.conversions, @conversions)
+      and solver.limits.max_chain == limits.max_chain
+    invariant if limits.max_cost is some(limit) {
+      solver.limits.max_cost is some(lower) and lower <= limit
+    }
+
     invariant shortlist.matches.all_distinct(found => found.id)
     invariant every found in shortlist.matches {
-      @is_registered(found) and (position == shelf.ids.size or found.id < shelf.ids[position])
+      @is_registered(found)
+        and @is_permitted(found.adaptation, limits)
+        and (position == shelf.ids.size or found.id < shelf.ids[position])
     }
 
     if not solver.might_fit(shelf.heads_at(position)) { continue }
@@ -135,7 +147,16 @@ spec fn Catalog.is_answer(self, matches: [Match], wanted: Signature, limits: Lim
     and ranking.is_ranked(matches)
     and matches.all_distinct(found => found.id)
     and every found in matches {
-      @is_registered(found) and found.adaptation.apply(found.signature) == wanted
+      @is_registered(found)
+        and @is_permitted(found.adaptation, limits)
+        and found.adaptation.apply(found.signature) == wanted
+    }
+}
+
+spec fn Catalog.is_permitted(self, adapted: Adaptation, limits: Limits) -> Bool {
+  is_within(adapted.total_cost(), limits.max_cost)
+    and every wire in adapted.inputs + adapted.outputs {
+      @conversions.permits(wire, limits.max_chain)
     }
 }
 

@@ -16,6 +16,12 @@ pub data Limits {
 }
 
 pub fn Limits.allows_cost(self, cost: Int) -> Bool {
+  claim result == is_within(cost, @max_cost)
+
   limit = @max_cost else return true
   cost <= limit
+}
+
+pub spec fn is_within(cost: Int, max_cost: Size?) -> Bool {
+  if max_cost is some(limit) { cost <= limit } else { true }
 }

@@ -17,6 +17,7 @@ pub type QueryPort {
   by_fingerprint: Map<u64, List<Size>>,  // The routes whose ends have no unknowns.
   open_ended: List<Size>,                // The others.
 }
+  claim @routes.size == 0 or @routes[empty_route].cost == 0
 
 // The position of the route that has no conversions.
 pub const empty_route = 0
@@ -29,6 +30,12 @@ pub fn QueryPort.new(
   term: Term,
   limits: Limits,
 ) -> QueryPort {
+  claim if succeeds {
+    every route in result.routes {
+      conversions.is_priced(route) and route.chain.size <= limits.max_chain
+    }
+  }
+
   unifier.allow(limits.max_steps)
   found = conversions.routes(edit unifier, side, term, limits)
   var port = QueryPort {

@@ -1,5 +1,5 @@
 // What a search returns, and in what order.
-import ./adaptation { Adaptation, Wire }
+import ./adaptation { Adaptation, Wire, wiring_cost }
 import ./explanation
 import ./types { Bindings, Signature, Type }
 
@@ -38,10 +38,14 @@ pub fn Match.kind(self) -> Kind {
 }
 
 // The total cost of the match's conversions.
-pub fn Match.cost(self) -> Int { cost_of(@adaptation.inputs) + cost_of(@adaptation.outputs) }
+pub fn Match.cost(self) -> Int {
+  claim result == @adaptation.total_cost()
+
+  cost_of(@adaptation.inputs) + cost_of(@adaptation.outputs)
+}
 
 fn cost_of(wires: [Wire]) -> Int {
-  claim result >= 0
+  claim result == wiring_cost(wires) and result >= 0
   claim if every wire in wires { wire.steps.size == 0 } { result == 0 }
 
   wires.sum(wire => wire.steps.sum(step => Int(step.conversion.cost)))

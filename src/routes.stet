@@ -2,7 +2,7 @@
 //
 // A route starts at the query, so it follows conversions forward from an input and backward from an
 // output. It can end in unknowns: going back from Int by List<'a> to Int ends at any List.
-import ./adaptation { Conversion, Side }
+import ./adaptation { Conversion, Side, Wire }
 import ./head_index { HeadIndex }
 import ./limits { Limits }
 import ./terms { Pattern, Symbols, Template, Term }
@@ -25,6 +25,8 @@ pub fn Route.has_known_end(self) -> Bool { @end.unknown_count == 0 }
 pub fn Conversions.new() -> Conversions { Conversions {} }
 
 pub fn Conversions.add(edit self, edit symbols: Symbols, take conversion: Conversion) {
+  claim @all() == if succeeds { (old self).all() + [old conversion] } else { (old self).all() }
+
   template = symbols.template([conversion.source, conversion.target])
   @by_source.push(template.pattern.terms[0].head())
   @by_target.push(template.pattern.terms[1].head())
@@ -40,12 +42,23 @@ pub fn Conversions.routes(
   start: Term,
   limits: Limits,
 ) -> List<Route> {
+  claim if succeeds {
+    every route in result { @is_priced(route) and route.chain.size <= limits.max_chain }
+  }
+
+  claim if succeeds { result.size > 0 and result[0].cost == 0 }
+
   empty = Route { end: Pattern { terms: [start], unknown_count: 0 } }
+  spec origin = empty.end
   var best = Map.of_pairs([(empty.end, empty)]), frontier: List<Route> = [empty]
 
   // This goes by length and not by cost, as Dijkstra's method would, since a dear short route may
   // be extended where a cheap long one to the same end can't.
-  for _ in 0..limits.max_chain {
+  for length in 0..limits.max_chain {
+    invariant every _, known in best { @is_priced(known) and known.chain.size <= length }
+    invariant best.get(origin) is some(known) and known.cost == 0
+    invariant every known in frontier { @is_priced(known) and known.chain.size <= length }
+
     var improved = Map<Pattern, Route>()
     for route in frontier {
       for longer in @extensions(edit unifier, side, route, limits) {
@@ -72,6 +85,13 @@ fn Conversions.extensions(
   route: Route,
   limits: Limits,
 ) -> List<Route> {
+  proved require @is_priced(route)
+  claim if succeeds {
+    every found in result {
+      @is_priced(found) and found.chain.size == route.chain.size + 1
+    }
+  }
+
   before = unifier.mark()
   end = unifier.load(route.end).term(0)
   loaded = unifier.mark()
@@ -104,4 +124,20 @@ pub fn Conversions.follow(
   (near, far) = if side == :input { (0, 1) } else { (1, 0) }
   if not unifier.unify(instance.term(near), end) { return none }
   (instance, instance.term(far))
+}
+
+// The conversions as they were declared.
+pub spec fn Conversions.all(self) -> [Conversion] { @declared.map(declared => declared.conversion) }
+
+// Whether a wire has only declared conversions, and no more of them than `max_chain`.
+pub spec fn Conversions.permits(self, wire: Wire, max_chain: Size) -> Bool {
+  wire.steps.size <= max_chain and every step in wire.steps { @all().has(step.conversion) }
+}
+
+pub spec fn Conversions.is_priced(self, route: Route) -> Bool {
+  route.cost == route.chain.sum(id => @cost_of(id))
+}
+
+pub spec fn Conversions.cost_of(self, id: Size) -> Int {
+  if id < @declared.size { Int(@declared[id].conversion.cost) } else { 0 }
 }

@@ -5,9 +5,9 @@
 // a lower bound, and the solver tries each type for the port that disagreed, and solves again.
 //
 // Ports are numbered across both sides here, with the inputs first.
-import ./adaptation { Adaptation, Side, Step, Wire }
+import ./adaptation { Adaptation, Side, Step, Wire, wiring_cost }
 import ./assignment { Effort }
-import ./limits { Limits }
+import ./limits { Limits, is_within }
 import ./query_port { QueryPort, empty_route }
 import ./routes { Conversions, Route }
 import ./summary { Filter }
@@ -18,13 +18,18 @@ import ./unifier { Instance, Mark, Ref, Unifier }
 // Holds what one search knows about its query.
 pub type Solver {
   query: Query,
-  conversions: read Conversions,
-  limits: Limits,
+  pub readonly conversions: read Conversions,
+  pub readonly limits: Limits,
   query_ports: List<QueryPort>,
   filter: Filter,
   unifier: Unifier,
   prepared: Mark,  // The unifier's state with only the query in it.
 }
+  claim every port in @query_ports {
+    every route in port.routes {
+      @conversions.is_priced(route) and route.chain.size <= @limits.max_chain
+    }
+  }
 
 // What one of the operation's ports is connected to, and by which of that port's routes.
 type Choice { query_port: Size, route: Size = empty_route }
@@ -39,6 +44,10 @@ type Branch { choice: Choice, bound: Effort }
 type Attached { id: Size, instance: Instance }
 
 pub fn Solver.new(take query: Query, conversions: Conversions, limits: Limits) -> Solver {
+  claim if succeeds {
+    identical(result.conversions, conversions) and result.limits == limits
+  }
+
   var unifier = Unifier.new(), shared_ends = Map<Pattern, Ref>(), query_ports = List<QueryPort>()
   for position, term in query.ports {
     side: Side = if position < query.input_count { :input } else { :output }
@@ -62,6 +71,12 @@ pub fn Solver.might_fit(self, heads: [Symbol?]) -> Bool {
 
 // The operation has to have as many inputs and outputs as the query.
 pub fn Solver.adapt(edit self, template: Template) -> Adaptation? {
+  claim if succeeds and result is some(found) {
+    is_within(found.total_cost(), @limits.max_cost) and every wire in found.inputs + found.outputs {
+      @conversions.permits(wire, @limits.max_chain)
+    }
+  }
+
   @unifier.undo(@prepared)
   @unifier.allow(@limits.max_steps)
   operation = @unifier.load(template.pattern)
@@ -70,6 +85,10 @@ pub fn Solver.adapt(edit self, template: Template) -> Adaptation? {
 }
 
 fn Solver.best_choices(edit self, operation: Instance) -> List<Choice>? {
+  claim if succeeds and result is some(choices) {
+    is_within(total_cost(@query_ports, choices), @limits.max_cost)
+  }
+
   direct = List.filled_by(@query_ports.size, query_port => Choice { query_port })
   if @first_conflict(operation, direct) is none { return direct }
 
@@ -81,6 +100,8 @@ fn Solver.best_choices(edit self, operation: Instance) -> List<Choice>? {
 // Improves on `best`, if a plan that keeps the fixed choices can. Their bindings are already made.
 fn Solver.explore(edit self, operation: Instance, edit fixed: [Choice?], edit best: Plan?) {
   max_depth 1000
+  proved require is_affordable(@query_ports, best, @limits.max_cost)
+  claim is_affordable(@query_ports, best, @limits.max_cost)
 
   relaxed = @relaxed_plan(operation, fixed) else return
   if not @is_worthwhile(relaxed.effort, best) { return }
@@ -152,6 +173,10 @@ fn coarse(effort: Effort) -> Effort { Effort { ..effort, moves: min(effort.moves
 // Returns the cheapest plan in which each choice fits the bindings so far, though they may not fit
 // each other.
 fn Solver.relaxed_plan(edit self, operation: Instance, fixed: [Choice?]) -> Plan? {
+  claim if succeeds and result is some(found) {
+    total_cost(@query_ports, found.choices) <= found.effort.cost
+  }
+
   size = fixed.size
   @unifier.spend(size * size)
   var options = List<Choice?>.filled(size * size, none)
@@ -176,6 +201,8 @@ fn Solver.relaxed_plan(edit self, operation: Instance, fixed: [Choice?]) -> Plan
   ports = try assignment.cheapest(size, efforts, steps => @unifier.spend(steps))
   var plan = Plan { choices: List.filled(size, Choice { query_port: 0 }), effort: Effort {} }
   for query_port, port in ports {
+    invariant total_cost(@query_ports, plan.choices) <= plan.effort.cost
+
     choice = options[port * size + query_port] else panic("no forbidden pair is assigned")
     plan.choices[port] = choice
     plan.effort = plan.effort.plus(@effort(port, choice))
@@ -233,15 +260,32 @@ fn Solver.adaptation(
   operation: Instance,
   choices: [Choice],
 ) -> Adaptation {
+  claim if succeeds { result.total_cost() <= total_cost(@query_ports, choices) }
+  claim if succeeds {
+    every wire in result.inputs + result.outputs { @conversions.permits(wire, @limits.max_chain) }
+  }
+
   // One port's conversions can bind what another's left open, so all are attached before any is
   // read.
   var chains = List<List<Attached>>()
-  for port, choice in choices { chains.push(@attach_route(operation.term(port), choice)) }
+  for port, choice in choices {
+    invariant chains.size == port
+    invariant every i in 0..port {
+      chains[i].size <= @limits.max_chain
+        and chains[i].sum(attached => @conversions.cost_of(attached.id))
+          == cost_of(@query_ports, choices[i])
+    }
+
+    chains.push(@attach_route(operation.term(port), choice))
+  }
 
   inputs = @query.input_count
   var wires = List.filled(choices.size, Wire { port: 0 })
   for port, choice in choices {
-    var steps = chains[port].map(attached => @step(attached))
+    invariant wiring_cost(wires) <= total_cost(@query_ports, choices[..port])
+    invariant every wire in wires { @conversions.permits(wire, @limits.max_chain) }
+
+    var steps = @steps(chains[port])
     if port >= inputs { steps.reverse() }
     wires[choice.query_port] = Wire {
       port: if port < inputs { port } else { port - inputs },
@@ -255,9 +299,19 @@ fn Solver.adaptation(
 
 // A route only remembers its end, so this follows it again to bind each conversion's variables.
 fn Solver.attach_route(edit self, term: Ref, choice: Choice) -> List<Attached> {
+  claim if succeeds {
+    result.size <= @limits.max_chain
+      and result.sum(attached => @conversions.cost_of(attached.id)) == cost_of(@query_ports, choice)
+  }
+
   query_port = @query_ports[choice.query_port]
   var end = query_port.ends[empty_route], chain = List<Attached>()
-  for id in query_port.routes[choice.route].chain {
+  ids = query_port.routes[choice.route].chain
+  for at, id in ids {
+    invariant chain.map(attached => attached.id) == ids[..at]
+    invariant chain.sum(attached => @conversions.cost_of(attached.id))
+      == ids[..at].sum(done => @conversions.cost_of(done))
+
     (instance, next) = @conversions.follow(edit @unifier, query_port.side, id, end)
       else panic("a route can be followed again")
     chain.push(Attached { id, instance })
@@ -268,7 +322,23 @@ fn Solver.attach_route(edit self, term: Ref, choice: Choice) -> List<Attached> {
   chain
 }
 
+fn Solver.steps(edit self, chain: [Attached]) -> List<Step> {
+  claim if succeeds {
+    result.size == chain.size
+      and (every step in result { @conversions.all().has(step.conversion) })
+      and result.sum(step => Int(step.conversion.cost))
+        == chain.sum(attached => @conversions.cost_of(attached.id))
+  }
+
+  chain.map(attached => @step(attached))
+}
+
 fn Solver.step(edit self, attached: Attached) -> Step {
+  claim if succeeds {
+    @conversions.all().has(result.conversion)
+      and result.conversion.cost == @conversions.cost_of(attached.id)
+  }
+
   declared = @conversions.declared[attached.id]
   Step {
     conversion: declared.conversion,
@@ -283,4 +353,20 @@ fn Solver.bindings(edit self, variables: [Text], instance: Instance) -> Bindings
   }
 
   bindings
+}
+
+// Whether the best plan so far, if there is one, is within the limit and owns up to all it costs.
+spec fn is_affordable(ports: [QueryPort], best: Plan?, max_cost: Size?) -> Bool {
+  plan = best else return true
+  total_cost(ports, plan.choices) <= plan.effort.cost and is_within(plan.effort.cost, max_cost)
+}
+
+spec fn total_cost(ports: [QueryPort], choices: [Choice]) -> Int {
+  choices.sum(choice => cost_of(ports, choice))
+}
+
+spec fn cost_of(ports: [QueryPort], choice: Choice) -> Int {
+  port = ports.get(choice.query_port) else return 0
+  route = port.routes.get(choice.route) else return 0
+  route.cost
 }
