@@ -9,8 +9,14 @@ pub type Price = (Int, Int, Bool)
 // A type that a chain of conversions joins to one of the query's ports.
 data End { query_port: Size, tree: Type, cost: Int = 0, length: Int = 0 }
 
-// The ends that one of an operation's ports could take, if it had no other ports.
+// The ends that one of an operation's ports could take, with the bindings made so far.
 data Options { port: Size, tree: Type, ends: List<End> }
+
+// The ports left to wire, their types, the query ports that are taken, and whether any was moved.
+type State = (List<Size>, List<Type>, Int, Bool)
+
+// The least price of a whole wiring so far, and of each state on the way to one.
+data Progress { best: Price? = none, reached: Map<State, Price> = Map() }
 
 // The id and the least price of each operation that fits, in the order that the README gives.
 pub fn ranked_prices(world: World) -> List<(Size, Price)> {
@@ -96,33 +102,46 @@ fn least_price(world: World, ends: [End], operation: Signature) -> Price? {
   var options = List<Options>()
   for port, tree in ports(operation) {
     same_side = ends.filter(end => (end.query_port < input_count) == (port < input_count))
-    options.push(Options {
-      port,
-      tree,
-      ends: same_side.filter(end => unified(Map(), tree, end.tree) is not none),
-    })
+    options.push(Options.new(port, tree, same_side))
   }
 
-  // Any order gives the same answer, and this one meets a conflict soonest.
-  options.sort_by(port => port.ends.size)
-  var best: Price? = none
-  try_all(options, [], Map(), (0, 0, false), edit best)
-  price = try best
+  var progress = Progress {}
+  progress.try_all(options, taken: 0, price: (0, 0, false))
+  price = try progress.best
   if price.0 <= (world.limits.max_cost else price.0) { price } else { none }
 }
 
-fn try_all(left: [Options], taken: [Size], bindings: Bindings, price: Price, edit best: Price?) {
-  if best is some(least) and least <= price { return }
-  next = left.first() else {
-    best = price
+fn Options.new(port: Size, take tree: Type, candidates: [End]) -> Options {
+  ends = candidates.filter(end => unified(Map(), tree, end.tree) is not none)
+  Options { port, tree, ends }
+}
+
+// Wires the ports that are left in every way. `taken` has a bit for each query port that's used.
+// allow(may-not-terminate): each call has one port fewer.
+fn Progress.try_all(edit self, left: [Options], taken: Int, price: Price) {
+  state = (left.map(port => port.port), numbered(left.map(port => port.tree), ""), taken, price.2)
+  if @reached.get(state) is some(earlier) and earlier <= price { return }
+  @reached[state] = price
+
+  // Any order of the ports gives the same answer, and this one meets a conflict soonest.
+  next = left.min_by(port => port.ends.size) else {
+    @best = price
     return
   }
 
-  for end in next.ends {
-    if taken.has(end.query_port) { continue }
-    more = unified(bindings, next.tree, end.tree) else continue
+  others = left.filter(other => other.port != next.port)
+  for end in next.ends.sorted_by(end => (end.cost, end.length)) {
     total = (price.0 + end.cost, price.1 + end.length, price.2 or end.query_port != next.port)
-    try_all(left[1..], taken + [end.query_port], more, total, edit best)
+    if @best is some(least) and least <= total { continue }
+    bindings = unified(Map(), next.tree, end.tree) else panic("each of a port's ends fits it")
+    rest = others.map(
+      other => Options.new(
+        other.port,
+        replaced(other.tree, bindings),
+        other.ends.filter(free => free.query_port != end.query_port),
+      )
+    )
+    @try_all(rest, taken | (1 << end.query_port), total)
   }
 }
 
