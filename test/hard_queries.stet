@@ -1,4 +1,4 @@
-// Runs searches that are very wide or have no end, at the default number of steps.
+// Runs searches that are very wide or have no end, mostly at the default number of steps.
 import sigsearch { Catalog, Limits, Unfinished, parse_signature, parse_type }
 
 // Prints how long the search took, and panics unless it finds those names or gives up as expected.
@@ -37,6 +37,22 @@ fn odd_ring() {
   run("an odd ring", catalog, query, "found [1], gave up on [0]")
 }
 
+// Each conversion leaves variables open, so the inputs' routes are tried in every combination.
+fn open_conversions() {
+  var catalog = Catalog.new()
+  inputs = "T<T<Set<'a>, 'b>>, T<'a>, T<T<'d, T<'b, 'c, A>>>, T<'b>"
+  catalog.add("f", parse_signature("({inputs}) -> ()"))
+  open = "T<T<Set<'a>, T<'d, 'c, A>>>"
+  for source in ["T<'d>", "T<T<Set<'a>, T<'b, 'c, A>>>", "'c", "'b"] {
+    catalog.add_conversion("open", parse_type(source), parse_type(open), cost: 2)
+  }
+
+  query = "({open}, {open}, {open}, {open}) -> ()"
+  limits = Limits { max_chain: 3 }
+  run("open conversions", catalog, query, "found [], gave up on [0]", limits)
+  run("with more steps", catalog, query, "found []", Limits { ..limits, max_steps: 1 << 40 })
+}
+
 fn endless_conversions(targets: [Str]) {
   var catalog = Catalog.new()
   catalog.add("f", parse_signature("A -> B"))
@@ -52,6 +68,7 @@ fn endless_conversions(targets: [Str]) {
 fn main() {
   wide_operation()
   odd_ring()
+  open_conversions()
   endless_conversions(["List<'a>"])
   endless_conversions(["Pair<'a, 'a>"])
   endless_conversions(["List<'a>", "Option<'a>", "Set<'a>"])
