@@ -145,6 +145,7 @@ fn checked(take matches: List<Match>, query: Signature) -> List<Match> {
 spec fn Catalog.is_answer(self, matches: [Match], wanted: Signature, limits: Limits) -> Bool {
   matches.size <= limits.max_results
     and ranking.is_ranked(matches)
+    and ranking.is_in_order(matches)
     and matches.all_distinct(found => found.id)
     and every found in matches {
       @is_registered(found)

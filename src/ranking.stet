@@ -31,6 +31,7 @@ pub fn Match.kind(self) -> Kind {
   claim if result == :exact { is_renaming(@adaptation.bindings) }
   claim if result == :specialized { not is_renaming(@adaptation.bindings) }
   claim result == :converted or @cost() == 0
+  claim (result == :converted) == (step_count(self) > 0)
 
   if @conversion_count() > 0 { return :converted }
   if @is_reordered() { return :reordered }
@@ -105,6 +106,16 @@ Rank is Ordered
 fn Match.rank(self) -> Rank {
   claim result.kind == Int(@kind()) and result.cost == @cost()
   claim result.cost >= 0 and (result.cost == 0 or @kind() == :converted)
+  claim standing(self)
+    == (
+      result.kind,
+      result.cost,
+      result.conversion_count,
+      result.is_reordered,
+      result.generality.0,
+      result.generality.1,
+      Int(result.id),
+    )
 
   // An operation that names more types, or else has fewer variables, is likelier to be the one
   // meant.
@@ -120,12 +131,15 @@ fn Match.rank(self) -> Rank {
 }
 
 fn name_count(types: [Type]) -> Int {
+  claim result == types.sum(tree => names_in(tree))
+
   types.sum(tree => if tree is :named(_, arguments) { 1 + name_count(arguments) } else { 0 })
 }
 
 // Returns the best few matches, best first.
 fn best(take matches: List<Match>, count: Size) -> List<Match> {
   claim is_ranked(result) and result.size == min(count, (old matches).size)
+  claim is_in_order(result)
   claim every kept in result { is_among(kept, old matches) }
   claim if (old matches).all_distinct(found => found.id) { result.all_distinct(found => found.id) }
 
@@ -157,7 +171,7 @@ pub fn Shortlist.offer(edit self, take found: Match) {
 }
 
 pub fn Shortlist.best_first(take self) -> List<Match> {
-  claim is_ranked(result) and result.size <= old @capacity
+  claim is_ranked(result) and is_in_order(result) and result.size <= old @capacity
 
   best(@matches, @capacity)
 }
@@ -180,6 +194,55 @@ spec fn is_renaming(bindings: Bindings) -> Bool {
   every name, bound in bindings {
     bound is :variable(_)
       and every other, other_bound in bindings { other == name or other_bound != bound }
+  }
+}
+
+// The README's order. The smaller is better, and the first part that differs decides.
+spec fn standing(found: Match) -> (Int, Int, Int, Bool, Int, Int, Int) {
+  adapted = found.adaptation
+  moved = has_moves(adapted.inputs) or has_moves(adapted.outputs)
+  kind = if step_count(found) > 0 {
+    3
+  } else if moved {
+    2
+  } else if is_renaming(adapted.bindings) {
+    0
+  } else {
+    1
+  }
+
+  names = found.signature.inputs.sum(tree => names_in(tree))
+    + found.signature.outputs.sum(tree => names_in(tree))
+  (
+    kind,
+    adapted.total_cost(),
+    step_count(found),
+    moved,
+    -names,
+    Int(adapted.bindings.size),
+    Int(found.id),
+  )
+}
+
+spec fn has_moves(wires: [Wire]) -> Bool {
+  any position, wire in wires { wire.port != position }
+}
+
+spec fn step_count(found: Match) -> Int {
+  found.adaptation.inputs.sum(wire => wire.steps.size)
+    + found.adaptation.outputs.sum(wire => wire.steps.size)
+}
+
+spec fn names_in(tree: Type) -> Int {
+  :named(_, arguments) = tree else return 0
+  1 + arguments.sum(argument => names_in(argument))
+}
+
+pub spec fn is_ahead(a: Match, b: Match) -> Bool { standing(a) < standing(b) }
+
+pub spec fn is_in_order(matches: [Match]) -> Bool {
+  every j in 0..matches.size {
+    every i in 0..j { not is_ahead(matches[j], matches[i]) }
   }
 }
 
