@@ -99,7 +99,7 @@ fn type_after(steps: [Step], take first: Type) -> Type? {
 }
 
 // The declared costs of all of its conversions, added up.
-pub spec fn Adaptation.total_cost(self) -> Int { wiring_cost(@inputs) + wiring_cost(@outputs) }
+internal spec fn Adaptation.total_cost(self) -> Int { wiring_cost(@inputs) + wiring_cost(@outputs) }
 
 pub spec fn wiring_cost(wires: [Wire]) -> Int {
   wires.sum(wire => wire.steps.sum(step => Int(step.conversion.cost)))

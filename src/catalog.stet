@@ -1,12 +1,13 @@
 // The registered operations, and the search over them.
 import ./adaptation { Adaptation, Conversion, Cost }
 import ./limits { Limits, is_within }
-import ./ranking { Match, OperationId, Shortlist }
+import ./ranking { Match, OperationId }
 import ./routes { Conversions }
 import ./solver { Solver }
 import ./summary { Shape, Shelf, shape_of }
 import ./terms { Symbols, Template }
 import ./types { Signature, Type }
+import ./shortlist { Shortlist }
 
 // The search gave up on some operations, since they took more than `max_steps`, or their types grew
 // over 1,000 levels deep. `found` has the best matches among the others.
