@@ -7,7 +7,7 @@ import ./solver { Solver }
 import ./summary { Shape, Shelf, shape_of }
 import ./terms { Symbols, Template }
 import ./types { Signature, Type }
-import ./shortlist { Shortlist }
+import ./shortlist { Shortlist, accounts_for }
 
 // The search gave up on some operations, since they took more than `max_steps`, or their types grew
 // over 1,000 levels deep. `found` has the best matches among the others.
@@ -83,6 +83,10 @@ pub fn Catalog.search(self, wanted: Signature, limits: Limits = Limits {}) -> Li
   claim if succeeds { @is_answer(result, wanted, limits) }
   claim if fails Unfinished(partial) { @is_answer(partial.found, wanted, limits) }
 
+  // A match that was found is left out only if `max_results` others are as good.
+  claim if succeeds { has_best_offers(result, limits) }
+  claim if fails Unfinished(partial) { has_best_offers(partial.found, limits) }
+
   query = @symbols.query(wanted)
   shelf = @shelves.get(shape_of(wanted)) else return []
   var solver = Solver.new(query, @conversions, limits) catch _ {
@@ -97,6 +101,7 @@ pub fn Catalog.search(self, wanted: Signature, limits: Limits = Limits {}) -> Li
       solver.limits.max_cost is some(lower) and lower <= limit
     }
 
+    invariant has_best_offers(shortlist.matches, limits)
     invariant shortlist.matches.all_distinct(found => found.id)
     invariant every found in shortlist.matches {
       @is_registered(found)
@@ -153,6 +158,10 @@ spec fn Catalog.is_answer(self, matches: [Match], wanted: Signature, limits: Lim
         and @is_permitted(found.adaptation, limits)
         and found.adaptation.apply(found.signature) == wanted
     }
+}
+
+spec fn has_best_offers(matches: [Match], limits: Limits) -> Bool {
+  every Shortlist.offer(_, found) returned _ { accounts_for(matches, limits.max_results, found) }
 }
 
 spec fn Catalog.is_permitted(self, adapted: Adaptation, limits: Limits) -> Bool {

@@ -1,5 +1,5 @@
 // Keeps the best few of the matches that a search finds.
-import ./ranking { Match, is_in_order, is_ranked }
+import ./ranking { Match, is_ahead, is_in_order, is_ranked }
 
 // Returns the best few matches, best first.
 fn best(take matches: List<Match>, count: Size) -> List<Match> {
@@ -7,9 +7,18 @@ fn best(take matches: List<Match>, count: Size) -> List<Match> {
   claim is_in_order(result)
   claim every kept in result { is_among(kept, old matches) }
   claim if (old matches).all_distinct(found => found.id) { result.all_distinct(found => found.id) }
+  claim every found: Match {
+    if accounts_for(old matches, count, found) { accounts_for(result, count, found) }
+  }
 
+  claim every cost: Int {
+    if is_full_at(old matches, count, cost) { is_full_at(result, count, cost) }
+  }
+
+  spec unsorted = matches
   var ranked = matches
   ranked.sort_by(found => found.rank())
+  proof sorting_improves_the_top(unsorted, ranked, count)
   ranked.truncate(count)
   ranked
 }
@@ -22,10 +31,20 @@ pub type Shortlist {
   // Once the list has been full, a match that costs more than this can't get in.
   pub readonly max_cost: Int? = none,
 }
+  claim if @max_cost is some(cost) { is_full_at(@matches, @capacity, cost) }
 
 pub fn Shortlist.new(capacity: Size) -> Shortlist { Shortlist { capacity } }
 
 pub fn Shortlist.offer(edit self, take found: Match) {
+  claim accounts_for(@matches, @capacity, old found)
+  claim every earlier: Match {
+    if accounts_for(old @matches, @capacity, earlier) { accounts_for(@matches, @capacity, earlier) }
+  }
+
+  claim every cost: Int {
+    if is_full_at(old @matches, @capacity, cost) { is_full_at(@matches, @capacity, cost) }
+  }
+
   @matches.push(found)
 
   // Trimming in batches shares the cost of a sort among many matches.
@@ -41,6 +60,33 @@ pub fn Shortlist.best_first(take self) -> List<Match> {
   best(@matches, @capacity)
 }
 
-pub spec fn is_among(found: Match, matches: [Match]) -> Bool {
+// Whether a match is in the list, or else the first `count` places all went to matches as good.
+pub spec fn accounts_for(matches: [Match], count: Size, found: Match) -> Bool {
+  is_among(found, matches)
+    or (count <= matches.size and every i in 0..count { not is_ahead(found, matches[i]) })
+}
+
+// Whether the first `count` places all went to matches that cost no more than this.
+pub spec fn is_full_at(matches: [Match], count: Size, cost: Int) -> Bool {
+  count <= matches.size and every i in 0..count { matches[i].adaptation.total_cost() <= cost }
+}
+
+// No `count` matches can all be ahead of the one that sorting puts in place number `count`.
+proof fn sorting_improves_the_top(unsorted: [Match], sorted: [Match], count: Size) {
+  require is_permutation(sorted, unsorted), is_in_order(sorted)
+  claim if 0 < count <= sorted.size {
+    any i in 0..count { not is_ahead(unsorted[i], sorted[count - 1]) }
+  }
+
+  if 0 < count <= sorted.size {
+    last = sorted[count - 1]
+    prove sorted[count - 1..].count(found => is_ahead(found, last)) == 0
+    prove sorted.count(found => is_ahead(found, last)) < count
+    prove unsorted.count(found => is_ahead(found, last)) < count
+    prove unsorted[..count].count(found => is_ahead(found, last)) < count
+  }
+}
+
+spec fn is_among(found: Match, matches: [Match]) -> Bool {
   any other in matches { identical(other, found) }
 }
