@@ -4,7 +4,7 @@ import ./limits { Limits, is_within }
 import ./ranking { Match, OperationId }
 import ./routes { Conversions }
 import ./solver { Solver }
-import ./summary { Shape, Shelf, shape_of }
+import ./summary { Shape, Shelf, heads_of, shape_of }
 import ./terms { Symbols, Template }
 import ./types { Signature, Type }
 import ./shortlist { Shortlist, accounts_for }
@@ -36,6 +36,13 @@ pub type Catalog {
   }
   claim every id, operation in @operations {
     @shelves.get(shape_of(operation.signature)) is some(shelf) and shelf.ids.has(id)
+  }
+  // Each summary is its own operation's.
+  claim every _, shelf in @shelves {
+    every position, id in shelf.ids {
+      @operations.get(id) is some(operation)
+        and shelf.summary(position) == heads_of(operation.template.pattern.terms)
+    }
   }
 
 pub fn Catalog.new() -> Catalog { Catalog {} }

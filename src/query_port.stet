@@ -17,6 +17,7 @@ pub type QueryPort {
   by_fingerprint: Map<u64, List<Size>>,  // The routes whose ends have no unknowns.
   open_ended: List<Size>,                // The others.
 }
+  claim every route in @routes { route.cost >= 0 }
   claim @routes.size == 0 or @routes[empty_route].cost == 0
 
 // The position of the route that has no conversions.

@@ -10,8 +10,8 @@ import ./assignment { Effort }
 import ./limits { Limits, is_within }
 import ./query_port { QueryPort, empty_route }
 import ./routes { Conversions, Route }
-import ./summary { Filter }
-import ./terms { Pattern, Query, Symbol, Template }
+import ./summary { Filter, could_wire, filter_admits_wiring, heads_of }
+import ./terms { Pattern, Query, Symbol, Template, Term }
 import ./types { Bindings }
 import ./unifier { Instance, Mark, Ref, Unifier }
 
@@ -25,6 +25,7 @@ pub type Solver {
   unifier: Unifier,
   prepared: Mark,  // The unifier's state with only the query in it.
 }
+  claim @filter.is_for(@query_ports, @query.input_count)
   claim every port in @query_ports {
     every route in port.routes {
       @conversions.is_priced(route) and route.chain.size <= @limits.max_chain
@@ -66,6 +67,20 @@ pub fn Solver.lower_max_cost(edit self, cost: Size) {
 
 // If this is false, `adapt` would find nothing for an operation whose ports have these heads.
 pub fn Solver.might_fit(self, heads: [Symbol?]) -> Bool {
+  claim every terms: List<Term> {
+    if heads_of(terms) == heads and @could_fit(terms) { result }
+  }
+
+  prove every terms: List<Term> {
+    every routes: List<Route> {
+      if could_wire(@query_ports, @query.input_count, terms, routes) {
+        @filter.admits(heads_of(terms), routes)
+      }
+    }
+  } by {
+    filter_admits_wiring(@filter, @query_ports, @query.input_count, terms, routes)
+  }
+
   @filter.least_cost(heads) is some(cost) and @limits.allows_cost(cost)
 }
 
@@ -353,6 +368,14 @@ fn Solver.bindings(edit self, variables: [Text], instance: Instance) -> Bindings
   }
 
   bindings
+}
+
+// Whether the query's routes could reach an operation with these ports, within `max_cost`.
+pub spec fn Solver.could_fit(self, terms: [Term]) -> Bool {
+  any routes: List<Route> {
+    could_wire(@query_ports, @query.input_count, terms, routes)
+      and is_within(routes.sum(route => route.cost), @limits.max_cost)
+  }
 }
 
 // Whether the best plan so far, if there is one, is within the limit and owns up to all it costs.

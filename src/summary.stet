@@ -4,7 +4,8 @@
 // alone, a Filter works out a cost that no adaptation of it can go below.
 import ./query_port { QueryPort }
 import ./ranking { OperationId }
-import ./terms { Pattern, Symbol }
+import ./routes { Route }
+import ./terms { Pattern, Symbol, Term, could_be_same }
 import ./types { Signature }
 
 // How many inputs and outputs a signature has. No adaptation changes that.
@@ -18,6 +19,7 @@ pub type Shelf {
   port_count: Size,
   heads: List<Symbol?> = [],
 }
+  claim @heads.size == @ids.size * @port_count
   claim every j in 0..@ids.size {
     every i in 0..j { @ids[i] < @ids[j] }
   }
@@ -27,12 +29,16 @@ pub fn Shelf.new(shape: Shape) -> Shelf { Shelf { port_count: shape.0 + shape.1 
 pub fn Shelf.add(edit self, id: OperationId, pattern: Pattern) {
   require pattern.terms.size == @port_count
   proved require every earlier in @ids { earlier < id }
+  claim @ids == old @ids + [id] and @summary(old @ids.size) == heads_of(pattern.terms)
+  claim every position in 0..old @ids.size { @summary(position) == (old self).summary(position) }
 
   @ids.push(id)
   for term in pattern.terms { @heads.push(term.head()) }
 }
 
 pub fn Shelf.heads_at(self, position: Size) -> [Symbol?] {
+  claim result == @summary(position)
+
   @heads[position * @port_count..(position + 1) * @port_count]
 }
 
@@ -43,6 +49,8 @@ pub type Filter { input_count: Size, inputs: Reach, outputs: Reach }
 type Reach { by_head: Map<Symbol, Int> = Map(), to_any_head: Int? = none }
 
 pub fn Filter.new(ports: [QueryPort], input_count: Size) -> Filter {
+  claim result.is_for(ports, input_count)
+
   Filter {
     input_count,
     inputs: Reach.new(ports[..input_count]),
@@ -52,8 +60,18 @@ pub fn Filter.new(ports: [QueryPort], input_count: Size) -> Filter {
 
 // Returns none if the operation with these heads can't fit at any cost.
 pub fn Filter.least_cost(self, heads: [Symbol?]) -> Int? {
+  claim every routes: List<Route> {
+    if @admits(heads, routes) {
+      result is some(least) and least <= routes.sum(route => route.cost)
+    }
+  }
+
   var total = 0
   for port, head in heads {
+    invariant every routes: List<Route> {
+      if @admits(heads, routes) { total <= routes[..port].sum(route => route.cost) }
+    }
+
     symbol = head else continue
     total += try if port < @input_count {
       @inputs.cost_to(symbol)
@@ -66,9 +84,16 @@ pub fn Filter.least_cost(self, heads: [Symbol?]) -> Int? {
 }
 
 fn Reach.new(ports: [QueryPort]) -> Reach {
+  claim result.covers_all(ports)
+
   var reach = Reach {}
-  for port in ports {
-    for route in port.routes {
+  for done, port in ports {
+    invariant reach.covers_all(ports[..done])
+
+    for at, route in port.routes {
+      invariant reach.covers_all(ports[..done])
+      invariant every earlier in port.routes[..at] { reach.covers(earlier) }
+
       if route.end.terms[0].head() is some(symbol) {
         reach.by_head[symbol] = cheaper(route.cost, reach.by_head.get(symbol))
       } else {
@@ -86,3 +111,68 @@ fn Reach.cost_to(self, symbol: Symbol) -> Int? {
 }
 
 fn cheaper(cost: Int, other: Int?) -> Int { min(cost, other else cost) }
+
+pub spec fn heads_of(terms: [Term]) -> [Symbol?] { terms.map(term => term.head()) }
+
+pub spec fn Shelf.summary(self, position: Int) -> [Symbol?] {
+  (start, end) = (position * @port_count, (position + 1) * @port_count)
+  if 0 <= start <= end <= @heads.size { @heads[start..end] } else { [] }
+}
+
+// Whether each of an operation's ports has a route, from a query port on its side, that could end
+// at its type. Every real fit is one of these, since this lets variables disagree and ports be
+// shared.
+pub spec fn could_wire(
+  ports: [QueryPort],
+  input_count: Size,
+  terms: [Term],
+  routes: [Route],
+) -> Bool {
+  routes.size == terms.size and every i, route in routes {
+    route.end.terms.first() is some(end)
+      and could_be_same(terms[i], end)
+      and any position, port in ports {
+        (position < input_count) == (i < input_count) and port.routes.has(route)
+      }
+  }
+}
+
+pub spec fn Filter.is_for(self, ports: [QueryPort], input_count: Size) -> Bool {
+  @input_count == input_count <= ports.size
+    and @inputs.covers_all(ports[..input_count])
+    and @outputs.covers_all(ports[input_count..])
+}
+
+// Whether the filter charges no port more than its route costs.
+pub spec fn Filter.admits(self, heads: [Symbol?], routes: [Route]) -> Bool {
+  routes.size == heads.size and every i, route in routes {
+    route.cost >= 0
+      and if heads[i] is some(symbol) {
+        (if i < @input_count { @inputs } else { @outputs }).cost_to(symbol) is some(least)
+          and least <= route.cost
+      }
+  }
+}
+
+spec fn Reach.covers_all(self, ports: [QueryPort]) -> Bool {
+  every port in ports {
+    every route in port.routes { @covers(route) }
+  }
+}
+
+spec fn Reach.covers(self, route: Route) -> Bool {
+  end = route.end.terms.first() else return true
+  noted: Int? = if end is :node(symbol, _) { @by_head.get(symbol) } else { @to_any_head }
+  noted is some(least) and least <= route.cost
+}
+
+pub proof fn filter_admits_wiring(
+  filter: Filter,
+  ports: [QueryPort],
+  input_count: Size,
+  terms: [Term],
+  routes: [Route],
+) {
+  require filter.is_for(ports, input_count)
+  claim if could_wire(ports, input_count, terms, routes) { filter.admits(heads_of(terms), routes) }
+}

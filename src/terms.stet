@@ -42,6 +42,15 @@ pub fn Term.head(self) -> Symbol? {
   if self is :node(symbol, _) { symbol } else { none }
 }
 
+// Whether two terms are the same wherever neither has an unknown. If not, no bindings make them so.
+pub spec fn could_be_same(a: Term, b: Term) -> Bool {
+  :node(a_symbol, a_arguments) = a else return true
+  :node(b_symbol, b_arguments) = b else return true
+  a_symbol == b_symbol
+    and a_arguments.size == b_arguments.size
+    and every i in 0..a_arguments.size { could_be_same(a_arguments[i], b_arguments[i]) }
+}
+
 pub fn Symbols.new() -> Symbols { Symbols {} }
 
 pub fn Symbols.template(edit self, types: [Type]) -> Template {
