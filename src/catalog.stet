@@ -7,7 +7,7 @@ import ./solver { Solver }
 import ./summary { Shape, Shelf, heads_of, shape_of }
 import ./terms { Symbols, Template }
 import ./types { Signature, Type }
-import ./shortlist { Shortlist, accounts_for }
+import ./shortlist { Shortlist, accounts_for, is_full_at }
 
 // The search gave up on some operations, since they took more than `max_steps`, or their types grew
 // over 1,000 levels deep. `found` has the best matches among the others.
@@ -30,7 +30,7 @@ pub type Catalog {
 }
   // Each shelf has just the operations of its shape.
   claim every shape, shelf in @shelves {
-    every id in shelf.ids {
+    shelf.ids.size > 0 and every id in shelf.ids {
       id < @operations.size and shape_of(@operations[id].signature) == shape
     }
   }
@@ -94,6 +94,19 @@ pub fn Catalog.search(self, wanted: Signature, limits: Limits = Limits {}) -> Li
   claim if succeeds { has_best_offers(result, limits) }
   claim if fails Unfinished(partial) { has_best_offers(partial.found, limits) }
 
+  // No operation is lost without a word.
+  claim if succeeds { @loses_none(result, [], wanted, limits) }
+  claim if fails Unfinished(partial) {
+    @loses_none(partial.found, partial.undecided, wanted, limits)
+  }
+
+  // It gives up only if the solver does, and then names some operations, none of them a match.
+  claim if fails Unfinished(partial) {
+    (Solver.new failed _ or Solver.adapt failed _)
+      and partial.undecided.size > 0
+      and every found in partial.found { not partial.undecided.has(found.id) }
+  }
+
   query = @symbols.query(wanted)
   shelf = @shelves.get(shape_of(wanted)) else return []
   var solver = Solver.new(query, @conversions, limits) catch _ {
@@ -109,6 +122,14 @@ pub fn Catalog.search(self, wanted: Signature, limits: Limits = Limits {}) -> Li
     }
 
     invariant has_best_offers(shortlist.matches, limits)
+    invariant is_fair(solver.limits, limits, shortlist.matches)
+    invariant every done in shelf.ids[..position] {
+      undecided.has(done) or is_decided(done, @operations[done], shortlist.matches, limits)
+    }
+
+    invariant undecided.size == 0 or Solver.adapt failed _
+    invariant every done in undecided { position == shelf.ids.size or done < shelf.ids[position] }
+    invariant every found in shortlist.matches { not undecided.has(found.id) }
     invariant shortlist.matches.all_distinct(found => found.id)
     invariant every found in shortlist.matches {
       @is_registered(found)
@@ -169,6 +190,51 @@ spec fn Catalog.is_answer(self, matches: [Match], wanted: Signature, limits: Lim
 
 spec fn has_best_offers(matches: [Match], limits: Limits) -> Bool {
   every Shortlist.offer(_, found) returned _ { accounts_for(matches, limits.max_results, found) }
+}
+
+spec fn Catalog.loses_none(
+  self,
+  matches: [Match],
+  undecided: [OperationId],
+  wanted: Signature,
+  limits: Limits,
+) -> Bool {
+  every id, operation in @operations {
+    if operation.signature.inputs.size == wanted.inputs.size
+        and operation.signature.outputs.size == wanted.outputs.size {
+      undecided.has(id) or is_decided(id, operation, matches, limits)
+    }
+  }
+}
+
+// Whether an operation was rightly ruled out, or else the solver was asked and its answer was used.
+spec fn is_decided(
+  id: OperationId,
+  operation: Operation,
+  matches: [Match],
+  limits: Limits,
+) -> Bool {
+  Operation { name, signature, template } = operation
+  is_ruled_out = any Solver.might_fit(solver, _) returned false {
+    is_fair(solver.limits, limits, matches) and not solver.could_fit(template.pattern.terms)
+  }
+
+  is_ruled_out
+    or any Solver.adapt(solver, asked) returned fit {
+      asked == template
+        and is_fair(solver.limits, limits, matches)
+        and if fit is some(adaptation) {
+          accounts_for(matches, limits.max_results, Match { id, name, signature, adaptation })
+        }
+    }
+}
+
+// The solver has the caller's limits, or a lower `max_cost` that a full list of matches is within.
+spec fn is_fair(used: Limits, given: Limits, matches: [Match]) -> Bool {
+  used == given
+    or (used == Limits { ..given, max_cost: used.max_cost }
+      and used.max_cost is some(cost)
+      and is_full_at(matches, given.max_results, cost))
 }
 
 spec fn Catalog.is_permitted(self, adapted: Adaptation, limits: Limits) -> Bool {
