@@ -16,6 +16,16 @@ test "malformed text is refused" {
   expect parse_signature(text) fails scan.ParseError { .. }
 }
 
+test "a name may have underscores, and start with one" {
+  expect parse_type("_a_b<'c_d>") == :named("_a_b", [:variable("c_d")])
+}
+
+test "nothing may follow a type, and a space outside ASCII is no part of a name" {
+  expect parse_type(each("A B", "A>", "A -> B", "A\u{a0}B", "A\u{3000}B")) fails scan.ParseError {
+    ..,
+  }
+}
+
 test "an error says where it is" {
   expect parse_type("List<_>") fails scan.ParseError { line: 1, column: 6, .. }
 }

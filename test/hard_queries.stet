@@ -24,6 +24,16 @@ fn wide_operation() {
   run("1,000 inputs reversed", catalog, "({types.reversed().join(", ")}) -> A", "found [0]")
 }
 
+// The solver goes a level deeper for each variable that disagrees.
+fn many_variables() {
+  var catalog = Catalog.new()
+  variables = List.filled_by(210, i => "'v{i}").join(", ")
+  types = List.filled_by(210, i => "T{i}")
+  catalog.add("pass", parse_signature("({variables}) -> ({variables})"))
+  query = "({types.join(", ")}) -> ({types.reversed().join(", ")})"
+  run("210 variables", catalog, query, "found [0]", Limits { max_steps: 1 << 40 })
+}
+
 // A ring of 13 variables can't be laid over edges that all go between two halves, and the search
 // can only learn that by trying every path.
 fn odd_ring() {
@@ -67,6 +77,7 @@ fn endless_conversions(targets: [Str]) {
 
 fn main() {
   wide_operation()
+  many_variables()
   odd_ring()
   open_conversions()
   endless_conversions(["List<'a>"])

@@ -1,0 +1,54 @@
+// Each kind of work that can grow has to be paid for in steps, or `max_steps` wouldn't bound it.
+import sigsearch { Catalog, Limits, Unfinished }
+import ./helpers { catalog_of, names, only_match }
+
+fn numbered(prefix: Str, count: Size) -> List<Text> { List.filled_by(count, i => "{prefix}{i}") }
+
+fn repeated(text: Str, count: Size) -> Text { List.filled(count, text).join(", ") }
+
+fn expect_steps_between(low: Size, high: Size, catalog: Catalog, query: Str) {
+  limits = Limits { max_chain: 1000, max_steps: low }
+  expect names(catalog, query, limits) fails Unfinished { undecided: [0], .. }
+  expect names(catalog, query, Limits { ..limits, max_steps: high }) succeeds
+}
+
+test "an operation pays for each name in its types, once to load it and once to hash it" {
+  catalog = catalog_of(["f: Row<{repeated("Int", 600)}> -> B"])
+  expect_steps_between(1150, 1250, catalog, "Row<Int> -> B")
+}
+
+test "the table of all pairs of ports is paid for, even if the first port fits nowhere" {
+  catalog = catalog_of(["f: ({repeated("List<A>", 200)}) -> ()"])
+  expect_steps_between(20_000, 80_000, catalog, "({repeated("List<B>", 200)}) -> ()")
+}
+
+test "a pairing that keeps changing its mind is paid for" {
+  texts = List.filled_by(900, i => "T{i / 30} -> U{i % 30}")
+  catalog = catalog_of(
+    ["f: ({numbered("U", 30).join(", ")}) -> ()"],
+    List.filled_by(900, i => (texts[i][..], u32((i / 30) * (i % 30)))),
+  )
+  expect_steps_between(8000, 40_000, catalog, "({numbered("T", 30).join(", ")}) -> ()")
+}
+
+test "the types that are listed for a variable are paid for, even if the first one fits" {
+  texts = numbered("A -> T", 2000)
+  catalog = catalog_of(
+    ["f: ('a, 'a, {numbered("'v", 38).join(", ")}) -> ()"],
+    texts.map(text => (text[..], u32(1))),
+  )
+  expect_steps_between(50_000, 200_000, catalog, "(B, {repeated("A", 39)}) -> ()")
+}
+
+test "a chain is paid for by its length each time that it grows" {
+  texts = List.filled_by(200, i => "T{i} -> T{i + 1}")
+  catalog = catalog_of(["f: T200 -> ()"], texts.map(text => (text[..], u32(1))))
+  expect_steps_between(10_000, 40_000, catalog, "T0 -> ()")
+}
+
+test "40 variables that each disagree at first are settled within the default steps" {
+  (variables, types) = (numbered("'v", 40).join(", "), numbered("T", 40))
+  catalog = catalog_of(["f: ({variables}) -> ({variables})"])
+  expect only_match(catalog, "({types.join(", ")}) -> ({types.reversed().join(", ")})").kind()
+    == :reordered
+}
