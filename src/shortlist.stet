@@ -81,8 +81,6 @@ proof fn sorting_improves_the_top(unsorted: [Match], sorted: [Match], count: Siz
   if 0 < count <= sorted.size {
     last = sorted[count - 1]
     prove sorted[count - 1..].count(found => is_ahead(found, last)) == 0
-    prove sorted.count(found => is_ahead(found, last)) < count
-    prove unsorted.count(found => is_ahead(found, last)) < count
     prove unsorted[..count].count(found => is_ahead(found, last)) < count
   }
 }

@@ -10,7 +10,7 @@ import ./assignment { Effort }
 import ./limits { Limits, is_within }
 import ./query_port { QueryPort, empty_route }
 import ./routes { Conversions, Route }
-import ./summary { Filter, could_wire, filter_admits_wiring, heads_of }
+import ./summary { Filter, could_wire, heads_of }
 import ./terms { Pattern, Query, Symbol, Template, Term }
 import ./types { Bindings }
 import ./unifier { Instance, Mark, Ref, Unifier }
@@ -69,16 +69,6 @@ pub fn Solver.lower_max_cost(edit self, cost: Size) {
 pub fn Solver.might_fit(self, heads: [Symbol?]) -> Bool {
   claim every terms: List<Term> {
     if heads_of(terms) == heads and @could_fit(terms) { result }
-  }
-
-  prove every terms: List<Term> {
-    every routes: List<Route> {
-      if could_wire(@query_ports, @query.input_count, terms, routes) {
-        @filter.admits(heads_of(terms), routes)
-      }
-    }
-  } by {
-    filter_admits_wiring(@filter, @query_ports, @query.input_count, terms, routes)
   }
 
   @filter.least_cost(heads) is some(cost) and @limits.allows_cost(cost)
@@ -323,7 +313,6 @@ fn Solver.attach_route(edit self, term: Ref, choice: Choice) -> List<Attached> {
   var end = query_port.ends[empty_route], chain = List<Attached>()
   ids = query_port.routes[choice.route].chain
   for at, id in ids {
-    invariant chain.map(attached => attached.id) == ids[..at]
     invariant chain.sum(attached => @conversions.cost_of(attached.id))
       == ids[..at].sum(done => @conversions.cost_of(done))
 

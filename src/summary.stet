@@ -88,8 +88,6 @@ fn Reach.new(ports: [QueryPort]) -> Reach {
 
   var reach = Reach {}
   for done, port in ports {
-    invariant reach.covers_all(ports[..done])
-
     for at, route in port.routes {
       invariant reach.covers_all(ports[..done])
       invariant every earlier in port.routes[..at] { reach.covers(earlier) }
@@ -144,7 +142,7 @@ pub spec fn Filter.is_for(self, ports: [QueryPort], input_count: Size) -> Bool {
 }
 
 // Whether the filter charges no port more than its route costs.
-pub spec fn Filter.admits(self, heads: [Symbol?], routes: [Route]) -> Bool {
+spec fn Filter.admits(self, heads: [Symbol?], routes: [Route]) -> Bool {
   routes.size == heads.size and every i, route in routes {
     route.cost >= 0
       and if heads[i] is some(symbol) {
@@ -164,15 +162,4 @@ spec fn Reach.covers(self, route: Route) -> Bool {
   end = route.end.terms.first() else return true
   noted: Int? = if end is :node(symbol, _) { @by_head.get(symbol) } else { @to_any_head }
   noted is some(least) and least <= route.cost
-}
-
-pub proof fn filter_admits_wiring(
-  filter: Filter,
-  ports: [QueryPort],
-  input_count: Size,
-  terms: [Term],
-  routes: [Route],
-) {
-  require filter.is_for(ports, input_count)
-  claim if could_wire(ports, input_count, terms, routes) { filter.admits(heads_of(terms), routes) }
 }
