@@ -1,5 +1,5 @@
 // How to wire an operation so that it has another signature, and what signature that gives.
-import ./types { Bindings, Signature, Type }
+import ./types { Bindings, Signature, Type, is_instance }
 
 pub type Cost = u32
 
@@ -20,10 +20,18 @@ pub data Adaptation { bindings: Bindings, inputs: List<Wire>, outputs: List<Wire
 pub type Side = input | output
 
 // The type that this step takes, or none if a variable has no binding.
-pub fn Step.source(self) -> Type? { @conversion.source.substitute(@bindings) }
+pub fn Step.source(self) -> Type? {
+  claim if result is some(tree) { is_instance(@conversion.source, @bindings, tree) }
+
+  @conversion.source.substitute(@bindings)
+}
 
 // The type that this step gives, or none if a variable has no binding.
-pub fn Step.target(self) -> Type? { @conversion.target.substitute(@bindings) }
+pub fn Step.target(self) -> Type? {
+  claim if result is some(tree) { is_instance(@conversion.target, @bindings, tree) }
+
+  @conversion.target.substitute(@bindings)
+}
 
 // Returns the signature that an operation has once it's adapted. Returns none if a variable has no
 // binding, a port has no wire or several, or a wire joins two types that differ.

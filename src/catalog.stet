@@ -28,6 +28,9 @@ pub type Catalog {
   shelves: Map<Shape, Shelf> = Map(),
   conversions: Conversions = Conversions.new(),
 }
+  // Nothing is registered or declared behind the caller's back.
+  claim every method except [add] { @operations == old @operations }
+  claim every method except [add_conversion] { @conversions.all() == (old @conversions).all() }
   // Each shelf has just the operations of its shape.
   claim every shape, shelf in @shelves {
     shelf.ids.size > 0 and every id in shelf.ids {
@@ -45,7 +48,11 @@ pub type Catalog {
     }
   }
 
-pub fn Catalog.new() -> Catalog { Catalog {} }
+pub fn Catalog.new() -> Catalog {
+  claim result.operations.size == 0 and result.conversions.all().size == 0
+
+  Catalog {}
+}
 
 // Registers an operation. Several may have one name, as overloads do.
 pub fn Catalog.add(edit self, name: Str, take signature: Signature) -> ignorable OperationId
