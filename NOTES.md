@@ -20,5 +20,5 @@
 - Operations may share a name or a signature, and each gets its own id. Nothing can be removed from a catalog.
 - A name with another number of arguments is another type, so `Tuple<A>` never matches `Tuple<A, B>`.
 - In text, a name is made of letters, digits, `_`, `.`, `:` and any character outside ASCII but a space. `_` alone is refused, since it isn't a wildcard.
-- If the conversions of one of the query's types run out of steps, every operation with the query's number of inputs and outputs is undecided.
-- An operation whose bindings grow over 1,000 levels deep is undecided too.
+- If the conversions of one of the query's types run out of steps, or grow it over 1,000 levels deep, every operation with the query's number of inputs and outputs is undecided.
+- An operation whose bindings grow over 1,000 levels deep is undecided too. So is one that needs a guess at the types of 1,000 ports at once, whatever `max_steps` is.

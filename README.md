@@ -62,14 +62,24 @@ Matching can take exponential time, so a search that runs out of steps fails wit
 With 100,000 operations and 600 conversions, a search typically took 3 ms, and the slowest 60 ms. Giving up on conversions that multiply without end took up to a second and 550 MB. Lower `max_steps` if strangers supply them.
 
 ## What's proved
-- In every list of matches, exact ones come first, none that needs reordering or converting is ahead of one that doesn't, and `cost()` never falls. There are at most `max_results`.
+These hold for the matches that `search` returns, and for those in an `Unfinished`.
+- Each has the name and signature that were added under its id, and no operation appears twice.
+- Each uses only conversions that you declared, at most `max_chain` on a wire. `cost()` is the sum of their costs, and is within `max_cost`.
+- They're in the order given above, with every tie-break, so exact ones come first and `cost()` never falls. The proof counts a match's bindings as its operation's variables, and that those agree is only tested.
+- There are at most `max_results`, and they're the best of those found. One is left out only if the list is full of matches that rank at least as high.
 - A match is called exact just when its wires are all straight and its bindings only rename variables.
 - When `apply` gives a signature, each port has one wire, each conversion takes just the type that it's handed, and each variable of the operation stands for one type on all its ports.
+
+A search first lists the chains of conversions from each of the query's types. Then it rules out operations by their summaries, and has a solver look for an adaptation of each of the rest.
+- No operation with the query's number of inputs and outputs is skipped. It's ruled out, or the solver's answer for it is used, or it's listed as `undecided`.
+- One that's ruled out couldn't have fitted by the chains that were listed, with any bindings or order, unless it cost more than `max_cost` or than every match in a full list. This proof is about the numbered form that types are searched in. Numbering them, and that no chain is missing, are only tested.
+- `Unfinished` is only given when listing the chains or solving gave up. It names at least one operation, and none that's among its matches.
 
 **Checked on every call:** applying each returned match gives exactly the query. The search would panic otherwise, and it's proved that no match skips the check.
 
 **Only tested:**
-- No operation that fits is missed, each has its cheapest adaptation, the matches returned are the best ones, and they use only declared conversions, within the limits. Random catalogs are compared with a search that tries everything over small types.
+- The solver finds an adaptation whenever there is one, and finds the cheapest. Random catalogs are compared with two slow searches. One tries every binding to small types. The other handles types of any size, and has to give the same operations, at the same costs and in the same order. Those operations have up to six ports and four variables, with up to three conversions in a row.
 - Renaming variables changes nothing but their names in the results, even when steps run out.
-- Running out of steps loses no match without saying so.
-- That `cost()` adds up the conversions, how ties are broken, and reading and printing types.
+- `max_steps` bounds the work, and running out changes no other operation's match.
+- A search ends, and doesn't panic. The proofs cover the calls that return or fail, and assume that `cost()` and `kind()` return.
+- The default limits, the limits on depth, and reading and printing types.
