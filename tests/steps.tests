@@ -52,3 +52,9 @@ test "40 variables that each disagree at first are settled within the default st
   expect only_match(catalog, "({types.join(", ")}) -> ({types.reversed().join(", ")})").kind()
     == :reordered
 }
+
+test "ten inputs that share a variable are decided, when any type can be cast to any other" {
+  catalog =
+    catalog_of(["list: ({repeated("'a", 10)}) -> List<'a>"], [("'a -> Any", 1), ("Any -> 'a", 1)])
+  expect only_match(catalog, "({numbered("T", 10).join(", ")}) -> Image").cost() == 12
+}
