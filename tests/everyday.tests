@@ -1,0 +1,73 @@
+// The default limits have to be enough for the generic operations that a node editor really has.
+//
+// Some searches will always need more, so the seeds are fixed.
+import random
+import sigsearch { Signature, Type, parse_signature, parse_type }
+import ./helpers { catalog_of }
+
+const conversions: List<Text> = [
+  "Int -> Float",
+  "Float -> Int",
+  "Bool -> Int",
+  "Float -> Color",
+  "Float -> Vector",
+  "Vector -> Color",
+  "Color -> Image",
+  "Image -> Mask",
+  "Mask -> Image",
+  "Text -> Int",
+  "Text -> Path",
+  "Path -> Image",
+  "'a -> List<'a>",
+  "'a -> Option<'a>",
+  "'a -> Result<'a, 'e>",
+  "'b -> Fn<'a, 'b>",
+  "'a -> Text",
+  "List<'a> -> Int",
+  "List<'a> -> 'a",
+  "Option<'a> -> 'a",
+  "Result<'a, 'e> -> Option<'a>",
+]
+
+const casts: List<Text> = ["'a -> Any", "Any -> 'a"]
+
+const type_names: List<Text> = [
+  "Int", "Float", "Bool", "Text", "Path", "Vector", "Color", "Image", "Mask", "Mesh", "Audio",
+]
+
+fn random_type(edit rng: random.Rng) -> Type {
+  name = type_names[rng.below(type_names.size)]
+  parse_type(if rng.below(5) == 0 { "List<{name}>" } else { name })
+}
+
+// Each search has to finish, and to cost the same whatever the order of the query's ports.
+fn expect_always_decided(operation: Str) {
+  ports = parse_signature(operation)
+  for seed in 0..20 {
+    var rng = random.new(u64(seed))
+    declared = if seed % 2 == 0 { conversions } else { conversions + casts }
+    catalog =
+      catalog_of(["f: {operation}"], declared.map(text => (text[..], u32(1 + rng.below(5)))))
+    var query = Signature {
+      inputs: ports.inputs.map(_ => random_type(edit rng)),
+      outputs: ports.outputs.map(_ => random_type(edit rng)),
+    }
+
+    costs = catalog.search(query).map(found => found.cost())
+    rng.shuffle(edit query.inputs)
+    rng.shuffle(edit query.outputs)
+    expect catalog.search(query).map(found => found.cost()) == costs
+  }
+}
+
+test "operations with one variable on many ports are decided" {
+  expect_always_decided(
+    each(
+      "('a, 'a, Float) -> 'a",
+      "(Int, 'a, 'a, 'a, 'a, 'a, 'a, 'a, 'a) -> 'a",
+      "('a, 'a, 'a, 'a, 'a, 'a, 'a, 'a, 'a, 'a, 'a, 'a) -> List<'a>",
+      "(List<'a>, List<'a>, List<'a>, List<'a>, List<'a>, List<'a>) -> List<'a>",
+      "'a -> ('a, 'a, 'a, 'a, 'a, 'a, 'a, 'a)",
+    )
+  )
+}
