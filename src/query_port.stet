@@ -4,7 +4,7 @@ import ./head_index { HeadIndex }
 import ./limits { Limits }
 import ./routes { Conversions, Route }
 import ./terms { Pattern, Term }
-import ./unifier { Ref, Unifier }
+import ./unifier { Mark, Ref, Unifier }
 
 // The routes are cheapest first, and each one's end stays loaded in the unifier for the whole
 // search. A match uses a port once, so an end's unknowns are never wanted in two places. Ends that
@@ -16,6 +16,8 @@ pub type QueryPort {
   index: HeadIndex,
   by_fingerprint: Map<u64, List<Size>>,  // The routes whose ends have no unknowns.
   open_ended: List<Size>,                // The others.
+  open_index: HeadIndex,                 // Gives positions in `open_ended`.
+  loaded: Mark,                          // The ends are before this, and any operation is after it.
 }
   claim every route in @routes { route.cost >= 0 }
   claim @routes.size == 0 or @routes[empty_route].cost == 0
@@ -46,21 +48,26 @@ pub fn QueryPort.new(
     index: HeadIndex.new(),
     by_fingerprint: Map(),
     open_ended: [],
+    open_index: HeadIndex.new(),
+    loaded: unifier.mark(),
   }
 
   for position, route in found {
     end = shared_ends.get(route.end) else { unifier.load(route.end).term(0) }
     port.ends.push(end)
-    port.index.push(route.end.terms[0].head())
+    head = route.end.terms[0].head()
+    port.index.push(head)
     if unifier.fingerprint(end) is some(fingerprint) {
       shared_ends[route.end] = end
       port.by_fingerprint.get_or_insert(fingerprint, []).push(position)
     } else {
       port.open_ended.push(position)
+      port.open_index.push(head)
     }
   }
 
   port.routes = found
+  port.loaded = unifier.mark()
   port
 }
 
@@ -79,11 +86,31 @@ pub fn QueryPort.cheapest_route(
   term: Ref,
   fingerprint: u64?,
 ) -> Size? {
-  key = fingerprint else return @first_fit(edit unifier, term, @likely_routes(edit unifier, term))
-  open = @first_fit(edit unifier, term, @open_ended)
+  if fingerprint is not none { return @cheapest_cover(edit unifier, term, fingerprint) }
+  @first_fit(edit unifier, term, @likely_routes(edit unifier, term))
+}
+
+// The cheapest route that can end at a term however its unknowns are bound.
+pub fn QueryPort.cheapest_cover(
+  self,
+  edit unifier: Unifier,
+  term: Ref,
+  fingerprint: u64?,
+) -> Size? {
+  open = @first_open_cover(edit unifier, term)
+  key = fingerprint else return open
   routes = @by_fingerprint.get(key) else return open
   known = @first_fit(edit unifier, term, routes) else return open
   min(known, open else known)
+}
+
+fn QueryPort.first_open_cover(self, edit unifier: Unifier, term: Ref) -> Size? {
+  for at in @open_index.candidates(unifier.head(term)) {
+    route = @open_ended[at]
+    if unifier.covers(@ends[route], term, @loaded) { return route }
+  }
+
+  none
 }
 
 fn QueryPort.first_fit(self, edit unifier: Unifier, term: Ref, routes: [Size]) -> Size? {

@@ -20,8 +20,6 @@ pub type Conversions {
 // The chain holds positions in `declared`, starting with the conversion nearest the query.
 pub data Route { end: Pattern, chain: List<Size> = [], cost: Int = 0 }
 
-pub fn Route.has_known_end(self) -> Bool { @end.unknown_count == 0 }
-
 pub fn Conversions.new() -> Conversions { Conversions {} }
 
 pub fn Conversions.add(edit self, edit symbols: Symbols, take conversion: Conversion) {

@@ -4,6 +4,9 @@
 // solves that, as though they didn't. If the answer's bindings agree, it's the best. Otherwise it's
 // a lower bound, and the solver tries each type for the port that disagreed, and solves again.
 //
+// A guess settles a port's type, and never its position. A settled port may take any of the query's
+// ports, by a route that binds nothing more, so it can't disagree again.
+//
 // Ports are numbered across both sides here, with the inputs first.
 import ./adaptation { Adaptation, Side, Step, Wire, wiring_cost }
 import ./assignment { Effort }
@@ -14,6 +17,9 @@ import ./summary { Filter, could_wire, heads_of }
 import ./terms { Pattern, Query, Symbol, Template, Term }
 import ./types { Bindings }
 import ./unifier { Instance, Mark, Ref, Unifier }
+
+// Most operations take fewer steps than this, and remembering their rows costs more than it saves.
+const few_steps = 200_000
 
 // Holds what one search knows about its query.
 pub type Solver {
@@ -40,6 +46,15 @@ type Plan { choices: List<Choice>, effort: Effort }
 
 // A choice to explore, and the least effort of any plan that makes it.
 type Branch { choice: Choice, bound: Effort }
+
+// What the solver keeps while it guesses at one operation's types.
+type Guesses { settled: List<Bool>, rows: Map<RowKey, Row> = Map() }
+
+// For each of the query's ports, the cheapest route that one of the operation's ports could take.
+type Row = List<Size?>
+
+// All that a Row depends on.
+type RowKey { term: Pattern, is_input: Bool, is_settled: Bool }
 
 // A conversion that's loaded in the unifier, as part of a route.
 type Attached { id: Size, instance: Instance }
@@ -97,37 +112,37 @@ fn Solver.best_choices(edit self, operation: Instance) -> List<Choice>? {
   direct = List.filled_by(@query_ports.size, query_port => Choice { query_port })
   if @first_conflict(operation, direct) is none { return direct }
 
-  var fixed = List<Choice?>.filled(@query_ports.size, none), best: Plan? = none
-  @explore(operation, edit fixed, edit best)
+  var guesses = Guesses { settled: List.filled(@query_ports.size, false) }, best: Plan? = none
+  @explore(operation, edit guesses, edit best)
   (try best).choices
 }
 
-// Improves on `best`, if a plan that keeps the fixed choices can. Their bindings are already made.
-fn Solver.explore(edit self, operation: Instance, edit fixed: [Choice?], edit best: Plan?) {
+// Improves on `best`, if a plan that keeps the guesses so far can. Their bindings are already made.
+fn Solver.explore(edit self, operation: Instance, edit guesses: Guesses, edit best: Plan?) {
   max_depth 1000
   proved require is_affordable(@query_ports, best, @limits.max_cost)
   claim is_affordable(@query_ports, best, @limits.max_cost)
 
-  relaxed = @relaxed_plan(operation, fixed) else return
+  relaxed = @relaxed_plan(operation, edit guesses) else return
   if not @is_worthwhile(relaxed.effort, best) { return }
   port = @first_conflict(operation, relaxed.choices) else {
     best = relaxed
     return
   }
 
-  var tried = Set<Ref>()
-  for branch in @branches(operation, port, fixed, relaxed.effort) {
+  term = operation.term(port)
+  var tried = Set<Pattern>()
+  for branch in @branches(operation, port, relaxed.effort) {
     if not @is_worthwhile(branch.bound, best) { return }
-    choice = branch.choice
-    if not tried.add(@end(choice)) { continue }
 
+    // This binds a copy of the route's end, since another port may yet take that route. One guess
+    // stands for all the choices that give the port the same type.
     mark = @unifier.mark()
-    if @connect(operation, port, choice) {
-      // A port whose type is known can't conflict again, so it's left free to take any of the
-      // query's ports. One branch then covers all that reach that type.
-      if not @route(choice).has_known_end() { fixed[port] = choice }
-      @explore(operation, edit fixed, edit best)
-      fixed[port] = none
+    end = @unifier.load(@route(branch.choice).end).term(0)
+    if @unifier.unify(term, end) and tried.add(@unifier.extract(term)) {
+      guesses.settled[port] = true
+      @explore(operation, edit guesses, edit best)
+      guesses.settled[port] = false
     }
 
     @unifier.undo(mark)
@@ -136,17 +151,11 @@ fn Solver.explore(edit self, operation: Instance, edit fixed: [Choice?], edit be
 
 // Lists the choices for a port, most promising first. The relaxed plan could only use each pair's
 // cheapest route, so a dearer one adds at least the difference to its effort.
-fn Solver.branches(
-  edit self,
-  operation: Instance,
-  port: Size,
-  fixed: [Choice?],
-  relaxed: Effort,
-) -> List<Branch> {
+fn Solver.branches(edit self, operation: Instance, port: Size, relaxed: Effort) -> List<Branch> {
   term = operation.term(port)
   fingerprint = @unifier.fingerprint(term)
   var branches = List<Branch>()
-  for query_port in @open_query_ports(port, fixed) {
+  for query_port in @same_side(port) {
     cheapest =
       @query_ports[query_port].cheapest_route(edit @unifier, term, fingerprint) else continue
     others = relaxed.minus(@effort(port, Choice { query_port, route: cheapest }))
@@ -177,26 +186,17 @@ fn coarse(effort: Effort) -> Effort { Effort { ..effort, moves: min(effort.moves
 
 // Returns the cheapest plan in which each choice fits the bindings so far, though they may not fit
 // each other.
-fn Solver.relaxed_plan(edit self, operation: Instance, fixed: [Choice?]) -> Plan? {
+fn Solver.relaxed_plan(edit self, operation: Instance, edit guesses: Guesses) -> Plan? {
   claim if succeeds and result is some(found) {
     total_cost(@query_ports, found.choices) <= found.effort.cost
   }
 
-  size = fixed.size
+  size = @query_ports.size
   @unifier.spend(size * size)
   var options = List<Choice?>.filled(size * size, none)
-  for port, fixed_choice in fixed {
-    if fixed_choice is some(choice) {
-      options[port * size + choice.query_port] = choice
-      continue
-    }
-
-    term = operation.term(port)
-    fingerprint = @unifier.fingerprint(term)
-    for query_port in @open_query_ports(port, fixed) {
-      route =
-        @query_ports[query_port].cheapest_route(edit @unifier, term, fingerprint) else continue
-      options[port * size + query_port] = Choice { query_port, route }
+  for port in 0..size {
+    for query_port, cheapest in @remembered_row(operation, port, edit guesses) {
+      options[port * size + query_port] = cheapest.map(route => Choice { query_port, route })
     }
 
     if options[port * size..(port + 1) * size].all(option => option is none) { return none }
@@ -216,21 +216,46 @@ fn Solver.relaxed_plan(edit self, operation: Instance, fixed: [Choice?]) -> Plan
   plan
 }
 
-// The query's ports on the same side that aren't taken, starting with the one in the same position.
-fn Solver.open_query_ports(self, port: Size, fixed: [Choice?]) -> List<Size> {
-  var is_taken = List.filled(fixed.size, false), open = List<Size>()
-  for choice in fixed {
-    if choice is some(taken) { is_taken[taken.query_port] = true }
+// The same types come up under guess after guess.
+fn Solver.remembered_row(edit self, operation: Instance, port: Size, edit guesses: Guesses) -> Row {
+  is_settled = guesses.settled[port]
+  if @limits.max_steps - @unifier.steps_left < few_steps {
+    return @row(operation, port, is_settled)
   }
 
+  term = @unifier.extract(operation.term(port))
+  key = RowKey { term, is_input: port < @query.input_count, is_settled }
+  if guesses.rows.get(key) is some(known) { return known }
+  row = @row(operation, port, is_settled)
+  guesses.rows[key] = row
+  row
+}
+
+fn Solver.row(edit self, operation: Instance, port: Size, is_settled: Bool) -> Row {
+  term = operation.term(port)
+  fingerprint = @unifier.fingerprint(term)
+  var routes = List<Size?>.filled(@query_ports.size, none)
+  for query_port in @same_side(port) {
+    routes[query_port] = if is_settled {
+      @query_ports[query_port].cheapest_cover(edit @unifier, term, fingerprint)
+    } else {
+      @query_ports[query_port].cheapest_route(edit @unifier, term, fingerprint)
+    }
+  }
+
+  routes
+}
+
+// The query's ports on the same side, starting with the one in the same position.
+fn Solver.same_side(self, port: Size) -> List<Size> {
   inputs = @query.input_count
-  (start, end) = if port < inputs { (0, inputs) } else { (inputs, fixed.size) }
-  if not is_taken[port] { open.push(port) }
+  (start, end) = if port < inputs { (0, inputs) } else { (inputs, @query_ports.size) }
+  var side: List<Size> = [port]
   for other in start..end {
-    if other != port and not is_taken[other] { open.push(other) }
+    if other != port { side.push(other) }
   }
 
-  open
+  side
 }
 
 fn Solver.route(self, choice: Choice) -> read Route {

@@ -13,7 +13,7 @@ pub type Ref = Size
 // A node's arguments are side by side, and it holds the first one's position and their count.
 type Cell = unbound | link(Ref) | node(Symbol, Ref, Size)
 
-pub type Unifier { cells: List<Cell> = [], bound: List<Ref> = [], steps_left: Int = 0 }
+pub type Unifier { cells: List<Cell> = [], bound: List<Ref> = [], pub readonly steps_left: Int = 0 }
 
 // Where a pattern was loaded.
 pub type Instance { first_unknown: Ref, first_term: Ref }
@@ -104,7 +104,7 @@ pub fn Unifier.fingerprint(edit self, ref: Ref) -> u64? {
 }
 
 // Makes two terms equal, binding no more than it must. If it returns false they can't be equal,
-// and the caller has to undo what was bound on the way.
+// and the caller has to undo what was bound on the way. Of two unknowns, it binds the left one.
 pub fn Unifier.unify(edit self, left: Ref, right: Ref) -> Bool {
   max_depth max_bound_depth
 
@@ -119,6 +119,16 @@ pub fn Unifier.unify(edit self, left: Ref, right: Ref) -> Bool {
   }
 
   true
+}
+
+// Whether a term is an instance of a general one, so that they fit however its unknowns are bound
+// later. The general one's unknowns have to be from before the mark, and the term's from after it.
+pub fn Unifier.covers(edit self, general: Ref, term: Ref, between: Mark) -> Bool {
+  before = @mark()
+  is_instance =
+    @unify(general, term) and @bound[before.bound_count..].all(ref => ref < between.cell_count)
+  @undo(before)
+  is_instance
 }
 
 // No type contains itself, so 'a can't be bound to List<'a>.

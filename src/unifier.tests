@@ -20,6 +20,26 @@ test unified {
   "Pair<'a, 'b>", "Pair<List<'b>, List<'a>>" => none
 }
 
+fn is_covered(general: Str, term: Str) -> Bool {
+  var symbols = Symbols.new(), unifier = Unifier.new()
+  unifier.allow(1000)
+  earlier = unifier.load(symbols.template([parse_type(general)]).pattern)
+  between = unifier.mark()
+  later = unifier.load(symbols.template([parse_type(term)]).pattern)
+  unifier.covers(earlier.term(0), later.term(0), between)
+}
+
+test is_covered {
+  "'a", "'x"                     => true
+  "'a", "List<'x>"               => true
+  "List<'a>", "'x"               => false
+  "List<Int>", "List<'x>"        => false
+  "List<'a>", "Set<'x>"          => false
+  "Pair<'a, 'b>", "Pair<'x, 'x>" => true
+  "Pair<'a, 'a>", "Pair<'x, 'x>" => true
+  "Pair<'a, 'a>", "Pair<'x, 'y>" => false
+}
+
 test "undoing frees an unknown again" {
   var symbols = Symbols.new(), unifier = Unifier.new()
   unifier.allow(100)

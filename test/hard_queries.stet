@@ -47,7 +47,7 @@ fn odd_ring() {
   run("an odd ring", catalog, query, "found [1], gave up on [0]")
 }
 
-// Each conversion leaves variables open, so the inputs' routes are tried in every combination.
+// Each conversion leaves variables open, and so does each type that's guessed for an input.
 fn open_conversions() {
   var catalog = Catalog.new()
   inputs = "T<T<Set<'a>, 'b>>, T<'a>, T<T<'d, T<'b, 'c, A>>>, T<'b>"
@@ -58,9 +58,7 @@ fn open_conversions() {
   }
 
   query = "({open}, {open}, {open}, {open}) -> ()"
-  limits = Limits { max_chain: 3 }
-  run("open conversions", catalog, query, "found [], gave up on [0]", limits)
-  run("with more steps", catalog, query, "found []", Limits { ..limits, max_steps: 1 << 40 })
+  run("open conversions", catalog, query, "found []", Limits { max_chain: 3 })
 }
 
 fn endless_conversions(targets: [Str]) {

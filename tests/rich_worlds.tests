@@ -52,7 +52,7 @@ pub fn rich_world(edit rng: random.Rng) -> World {
       max_chain: rng.below(4),
       max_cost: if rng.below(3) == 0 { some(rng.below(8)) } else { none },
 
-      // About one world in 100,000 needs more than the default, as in test/hard_queries.stet.
+      // Matching can take exponential time, so a rare world may need more than the default.
       max_steps: 1 << 40,
     },
   }
