@@ -58,3 +58,13 @@ test "ten inputs that share a variable are decided, when any type can be cast to
     catalog_of(["list: ({repeated("'a", 10)}) -> List<'a>"], [("'a -> Any", 1), ("Any -> 'a", 1)])
   expect only_match(catalog, "({numbered("T", 10).join(", ")}) -> Image").cost() == 12
 }
+
+test "six variables that have nothing to do with each other are decided" {
+  (variables, inputs) = (numbered("'v", 6).join(", "), numbered("T", 6).join(", "))
+  catalog = catalog_of(
+    ["pass: ({variables}) -> ({variables})"],
+    [("'a -> List<'a>", 1), ("List<'a> -> 'a", 1), ("'a -> Text", 1), ("List<'a> -> Int", 1)],
+  )
+  expect names(catalog, "({inputs}) -> (Int, Text, Int, Text, Int, Mesh)") == []
+  expect only_match(catalog, "({inputs}) -> (Int, Text, Int, Text, Int, Text)").cost() == 9
+}
