@@ -71,3 +71,18 @@ test "operations with one variable on many ports are decided" {
     )
   )
 }
+
+test "operations with several variables are decided" {
+  expect_always_decided(
+    each(
+      "('a, 'b, 'c, 'd) -> ('a, 'b, 'c, 'd)",
+      "('a, 'b, 'c, 'd, 'e) -> ('e, 'd, 'c, 'b, 'a)",
+      "(Bool, 'a, 'b, 'a, 'b) -> ('a, 'b)",
+      "('k, 'v, 'k, 'v, 'k, 'v, 'k, 'v) -> Map<'k, 'v>",
+      "('a, 'b, 'c, 'd, 'e, 'f, 'g, 'h) -> Tuple<'a, 'b, 'c, 'd, 'e, 'f, 'g, 'h>",
+      "(List<'a>, List<'b>, List<'c>, List<'d>, Fn<'a, 'b, 'c, 'd, 'e>) -> List<'e>",
+      "(List<'a>, List<'b>, Fn<'a, 'k>, Fn<'b, 'k>) -> List<Tuple<'a, 'b>>",
+      "(Fn<'a, 'b>, Fn<'b, 'c>, Fn<'c, 'd>) -> Fn<'a, 'd>",
+    )
+  )
+}
