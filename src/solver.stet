@@ -10,6 +10,7 @@
 // Ports are numbered across both sides here, with the inputs first.
 import ./adaptation { Adaptation, Side, Step, Wire, wiring_cost }
 import ./assignment { Effort }
+import ./history { History }
 import ./limits { Limits, is_within }
 import ./query_port { QueryPort, empty_route }
 import ./routes { Conversions, Route }
@@ -48,7 +49,11 @@ type Plan { choices: List<Choice>, effort: Effort }
 type Branch { choice: Choice, bound: Effort }
 
 // What the solver keeps while it guesses at one operation's types.
-type Guesses { settled: List<Bool>, rows: Map<RowKey, Row> = Map() }
+type Guesses {
+  settled: List<Bool>,
+  rows: Map<RowKey, Row> = Map(),
+  history: History = History.new(),
+}
 
 // For each of the query's ports, the cheapest route that one of the operation's ports could take.
 type Row = List<Size?>
@@ -123,14 +128,16 @@ fn Solver.explore(edit self, operation: Instance, edit guesses: Guesses, edit be
   proved require is_affordable(@query_ports, best, @limits.max_cost)
   claim is_affordable(@query_ports, best, @limits.max_cost)
 
-  relaxed = @relaxed_plan(operation, edit guesses) else return
+  (relaxed, efforts) = @relaxed_plan(operation, edit guesses) else return
   if not @is_worthwhile(relaxed.effort, best) { return }
   port = @first_conflict(operation, relaxed.choices) else {
     best = relaxed
     return
   }
 
-  term = operation.term(port)
+  terms = List.filled_by(@query_ports.size, at => operation.term(at))
+  if not guesses.history.record(edit @unifier, terms, guesses.settled, efforts) { return }
+
   var tried = Set<Pattern>()
   for branch in @branches(operation, port, relaxed.effort) {
     if not @is_worthwhile(branch.bound, best) { return }
@@ -139,7 +146,7 @@ fn Solver.explore(edit self, operation: Instance, edit guesses: Guesses, edit be
     // stands for all the choices that give the port the same type.
     mark = @unifier.mark()
     end = @unifier.load(@route(branch.choice).end).term(0)
-    if @unifier.unify(term, end) and tried.add(@unifier.extract(term)) {
+    if @unifier.unify(terms[port], end) and tried.add(@unifier.extract(terms[port])) {
       guesses.settled[port] = true
       @explore(operation, edit guesses, edit best)
       guesses.settled[port] = false
@@ -185,9 +192,13 @@ fn Solver.is_worthwhile(self, effort: Effort, best: Plan?) -> Bool {
 fn coarse(effort: Effort) -> Effort { Effort { ..effort, moves: min(effort.moves, 1) } }
 
 // Returns the cheapest plan in which each choice fits the bindings so far, though they may not fit
-// each other.
-fn Solver.relaxed_plan(edit self, operation: Instance, edit guesses: Guesses) -> Plan? {
-  claim if succeeds and result is some(found) {
+// each other, and the table of efforts that it was picked from.
+fn Solver.relaxed_plan(
+  edit self,
+  operation: Instance,
+  edit guesses: Guesses,
+) -> (Plan, List<Effort?>)? {
+  claim if succeeds and result is some((found, _)) {
     total_cost(@query_ports, found.choices) <= found.effort.cost
   }
 
@@ -213,7 +224,7 @@ fn Solver.relaxed_plan(edit self, operation: Instance, edit guesses: Guesses) ->
     plan.effort = plan.effort.plus(@effort(port, choice))
   }
 
-  plan
+  (plan, efforts)
 }
 
 // The same types come up under guess after guess.

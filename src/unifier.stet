@@ -153,10 +153,13 @@ fn Unifier.occurs(edit self, unknown: Ref, within: Ref) -> Bool {
 
 // Copies a term out, with its bindings filled in. Its unknowns are numbered as they appear, so two
 // terms that allow the same types come out equal.
-pub fn Unifier.extract(edit self, ref: Ref) -> Pattern {
+pub fn Unifier.extract(edit self, ref: Ref) -> Pattern { @extract_all([ref]) }
+
+// The same for several terms, which may share unknowns.
+pub fn Unifier.extract_all(edit self, refs: [Ref]) -> Pattern {
   var numbers = Map<Ref, Size>()
-  term = @extract_term(ref, edit numbers)
-  Pattern { terms: [term], unknown_count: numbers.size }
+  terms = refs.map(ref => @extract_term(ref, edit numbers))
+  Pattern { terms, unknown_count: numbers.size }
 }
 
 fn Unifier.extract_term(edit self, ref: Ref, edit numbers: Map<Ref, Size>) -> Term {
