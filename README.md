@@ -41,7 +41,7 @@ A `Match` has the `id` that `add` returned, the operation's `name` and `signatur
 
 | Part | What it holds |
 |-|-|
-| `bindings` | The type for each of the operation's variables. It's `_` where any type would do. |
+| `bindings` | The type for each of the operation's variables. It has `_` for a type that's left open. Any type will do, if you put the same one for every `_` in the match, its steps included. |
 | `inputs`, `outputs` | A `Wire` for each of yours, with the operation's `port` that it connects to, and the conversion `steps` in the order that a value takes them. Each step has its `conversion`, `source()` and `target()`. |
 | `apply(signature)` | The signature that the operation has once it's adapted, which is your query. |
 

@@ -100,7 +100,7 @@ fn Vocabulary.extra_symbol(edit self, label: Label) -> Symbol {
   @symbols.names.items.size + @extra.number(label)
 }
 
-// Any type would do for an unknown that nothing has bound, so each becomes the type named "_".
+// Any one type would do for all the unknowns that nothing has bound, so each becomes "_".
 pub fn Vocabulary.type_of(self, term: Term) -> Type {
   :node(symbol, arguments) = term else return :named("_", [])
   names = @symbols.names.items

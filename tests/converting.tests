@@ -57,6 +57,19 @@ test "a variable that any type would suit is bound to _" {
   expect only_match(catalog, "() -> Int").adaptation.bindings.get("a") == :named("_", [])
 }
 
+test "two variables that are bound to _ may still have to agree" {
+  catalog = catalog_of(["pair: () -> Pair<'a, 'b>"], [("Pair<'x, 'x> -> Int", 1)])
+  var found = only_match(catalog, "() -> Int")
+  expect found.adaptation.bindings.values() == [:named("_", []), :named("_", [])]
+
+  text = parse_type("Text")
+  found.adaptation.bindings["a"] = text
+  found.adaptation.outputs[0].steps[0].bindings["x"] = text
+  expect found.adaptation.apply(found.signature) is none
+  found.adaptation.bindings["b"] = text
+  expect found.adaptation.apply(found.signature)?.text() == "() -> Int"
+}
+
 test "the largest costs add up" {
   catalog = catalog_of(["f: C -> C"], [("A -> B", 0xffff_ffff), ("B -> C", 0xffff_ffff)])
   expect only_match(catalog, "A -> C").cost() == 2 * 0xffff_ffff
