@@ -5,6 +5,10 @@
 - **Is a generic operation that only needs bindings an exact match?** It's called `specialized`, and ranks after the exact matches and before all that are reordered or converted. That order is right under either reading.
 - **Does a conversion apply inside a type?** Taken as no. `Int` to `Float` doesn't turn `List<Int>` into `List<Float>`, since nothing says that `List` can be mapped over.
 - **May an input or an output go unused?** Taken as no. An operation must have as many of each as the query.
+- **Should exact matches be returned when a query type has too many conversions to list?** Taken as no: every operation with the query's number of inputs and outputs is undecided. At the default limits that happens with conversions between all pairs of 160 types like `Money<USD>`, though not of 100. The search could instead still decide the operations that need no conversion.
+- **Should a search as a whole have a limit?** Taken as no, so that one hard operation never hides another. Its time grows with the number of hard operations, and its memory with the query's ports.
+- **Should an open type be told apart from other types?** Taken as no. Each is the type named `_`, so a match doesn't show which of them have to agree, and a caller's own tree named `_` looks the same. Numbered placeholders would show both, but change what callers read.
+- **Should text refuse punctuation outside ASCII?** Taken as no, so it's part of a name. `List<’a>` with a curly quote is a list of a type named `’a`, and `(A，B)` with a full-width comma is one input. Neither gives an error.
 
 ## Rules that always hold
 1. Applying a match's bindings and adaptations gives exactly the signature that I asked for, by conversions that I declared.

@@ -59,7 +59,9 @@ Pass them as `catalog.search(query, Limits { max_cost: 3 })`.
 
 Matching can take exponential time, so a search that runs out of steps fails with `Unfinished`. That lists the `undecided` operations, and has the matches `found` among the rest. To use those anyway, write `catalog.search(query) catch Unfinished(partial) { partial.found }`.
 
-With 100,000 operations and 600 conversions, a search typically took 3 ms, and the slowest 60 ms. Giving up on conversions that multiply without end took up to a second and 550 MB. Lower `max_steps` if strangers supply them.
+With 100,000 operations and 600 conversions, a search typically took 3.5 ms, and the slowest 25 ms. Operations with three or more variables on about ten ports, among generic conversions, can need more than the default steps. So can smaller ones once `max_chain` is raised.
+
+Nothing limits a search as a whole, since each operation and each of the query's types has its own steps. Giving up on conversions that multiply without end took up to a second and 550 MB. Twelve inputs whose conversions each stopped short of the limit took 7 seconds and 1.1 GB. If strangers supply the catalog or the query, lower `max_steps` and limit their sizes.
 
 ## What's proved
 These hold for the matches that `search` returns, and for those in an `Unfinished`.
@@ -80,6 +82,7 @@ A search first lists the chains of conversions from each of the query's types. T
 **Only tested:**
 - The solver finds an adaptation whenever there is one, and finds the cheapest. Random catalogs are compared with two slow searches. One tries every binding to small types. The other handles types of any size, and has to give the same operations, at the same costs and in the same order. Those operations have up to six ports and four variables, with up to three conversions in a row.
 - Renaming variables changes nothing but their names in the results, even when steps run out.
-- `max_steps` bounds the work, and running out changes no other operation's match.
+- `max_steps` bounds the work on each operation and query type, and running out changes no other operation's match.
+- The default steps are enough for a sample of everyday generic operations and conversions.
 - A search ends, and doesn't panic. The proofs cover the calls that return or fail, and assume that `cost()` and `kind()` return.
 - The default limits, the limits on depth, and reading and printing types.
