@@ -1,0 +1,102 @@
+// What a search gives when the conversions of one of the query's types can't all be listed.
+import sigsearch { Catalog, Limits, Unfinished, parse_signature, parse_type }
+import ./helpers { catalog_of }
+
+// The names of the matches, and the ids of the operations that were given up on.
+fn outcome(catalog: Catalog, query: Str, limits: Limits = Limits {}) -> (List<Text>, List<Size>) {
+  matches = catalog.search(parse_signature(query), limits) catch Unfinished(partial) {
+    expect partial.max_steps == limits.max_steps and not partial.undecided.is_empty()
+    return (partial.found.map(found => found.name), partial.undecided)
+  }
+
+  (matches.map(found => found.name), [])
+}
+
+const money_query = "(Money<C0>, Float) -> Money<C0>"
+
+fn currencies(has_fee: Bool) -> Catalog {
+  operations = [
+    "fee: (Money<C1>, Float) -> Money<C1>",
+    "share: (Float, Money<C0>) -> Money<C0>",
+    "times: (Money<'c>, Float) -> Money<'c>",
+    "scale: (Money<C0>, Float) -> Money<C0>",
+  ]
+
+  var catalog = catalog_of(operations.last_items(if has_fee { 4 } else { 3 }))
+  types = List.filled_by(160, i => parse_type("Money<C{i}>"))
+  for source in types {
+    for target in types {
+      if source != target { catalog.add_conversion("exchange", source, target, cost: 1) }
+    }
+  }
+
+  catalog
+}
+
+test "among 160 currencies, the matches that need no conversion are found" {
+  _ = currencies(has_fee: true).search(parse_signature(money_query)) catch Unfinished(partial) {
+    expect partial.undecided == [0]
+    expect partial.found.map(found => found.name) == ["scale", "times", "share"]
+    expect partial.found.map(found => found.kind()) == [:exact, :specialized, :reordered]
+    expect partial.found[1].adaptation.bindings.get("c") == parse_type("C0")
+    return
+  }
+
+  panic("the search should have given up on fee")
+}
+
+test "the search succeeds just when those matches fill max_results" {
+  max_results = each(2..=4)
+  best: List<Text> = ["scale", "times", "share"]
+  (found, undecided) = outcome(currencies(has_fee: true), money_query, Limits { max_results })
+  expect found == best.first_items(max_results)
+  expect undecided == if max_results == 4 { [0] } else { [] }
+}
+
+test "the search succeeds if every operation is one of those matches" {
+  expect outcome(currencies(has_fee: false), money_query) == (["scale", "times", "share"], [])
+}
+
+const int_query = "(Int, Text) -> Int"
+
+fn five_operations(conversions: [Str]) -> Catalog {
+  catalog_of(
+    [
+      "a: (Int, Text) -> Int",
+      "b: ('a, Text) -> 'a",
+      "c: (Text, Int) -> Int",
+      "d: (List<Int>, Text) -> Int",
+      "e: (Mesh, Mesh) -> Mesh",
+    ],
+    conversions.map(text => (text, u32(1))),
+  )
+}
+
+fn four_wrappers() -> Catalog {
+  five_operations(["'a -> List<'a>", "'a -> Option<'a>", "'a -> Set<'a>", "'a -> Field<'a>"])
+}
+
+test "conversions that multiply leave the other operations undecided" {
+  expect outcome(four_wrappers(), int_query, Limits { max_chain: 10, max_steps: 10_000 })
+    == (["a", "b", "c"], [3, 4])
+}
+
+test "so does a conversion that grows a type too deep" {
+  conversion = "'a -> {"List<".repeat(50)}'a{">".repeat(50)}"
+  expect outcome(five_operations([conversion]), int_query, Limits { max_chain: 30 })
+    == (["a", "b", "c"], [3, 4])
+}
+
+test "with no steps at all, every operation is undecided, however few matches are wanted" {
+  limits = Limits { max_results: each(0, 20), max_chain: each(0, 10), max_steps: 0 }
+  expect outcome(four_wrappers(), int_query, limits) == ([], [0, 1, 2, 3, 4])
+}
+
+test "a full list is no whole answer if an operation is too hard even without conversions" {
+  var catalog = four_wrappers()
+  limits = Limits { max_results: 2, max_chain: 10, max_steps: 1000 }
+  expect outcome(catalog, int_query, limits) == (["a", "b"], [])
+
+  catalog.add("wide", parse_signature("(Int<{"A, ".repeat(1000)}A>, Text) -> Int"))
+  expect outcome(catalog, int_query, limits) == (["a", "b"], [2, 3, 4, 5])
+}
