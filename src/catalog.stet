@@ -107,6 +107,13 @@ pub fn Catalog.search(self, wanted: Signature, limits: Limits = Limits {}) -> Li
     @loses_none(partial.found, partial.undecided, wanted, limits)
   }
 
+  // However many conversions there are, every operation is tried, if need be without them. Only a
+  // query that's too much for `max_steps` by itself can prevent that.
+  claim if fails Unfinished(partial) {
+    Solver.new(limits: Limits { ..limits, max_chain: 0 }) failed _
+      or @tries_all(partial.found, wanted, limits)
+  }
+
   // It gives up only if the solver does, and then names some operations, none of them a match.
   claim if fails Unfinished(partial) {
     (Solver.new failed _ or Solver.adapt failed _)
@@ -207,11 +214,23 @@ spec fn Catalog.loses_none(
   limits: Limits,
 ) -> Bool {
   every id, operation in @operations {
-    if operation.signature.inputs.size == wanted.inputs.size
-        and operation.signature.outputs.size == wanted.outputs.size {
+    if has_same_shape(operation.signature, wanted) {
       undecided.has(id) or is_decided(id, operation, matches, limits)
     }
   }
+}
+
+spec fn Catalog.tries_all(self, matches: [Match], wanted: Signature, limits: Limits) -> Bool {
+  used = if Solver.new failed _ { Limits { ..limits, max_chain: 0 } } else { limits }
+  every id, operation in @operations {
+    if has_same_shape(operation.signature, wanted) {
+      is_decided(id, operation, matches, used) or Solver.adapt(_, operation.template) failed _
+    }
+  }
+}
+
+spec fn has_same_shape(a: Signature, b: Signature) -> Bool {
+  a.inputs.size == b.inputs.size and a.outputs.size == b.outputs.size
 }
 
 // Whether an operation was rightly ruled out, or else the solver was asked and its answer was used.

@@ -1,7 +1,7 @@
 import random
-import sigsearch { Bindings, Catalog, Conversion, Limits, Match, Step, Type, Unfinished, Wire }
+import sigsearch { Bindings, Catalog, Conversion, Limits, Match, Step, Type, Wire }
 import ./rich_worlds { rich_world, variable_names }
-import ./worlds { World, random_world, replaced, replaced_in, search }
+import ./worlds { World, outcome, random_world, replaced, replaced_in, search }
 
 // Gives the variables new names, which may be each other's or a type's.
 fn random_renaming(edit rng: random.Rng) -> Bindings {
@@ -59,12 +59,6 @@ fn Renamings.found(self, found: Match) -> Match {
   renamed.adaptation.inputs = found.adaptation.inputs.map(wire => @wire(wire))
   renamed.adaptation.outputs = found.adaptation.outputs.map(wire => @wire(wire))
   renamed
-}
-
-// The matches, and the operations that were given up on.
-fn outcome(world: World) -> (List<Match>, List<Size>) {
-  matches = search(world) catch Unfinished(e) { return (e.found, e.undecided) }
-  (matches, [])
 }
 
 test "renaming variables changes only their names in the results, even when steps run out" (

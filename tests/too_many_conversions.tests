@@ -1,6 +1,9 @@
 // What a search gives when the conversions of one of the query's types can't all be listed.
-import sigsearch { Catalog, Limits, Unfinished, parse_signature, parse_type }
+import random
+import sigsearch { Catalog, Conversion, Limits, Unfinished, parse_signature, parse_type }
 import ./helpers { catalog_of }
+import ./rich_worlds { rich_world }
+import ./worlds { World, random_world }
 
 // The names of the matches, and the ids of the operations that were given up on.
 fn outcome(catalog: Catalog, query: Str, limits: Limits = Limits {}) -> (List<Text>, List<Size>) {
@@ -99,4 +102,51 @@ test "a full list is no whole answer if an operation is too hard even without co
 
   catalog.add("wide", parse_signature("(Int<{"A, ".repeat(1000)}A>, Text) -> Int"))
   expect outcome(catalog, int_query, limits) == (["a", "b"], [2, 3, 4, 5])
+}
+
+// Wraps the query's inputs, or its outputs, in more levels each time that it's used.
+fn endless_conversion(is_for_inputs: Bool, levels: Size) -> Conversion {
+  bare = parse_type("'a")
+  wrapped = parse_type("{"Wrap<".repeat(levels)}'a{">".repeat(levels)}")
+  (source, target) = if is_for_inputs { (bare, wrapped) } else { (wrapped, bare) }
+  Conversion { name: "endless", source, target, cost: 0 }
+}
+
+// Makes listing the conversions run out of steps or of depth. The query has to have a port.
+fn flooded(edit rng: random.Rng, take world: World) -> World {
+  port = rng.below(world.query.inputs.size + world.query.outputs.size)
+  is_for_inputs = port < world.query.inputs.size
+  world.limits.max_chain = 1 << 50
+  if rng.below(4) == 0 {
+    world.conversions = [endless_conversion(is_for_inputs, levels: 99)]
+  } else {
+    world.conversions.push(endless_conversion(is_for_inputs, levels: 1))
+    world.limits.max_steps = rng.below([30, 300, 3000][rng.below(3)])
+  }
+
+  world
+}
+
+test "however many conversions there are, a search gives the matches that need none" (seed: u64) {
+  var rng = random.new(seed)
+  for round in 0..20 {
+    var world = if round < 10 { random_world(edit rng) } else { rich_world(edit rng) }
+    shape = (world.query.inputs.size, world.query.outputs.size)
+    if shape == (0, 0) { continue }  // It has no types to convert.
+    world = flooded(edit rng, world)
+    world.limits.max_results = [0, 1, 2, 3, 20][rng.below(5)]
+
+    (expected, too_hard) =
+      worlds.outcome(World { ..world, limits: Limits { ..world.limits, max_chain: 0 } })
+    var others = List<Size>()
+    for id, operation in world.operations {
+      has_shape = (operation.inputs.size, operation.outputs.size) == shape
+      if has_shape and not expected.any(found => found.id == id) { others.push(id) }
+    }
+
+    is_whole = expected.size == world.limits.max_results and too_hard.is_empty()
+    (matches, undecided) = worlds.outcome(world)
+    expect matches == expected
+    expect undecided == if is_whole { [] } else { others }
+  }
 }

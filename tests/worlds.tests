@@ -1,6 +1,6 @@
 // Small random catalogs and queries. They have few names, so that many operations fit.
 import random
-import sigsearch { Catalog, Conversion, Limits, Match, Signature, Type }
+import sigsearch { Catalog, Conversion, Limits, Match, Signature, Type, Unfinished }
 
 pub data World {
   operations: List<Signature>,
@@ -65,6 +65,12 @@ pub fn search(world: World) -> List<Match> {
   }
 
   catalog.search(world.query, world.limits)
+}
+
+// The matches, and the operations that were given up on.
+pub fn outcome(world: World) -> (List<Match>, List<Size>) {
+  matches = search(world) catch Unfinished(e) { return (e.found, e.undecided) }
+  (matches, [])
 }
 
 // Replaces the variables that have a binding, without the package's help.
