@@ -5,7 +5,6 @@
 - **Is a generic operation that only needs bindings an exact match?** It's called `specialized`, and ranks after the exact matches and before all that are reordered or converted. That order is right under either reading.
 - **Does a conversion apply inside a type?** Taken as no. `Int` to `Float` doesn't turn `List<Int>` into `List<Float>`, since nothing says that `List` can be mapped over.
 - **May an input or an output go unused?** Taken as no. An operation must have as many of each as the query.
-- **Should exact matches be returned when a query type has too many conversions to list?** Taken as no: every operation with the query's number of inputs and outputs is undecided. At the default limits that happens with conversions between all pairs of 160 types like `Money<USD>`, though not of 100. The search could instead still decide the operations that need no conversion.
 - **Should a search as a whole have a limit?** Taken as no, so that one hard operation never hides another. Its time grows with the number of hard operations, and its memory with the query's ports.
 - **Should an open type be told apart from other types?** Taken as no. Each is the type named `_`, so a match doesn't show which of them have to agree, and a caller's own tree named `_` looks the same. Numbered placeholders would show both, but change what callers read.
 - **Should text refuse punctuation outside ASCII?** Taken as no, so it's part of a name. `List<’a>` with a curly quote is a list of a type named `’a`, and `(A，B)` with a full-width comma is one input. Neither gives an error.
@@ -17,6 +16,7 @@
 4. Exact matches rank ahead of adapted ones, and cheaper adaptations ahead of dearer ones.
 5. No operation that fits within my limits is missed, and each comes with its cheapest adaptation.
 6. A search stays within my limits, and never passes off a partial answer as a whole one.
+7. However many conversions there are to list, I still get the matches that need none.
 
 ## Other rules
 - Each operation appears once in the results, with one adaptation, even if others are as good.
@@ -24,5 +24,5 @@
 - Operations may share a name or a signature, and each gets its own id. Nothing can be removed from a catalog.
 - A name with another number of arguments is another type, so `Tuple<A>` never matches `Tuple<A, B>`.
 - In text, a name is made of letters, digits, `_`, `.`, `:` and any character outside ASCII but a space. `_` alone is refused, since it isn't a wildcard.
-- If the conversions of one of the query's types run out of steps, or grow it over 1,000 levels deep, every operation with the query's number of inputs and outputs is undecided.
+- Once the conversions are listed, an operation that runs out of its own steps is undecided. It isn't tried again without them.
 - An operation whose bindings grow over 1,000 levels deep is undecided too. So is one that needs a guess at the types of 1,000 ports at once, whatever `max_steps` is.

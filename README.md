@@ -59,6 +59,8 @@ Pass them as `catalog.search(query, Limits { max_cost: 3 })`.
 
 Matching can take exponential time, so a search that runs out of steps fails with `Unfinished`. That lists the `undecided` operations, and has the matches `found` among the rest. To use those anyway, write `catalog.search(query) catch Unfinished(partial) { partial.found }`.
 
+A search starts by listing the conversions of the query's types. If that runs out of steps, or grows a type over 1,000 levels deep, you still get the matches that `max_chain: 0` would give: the exact, specialized and reordered ones. Every other operation with the query's number of inputs and outputs is then `undecided`. The search succeeds if there's no such operation. It also succeeds if the matches fill `max_results` and `max_chain: 0` leaves nothing undecided, since no converted match could displace them.
+
 With 100,000 operations and 600 conversions, a search typically took 3.5 ms, and the slowest 25 ms. Operations with three or more variables on about ten ports, among generic conversions, can need more than the default steps. So can smaller ones once `max_chain` is raised.
 
 Nothing limits a search as a whole, since each operation and each of the query's types has its own steps. Giving up on conversions that multiply without end took up to a second and 550 MB. Twelve inputs whose conversions each stopped short of the limit took 7 seconds and 1.1 GB. If strangers supply the catalog or the query, lower `max_steps` and limit their sizes.
@@ -75,6 +77,7 @@ These hold for the matches that `search` returns, and for those in an `Unfinishe
 A search first lists the chains of conversions from each of the query's types. Then it rules out operations by their summaries, and has a solver look for an adaptation of each of the rest.
 - No operation with the query's number of inputs and outputs is skipped. It's ruled out, or the solver's answer for it is used, or it's listed as `undecided`.
 - One that's ruled out couldn't have fitted by the chains that were listed, with any bindings or order, unless it cost more than `max_cost` or than every match in a full list. This proof is about the numbered form that types are searched in. Numbering them, and that no chain is missing, are only tested.
+- If the chains can't all be listed, each of those operations is still tried without conversions, unless even the query's own types are too much for `max_steps`. One that isn't a match is `undecided`, unless the list is full of matches that need no conversion and it was decided without them.
 - `Unfinished` is only given when listing the chains or solving gave up. It names at least one operation, and none that's among its matches.
 
 **Checked on every call:** applying each returned match gives exactly the query. The search would panic otherwise, and it's proved that no match skips the check.
@@ -83,6 +86,7 @@ A search first lists the chains of conversions from each of the query's types. T
 - The solver finds an adaptation whenever there is one, and finds the cheapest. Random catalogs are compared with two slow searches. One tries every binding to small types. The other handles types of any size, and has to give the same operations, at the same costs and in the same order. Those operations have up to six ports and four variables, with up to three conversions in a row.
 - Renaming variables changes nothing but their names in the results, even when steps run out.
 - `max_steps` bounds the work on each operation and query type, and running out changes no other operation's match.
+- When the chains can't all be listed, the matches are just those of `max_chain: 0`, and the search succeeds whenever it's said to above.
 - The default steps are enough for a sample of everyday generic operations and conversions.
 - A search ends, and doesn't panic. The proofs cover the calls that return or fail, and assume that `cost()` and `kind()` return.
 - The default limits, the limits on depth, and reading and printing types.

@@ -9,8 +9,8 @@ import ./terms { Symbols, Template }
 import ./types { Signature, Type }
 import ./shortlist { Shortlist, accounts_for, is_full_at }
 
-// The search gave up on some operations, since they took more than `max_steps`, or their types grew
-// over 1,000 levels deep. `found` has the best matches among the others.
+// The search gave up on some operations, since they or the query's conversions took more than
+// `max_steps`, or grew a type over 1,000 levels deep. `found` has the best matches among the rest.
 pub data Unfinished { max_steps: Size, undecided: List<OperationId>, found: List<Match> }
 
 Unfinished is Shown {
@@ -123,22 +123,29 @@ pub fn Catalog.search(self, wanted: Signature, limits: Limits = Limits {}) -> Li
 
   query = @symbols.query(wanted)
   shelf = @shelves.get(shape_of(wanted)) else return []
+  var skips_conversions = false
   var solver = Solver.new(query, @conversions, limits) catch _ {
-    fail Unfinished { max_steps: limits.max_steps, undecided: shelf.ids, found: [] }
+    // The conversions can't all be listed, but the matches that need none can still be found.
+    skips_conversions = true
+    Solver.new(query, @conversions, Limits { ..limits, max_chain: 0 }) catch _ {
+      fail Unfinished { max_steps: limits.max_steps, undecided: shelf.ids, found: [] }
+    }
   }
 
+  spec used = solver.limits
   var shortlist = Shortlist.new(limits.max_results), undecided = List<OperationId>()
   for position, id in shelf.ids {
     invariant identical(solver.conversions, @conversions)
-      and solver.limits.max_chain == limits.max_chain
+      and solver.limits.max_chain == used.max_chain
     invariant if limits.max_cost is some(limit) {
       solver.limits.max_cost is some(lower) and lower <= limit
     }
 
     invariant has_best_offers(shortlist.matches, limits)
-    invariant is_fair(solver.limits, limits, shortlist.matches)
+    invariant is_fair(solver.limits, used, shortlist.matches)
     invariant every done in shelf.ids[..position] {
-      undecided.has(done) or is_decided(done, @operations[done], shortlist.matches, limits)
+      is_decided(done, @operations[done], shortlist.matches, used)
+        or (undecided.has(done) and Solver.adapt(_, @operations[done].template) failed _)
     }
 
     invariant undecided.size == 0 or Solver.adapt failed _
@@ -147,7 +154,7 @@ pub fn Catalog.search(self, wanted: Signature, limits: Limits = Limits {}) -> Li
     invariant shortlist.matches.all_distinct(found => found.id)
     invariant every found in shortlist.matches {
       @is_registered(found)
-        and @is_permitted(found.adaptation, limits)
+        and @is_permitted(found.adaptation, used)
         and (position == shelf.ids.size or found.id < shelf.ids[position])
     }
 
@@ -171,11 +178,28 @@ pub fn Catalog.search(self, wanted: Signature, limits: Limits = Limits {}) -> Li
   }
 
   found = checked(shortlist.best_first(), wanted)
+  prove if skips_conversions { are_unconverted(found) }
+  prove every id in shelf.ids {
+    undecided.has(id) or is_decided(id, @operations[id], found, used)
+  }
+
+  // Skipped conversions might have made any other operation fit, but not got it into a full list.
+  is_final = found.size == limits.max_results and undecided.is_empty()
+  if skips_conversions and not is_final { undecided = unmatched(shelf.ids, found) }
   if not undecided.is_empty() {
     fail Unfinished { max_steps: limits.max_steps, undecided, found }
   }
 
   found
+}
+
+fn unmatched(ids: [OperationId], matches: [Match]) -> List<OperationId> {
+  claim every id: OperationId {
+    result.has(id) == (ids.has(id) and every found in matches { found.id != id })
+  }
+
+  matched = Set.of(matches.map(found => found.id))
+  ids.filter(id => not matched.has(id))
 }
 
 // The solver only proposes. A match that doesn't give the query is a bug in it, and never leaves.
@@ -215,7 +239,9 @@ spec fn Catalog.loses_none(
 ) -> Bool {
   every id, operation in @operations {
     if has_same_shape(operation.signature, wanted) {
-      undecided.has(id) or is_decided(id, operation, matches, limits)
+      undecided.has(id)
+        or is_decided(id, operation, matches, limits)
+        or (Solver.new failed _ and is_decided_without_conversions(id, operation, matches, limits))
     }
   }
 }
@@ -253,6 +279,26 @@ spec fn is_decided(
           accounts_for(matches, limits.max_results, Match { id, name, signature, adaptation })
         }
     }
+}
+
+// Whether conversions would make no difference to an operation. It's a match without them, or it
+// was tried without them and the list is full of matches that outrank any converted one.
+spec fn is_decided_without_conversions(
+  id: OperationId,
+  operation: Operation,
+  matches: [Match],
+  limits: Limits,
+) -> Bool {
+  is_match = any found in matches { found.id == id }
+  is_outranked = matches.size == limits.max_results
+    and is_decided(id, operation, matches, Limits { ..limits, max_chain: 0 })
+  (is_match or is_outranked) and are_unconverted(matches)
+}
+
+spec fn are_unconverted(matches: [Match]) -> Bool {
+  every found in matches {
+    every wire in found.adaptation.inputs + found.adaptation.outputs { wire.steps.size == 0 }
+  }
 }
 
 // The solver has the caller's limits, or a lower `max_cost` that a full list of matches is within.

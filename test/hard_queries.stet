@@ -64,11 +64,12 @@ fn open_conversions() {
 fn endless_conversions(targets: [Str]) {
   var catalog = Catalog.new()
   catalog.add("f", parse_signature("A -> B"))
+  catalog.add("g", parse_signature("C -> B"))
   for target in targets {
     catalog.add_conversion("wrap", parse_type("'a"), parse_type(target), cost: 0)
   }
 
-  run("wrapping in {targets}", catalog, "A -> B", "found [], gave up on [0]", Limits {
+  run("wrapping in {targets}", catalog, "A -> B", "found [0], gave up on [1]", Limits {
     max_chain: 1 << 50,
   })
 }

@@ -1,4 +1,4 @@
-import sigsearch { Limits, Unfinished, Wire, parse_type }
+import sigsearch { Limits, Match, Unfinished, Wire, parse_type }
 import ./helpers { catalog_of, names, only_match }
 
 fn step_names(wire: Wire) -> List<Text> { wire.steps.map(step => step.conversion.name) }
@@ -77,11 +77,11 @@ test "the largest costs add up" {
 
 test "conversions that grow a type without end make the search give up" {
   growing = each("'a -> List<'a>", "'a -> Pair<'a, 'a>")
-  catalog = catalog_of(["f: A -> B"], [(growing, 0)])
+  catalog = catalog_of(["f: A -> B", "g: C -> B"], [(growing, 0)])
   expect names(catalog, "A -> B", Limits {
     max_chain: 1 << 50,
     max_steps: 50_000,
-  }) fails Unfinished { undecided: [0], found: [], .. }
+  }) fails Unfinished { undecided: [1], found: [Match { id: 0, .. }], .. }
 }
 
 test "a wide generic operation is decided among many conversions" {

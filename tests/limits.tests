@@ -48,8 +48,9 @@ test "a max_cost of 0 allows a free conversion, and a max_chain of 0 doesn't" {
 test "if a query's conversions run out of steps, just the operations of its shape are undecided" {
   operations = List.filled_by(600, id => if id % 2 == 0 { "f: A -> B" } else { "g: (A, A) -> B" })
   catalog = catalog_of(operations, [(each("'a -> List<'a>", "List<'a> -> 'a"), 0)])
-  expect outcome(catalog, "A -> B", Limits { max_chain: 100, max_steps: 500 })
-    == ([], List.filled_by(300, i => 2 * i))
+  limits = Limits { max_chain: 100, max_steps: 500 }
+  expect outcome(catalog, "C -> B", limits) == ([], List.filled_by(300, i => 2 * i))
+  expect outcome(catalog, "A -> B", limits) == (List.filled_by(20, i => 2 * i), [])
 }
 
 test "every operation that runs out of steps is undecided, however few matches are wanted" {
@@ -67,9 +68,9 @@ test "each operation has its own steps" {
 test "each of the query's types has its own steps" {
   // Each input spends over half of its steps on finding that the conversion doesn't apply.
   conversion = "{row(600)} -> Z"
-  catalog = catalog_of(["f: ('a, 'a) -> B"], [(conversion, 1)])
+  catalog = catalog_of(["f: ('a, 'a) -> B", "g: (Z, Z) -> B"], [(conversion, 1)])
   expect outcome(catalog, "(Row<Int>, Row<Int>) -> B", Limits { max_steps: 1000 }) == ([0], [])
-  expect outcome(catalog, "(Row<Int>, Row<Int>) -> B", Limits { max_steps: 500 }) == ([], [0])
+  expect outcome(catalog, "(Row<Int>, Row<Int>) -> B", Limits { max_steps: 500 }) == ([0], [1])
 }
 
 test "a type of 100 levels is matched, bound, reordered and converted" {
