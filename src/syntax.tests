@@ -36,3 +36,27 @@ test "a type may nest 100 levels" {
   expect parse_type(nested(100)).text() == nested(100)
   expect parse_type(nested(101)) fails TooDeep {}
 }
+
+test "stray punctuation is refused where it stands" {
+  (text, column) = each(
+    ("List<’a> -> ’a", 6),
+    ("(Int，Int) -> Int", 5),
+    ("List＜Int＞ -> Int", 5),
+    ("'a’ -> Int", 3),
+    ("Int -> Int\u{200b}", 11),
+  )
+  expect error_position(text) == (1, column)
+}
+
+// The line and column at which a signature is refused.
+fn error_position(text: Str) -> (Int, Int)? {
+  _ = parse_signature(text) catch scan.ParseError(e) { return (e.line, e.column) }
+  none
+}
+
+test "a name may have letters, marks, numbers and signs from any script" {
+  text = "(Größe, 图像, संख्या) -> (m², °C, Money<€>)"
+  signature = parse_signature(text)
+  expect signature.inputs.size == 3 and signature.outputs.size == 3
+  expect signature.text() == text
+}

@@ -65,3 +65,10 @@ test "an operation that runs out of steps is reported, and doesn't hide the othe
 
   panic("the search should have given up")
 }
+
+test "a tree may have a name that text may not" {
+  signature = Signature { inputs: [Type.named("’a", [])], outputs: [] }
+  var catalog = Catalog.new()
+  catalog.add("drop", signature)
+  expect catalog.search(signature).map(found => found.kind()) == [:exact]
+}
