@@ -1,3 +1,6 @@
+import random
+import unicode
+
 test "a signature is read as trees" {
   expect parse_signature(" ( Map<geo.Point,'v> , Größe)->'v ") == Signature {
     inputs: [:named("Map", [:named("geo.Point", []), :variable("v")]), :named("Größe", [])],
@@ -59,4 +62,47 @@ test "a name may have letters, marks, numbers and signs from any script" {
   signature = parse_signature(text)
   expect signature.inputs.size == 3 and signature.outputs.size == 3
   expect signature.text() == text
+}
+
+// Puts a character at each place in a signature. One that a name may have is read just as the
+// letter x would be, and any other is refused at that place.
+fn expect_everywhere(char: Char, is_for_names: Bool) {
+  sample = "(Map<_k, 'v>,\n a.B) -> ()"
+  for at in 0..=sample.size {
+    (text, with_x) = ("{sample[..at]}{char}{sample[at..]}", "{sample[..at]}x{sample[at..]}")
+    if not is_for_names {
+      place = scan.position(sample, at)
+      expect error_position(text) == (place.line, place.column)
+    } else if error_position(with_x) is some(position) {
+      expect error_position(text) == position
+    } else {
+      expect parse_signature(text).text() == parse_signature(with_x).text().replace("x", "{char}")
+    }
+  }
+
+  if is_for_names {
+    expect parse_type("é{char}<'{char}>") == :named("é{char}", [:variable("{char}")])
+  } else {
+    expect parse_type("é{char}") fails scan.ParseError { line: 1, column: 2, .. }
+  }
+}
+
+test "outside ASCII, a name has only categories L, M, N, Sc and So, and the joiners" (seed: u64) {
+  var rng = random.new(seed)
+  for category in unicode.Category.all {
+    ranges = unicode.category_ranges(category.label) else panic("each category has its ranges")
+    at = 2 * rng.below(ranges.size / 2)
+    code = ranges[at] + rng.below(ranges[at + 1] - ranges[at] + 1)
+    if code > 127 and Char.of(u32(code)) is some(char) {
+      is_listed = ["L", "M", "N", "Sc", "So"].any(label => category.label.starts_with(label))
+      expect_everywhere(char, is_for_names: is_listed or code is 0x200c | 0x200d)
+    }
+  }
+}
+
+test "a name may have the two joiners, but not the invisible characters like them" {
+  for char in "\u{200c}\u{200d}".chars { expect_everywhere(char, is_for_names: true) }
+  for char in "\u{80}\u{ad}\u{200b}\u{200e}\u{2060}\u{feff}".chars {
+    expect_everywhere(char, is_for_names: false)
+  }
 }
