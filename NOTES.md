@@ -7,7 +7,6 @@
 - **May an input or an output go unused?** Taken as no. An operation must have as many of each as the query.
 - **Should a search as a whole have a limit?** Taken as no, so that one hard operation never hides another. Its time grows with the number of hard operations, and its memory with the query's ports.
 - **Should an open type be told apart from other types?** Taken as no. Each is the type named `_`, so a match doesn't show which of them have to agree, and a caller's own tree named `_` looks the same. Numbered placeholders would show both, but change what callers read.
-- **Should text refuse punctuation outside ASCII?** Taken as no, so it's part of a name. `List<’a>` with a curly quote is a list of a type named `’a`, and `(A，B)` with a full-width comma is one input. Neither gives an error.
 
 ## Rules that always hold
 1. Applying a match's bindings and adaptations gives exactly the signature that I asked for, by conversions that I declared.
@@ -17,12 +16,14 @@
 5. No operation that fits within my limits is missed, and each comes with its cheapest adaptation.
 6. A search stays within my limits, and never passes off a partial answer as a whole one.
 7. However many conversions there are to list, I still get the matches that need none.
+8. Stray punctuation in text gives an error, and never becomes part of a name.
 
 ## Other rules
 - Each operation appears once in the results, with one adaptation, even if others are as good.
 - A reordered match keeps ports in place where it easily can, but may not have the fewest moves.
 - Operations may share a name or a signature, and each gets its own id. Nothing can be removed from a catalog.
 - A name with another number of arguments is another type, so `Tuple<A>` never matches `Tuple<A, B>`.
-- In text, a name is made of letters, digits, `_`, `.`, `:` and any character outside ASCII but a space. `_` alone is refused, since it isn't a wildcard.
+- In text, `_` alone is refused as a name, since it isn't a wildcard.
+- If text has a stray character outside ASCII, the error is at the first one, even if there's another mistake before it.
 - Once the conversions are listed, an operation that runs out of its own steps is undecided. It isn't tried again without them.
 - An operation whose bindings grow over 1,000 levels deep is undecided too. So is one that needs a guess at the types of 1,000 ports at once, whatever `max_steps` is.

@@ -34,6 +34,8 @@ demo/main.stet searches a node editor's catalog. Build it with `stet build demo/
 ## Types
 A quote marks a variable, so `List<'t>` is generic and `List<T>` is a list of a type named T. A signature has any number of inputs and outputs, as in `() -> Time` or `Image -> (Image, Mask)`. You can also build the trees yourself, with any names: `Type.named("List", [Type.variable("t")])` and `Signature { inputs, outputs }`. A type that nests over 100 levels fails with `TooDeep`.
 
+In text, the name of a type or a variable is made of letters, digits, `_`, `.` and `:`. A character outside ASCII may be part of one only if it's a letter, a mark, a number, a currency sign or an "other symbol" (Unicode's categories L, M, N, Sc and So), or one of the joiners U+200C and U+200D. So `Größe`, `m²`, `°C` and `€` are names. Any other, such as a curly quote, a full-width comma or a zero-width space, gives a `ParseError` at that character. Nothing is corrected or normalized, so names that merely look alike are different types, as a Latin `A` and a Cyrillic `А` are.
+
 A variable in a query is never bound: it asks for an operation that works for every type. A conversion may be generic, as from `'a` to `List<'a>`. It goes one way, and applies to a whole input or output.
 
 ## Matches
@@ -89,4 +91,4 @@ A search first lists the chains of conversions from each of the query's types. T
 - When the chains can't all be listed, the matches are just those of `max_chain: 0`, and the search succeeds whenever it's said to above.
 - The default steps are enough for a sample of everyday generic operations and conversions.
 - A search ends, and doesn't panic. The proofs cover the calls that return or fail, and assume that `cost()` and `kind()` return.
-- The default limits, the limits on depth, and reading and printing types.
+- The default limits, the limits on depth, and reading and printing types, including which characters a name may have.

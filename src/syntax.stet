@@ -1,24 +1,38 @@
 // Reads types and signatures from text, such as "(List<'a>, Int) -> 'a".
 import scan
+import unicode
 import ./types { Signature, Type }
 
 // How many levels a type may nest, which keeps the recursions over it within the stack.
 pub const max_type_depth = 100
 
 pub fn parse_type(text: Str) -> Type {
-  var input = scan.new(text)
+  var input = scanner_for(text)
   parsed = read_type(edit input)
   input.expect_end()
   parsed
 }
 
 pub fn parse_signature(text: Str) -> Signature {
-  var input = scan.new(text)
+  var input = scanner_for(text)
   inputs = read_side(edit input)
   input.expect_token("->")
   outputs = read_side(edit input)
   input.expect_end()
   Signature { inputs, outputs }
+}
+
+// Refuses stray characters before anything is read, so that the error points at one wherever it is,
+// even inside an arrow. The message gives its code, since it may be invisible or look like ASCII.
+fn scanner_for(text: Str) -> scan.Scanner {
+  input = scan.new(text)
+  for (at, char) in unicode.char_indices(text) {
+    if Int(char) > 127 and not is_name_char(char) {
+      fail input.error_at(at, "unexpected character U+{Int(char).hex(4).upper_ascii()}")
+    }
+  }
+
+  input
 }
 
 fn read_side(edit input: scan.Scanner) -> List<Type> {
@@ -56,8 +70,16 @@ fn read_name(edit input: scan.Scanner) -> Text {
   name
 }
 
-// Outside ASCII this takes more than letters, since many scripts also need combining marks.
 fn is_name_char(char: Char) -> Bool {
-  if Int(char) > 127 { return not char.is_space() }
-  char is 'a'..='z' | 'A'..='Z' | '0'..='9' | '_' | '.' | ':'
+  if Int(char) <= 127 {
+    return char is 'a'..='z' | 'A'..='Z' | '0'..='9' | '_' | '.' | ':'
+  }
+
+  match unicode.category(char) {
+    :nonspacing_mark | :spacing_mark | :enclosing_mark => true
+    :decimal_number | :letter_number | :other_number => true
+    :currency_symbol | :other_symbol => true
+    :format => char is '\u{200c}' | '\u{200d}'  // Some scripts need these joiners.
+    else => unicode.is_letter(char)
+  }
 }

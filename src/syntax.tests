@@ -51,6 +51,13 @@ test "stray punctuation is refused where it stands" {
   expect error_position(text) == (1, column)
 }
 
+test "an error names a stray character by its code" {
+  expect parse_type("A\u{200b}") fails scan.ParseError {
+    message: "unexpected character U+200B",
+    ..,
+  }
+}
+
 // The line and column at which a signature is refused.
 fn error_position(text: Str) -> (Int, Int)? {
   _ = parse_signature(text) catch scan.ParseError(e) { return (e.line, e.column) }
