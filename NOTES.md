@@ -1,13 +1,5 @@
 # Notes
 
-## Open questions
-- **May a query's variable be bound?** Taken as no. `List<'a> -> 'a` asks for an operation that works for every `'a`, so it doesn't find `List<Int> -> Int`, which couldn't give exactly the requested signature.
-- **Is a generic operation that only needs bindings an exact match?** It's called `specialized`, and ranks after the exact matches and before all that are reordered or converted. That order is right under either reading.
-- **Does a conversion apply inside a type?** Taken as no. `Int` to `Float` doesn't turn `List<Int>` into `List<Float>`, since nothing says that `List` can be mapped over.
-- **May an input or an output go unused?** Taken as no. An operation must have as many of each as the query.
-- **Should a search as a whole have a limit?** Taken as no, so that one hard operation never hides another. Its time grows with the number of hard operations, and its memory with the query's ports.
-- **Should an open type be told apart from other types?** Taken as no. Each is the type named `_`, so a match doesn't show which of them have to agree, and a caller's own tree named `_` looks the same. Numbered placeholders would show both, but change what callers read.
-
 ## Rules that always hold
 1. Applying a match's bindings and adaptations gives exactly the signature that I asked for, by conversions that I declared.
 2. A variable stands for one type throughout a match.
@@ -19,6 +11,8 @@
 8. Stray punctuation in text gives an error, and never becomes part of a name.
 
 ## Other rules
+- No input or output goes unused, so an operation has to have as many of each as the query.
+- Every type that's left open is the type named `_`. A match doesn't show which of them have to agree, and a caller's own tree named `_` looks the same.
 - Each operation appears once in the results, with one adaptation, even if others are as good.
 - A reordered match keeps ports in place where it easily can, but may not have the fewest moves.
 - Operations may share a name or a signature, and each gets its own id. Nothing can be removed from a catalog.
