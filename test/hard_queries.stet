@@ -74,6 +74,27 @@ fn endless_conversions(targets: [Str]) {
   })
 }
 
+// Half of the operations need no conversion, and the other half have to be listed as undecided.
+fn many_currencies() {
+  var catalog = Catalog.new()
+  types = List.filled_by(500, i => parse_type("Money<C{i}>"))
+  for source in types {
+    for target in types { catalog.add_conversion("exchange", source, target, cost: 1) }
+  }
+
+  for id in 0..100_000 {
+    catalog.add("spend", parse_signature("Money<C{id % 2}> -> ()"))
+  }
+
+  start = Clock.monotonic()
+  outcome = search_outcome(catalog, "Money<C0> -> ()", Limits { max_results: 100_000 })
+  Console.print("500 currencies and 100,000 operations, in {Clock.monotonic() - start}")
+  evens = List.filled_by(50_000, i => 2 * i)
+  if outcome != "found {evens}, gave up on {evens.map(id => id + 1)}" {
+    panic("expected to find the even ids, and give up on the odd ones")
+  }
+}
+
 fn main() {
   wide_operation()
   many_variables()
@@ -82,4 +103,5 @@ fn main() {
   endless_conversions(["List<'a>"])
   endless_conversions(["Pair<'a, 'a>"])
   endless_conversions(["List<'a>", "Option<'a>", "Set<'a>"])
+  many_currencies()
 }
