@@ -79,7 +79,7 @@ These hold for the matches that `search` returns, and for those in an `Unfinishe
 A search first lists the chains of conversions from each of the query's types. Then it rules out operations by their summaries, and has a solver look for an adaptation of each of the rest.
 - No operation with the query's number of inputs and outputs is skipped. It's ruled out, or the solver's answer for it is used, or it's listed as `undecided`.
 - One that's ruled out couldn't have fitted by the chains that were listed, with any bindings or order, unless it cost more than `max_cost` or than every match in a full list. This proof is about the numbered form that types are searched in. Numbering them, and that no chain is missing, are only tested.
-- If the chains can't all be listed, each of those operations is still tried without conversions, unless even the query's own types are too much for `max_steps`. One that isn't a match is `undecided`, unless the list is full of matches that need no conversion and it was decided without them.
+- If the chains can't all be listed, each operation with the query's number of inputs and outputs is still tried without conversions, unless the search gives up on the query itself even with `max_chain: 0`. One that isn't a match is `undecided`, unless the list is full of matches that need no conversion and it was decided without them.
 - `Unfinished` is only given when listing the chains or solving gave up. It names at least one operation, and none that's among its matches.
 
 **Checked on every call:** applying each returned match gives exactly the query. The search would panic otherwise, and it's proved that no match skips the check.
@@ -88,7 +88,7 @@ A search first lists the chains of conversions from each of the query's types. T
 - The solver finds an adaptation whenever there is one, and finds the cheapest. Random catalogs are compared with two slow searches. One tries every binding to small types. The other handles types of any size, and has to give the same operations, at the same costs and in the same order. Those operations have up to six ports and four variables, with up to three conversions in a row.
 - Renaming variables changes nothing but their names in the results, even when steps run out.
 - `max_steps` bounds the work on each operation and query type, and running out changes no other operation's match.
-- When the chains can't all be listed, the matches are just those of `max_chain: 0`, and the search succeeds whenever it's said to above.
+- When the chains can't all be listed, the matches are just those of `max_chain: 0`, and the search does succeed in the two cases given under Limits.
 - The default steps are enough for a sample of everyday generic operations and conversions.
 - A search ends, and doesn't panic. The proofs cover the calls that return or fail, and assume that `cost()` and `kind()` return.
 - The default limits, the limits on depth, and reading and printing types, including which characters a name may have.
