@@ -5,19 +5,23 @@
 2. A variable stands for one type throughout a match.
 3. Renaming type variables, in the query, an operation or a conversion, never changes the results.
 4. Exact matches rank ahead of adapted ones, and cheaper adaptations ahead of dearer ones.
-5. No operation that fits within my limits is missed, and each comes with its cheapest adaptation.
+5. No operation that fits within my limits is missed, whatever its number of ports, and each comes with its best adaptation.
 6. A search stays within my limits, and never passes off a partial answer as a whole one.
 7. However many conversions there are to list, I still get the matches that need none.
 8. Stray punctuation in text gives an error, and never becomes part of a name.
+9. Every input of a matched operation gets exactly one value: one of mine, or the default that I declared for that very input.
+10. An operation is never undecided if it couldn't fit going by its numbers of ports and defaults, and by `max_unwired`.
 
 ## Other rules
-- No input or output goes unused, so an operation has to have as many of each as the query.
+- If several of an operation's defaults are refused, the error names the first that I gave.
+- A default is printed just as I gave it, even if it's empty or has a line break.
+- `apply` sees only a signature, so it doesn't check a default's text, the order of the unwired ports, or that an output is wired.
 - Every type that's left open is the type named `_`. A match doesn't show which of them have to agree, and a caller's own tree named `_` looks the same.
 - Each operation appears once in the results, with one adaptation, even if others are as good.
-- A reordered match keeps ports in place where it easily can, but may not have the fewest moves.
+- A reordered match keeps ports in place where it easily can, but may not have the fewest moves. If it has unwired ports too, the ranking decides which ports are wired, but not which of my values of one type goes to which.
 - Operations may share a name or a signature, and each gets its own id. Nothing can be removed from a catalog.
 - A name with another number of arguments is another type, so `Tuple<A>` never matches `Tuple<A, B>`.
 - In text, `_` alone is refused as a name, since it isn't a wildcard.
 - If text has a stray character outside ASCII, the error is at the first one, even if there's another mistake before it.
 - Once the conversions are listed, an operation that runs out of its own steps is undecided. It isn't tried again without them.
-- An operation whose bindings grow over 1,000 levels deep is undecided too. So is one that needs a guess at the types of 1,000 ports at once, whatever `max_steps` is.
+- An operation whose bindings grow over 1,000 levels deep is undecided too. So is one that needs guesses about 1,000 ports at once, at their types or at whether they're wired, whatever `max_steps` is.
