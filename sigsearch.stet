@@ -24,6 +24,7 @@ pub type Signature = types.Signature
 pub type Bindings = types.Bindings
 pub type Adaptation = adaptation.Adaptation
 pub type Wire = adaptation.Wire
+pub type UnwiredInput = adaptation.UnwiredInput
 pub type Step = adaptation.Step
 pub type Conversion = adaptation.Conversion
 pub type Cost = adaptation.Cost

@@ -13,9 +13,19 @@ pub data Step { conversion: Conversion, bindings: Bindings }
 // counted from 0. The steps are in the order that a value goes through them.
 pub data Wire { port: Size, steps: List<Step> = [] }
 
+// One of the operation's inputs that has no wire, and the default that it gets instead.
+pub data UnwiredInput { port: Size, default: Text }
+
 // Binds the operation's variables, and has a wire for each of the query's inputs and outputs, in
-// the query's order.
-pub data Adaptation { bindings: Bindings, inputs: List<Wire>, outputs: List<Wire> }
+// the query's order. The operation's other ports are unwired, and a search lists them by rising
+// number.
+pub data Adaptation {
+  bindings: Bindings,
+  inputs: List<Wire>,
+  outputs: List<Wire>,
+  unwired_inputs: List<UnwiredInput> = [],
+  unwired_outputs: List<Size> = [],
+}
 
 pub type Side = input | output
 
@@ -34,24 +44,41 @@ pub fn Step.target(self) -> Type? {
 }
 
 // Returns the signature that an operation has once it's adapted. Returns none if a variable has no
-// binding, a port has no wire or several, or a wire joins two types that differ.
+// binding, a wire joins two types that differ, or the wires and the unwired ports together don't
+// name each of the operation's ports exactly once.
 pub fn Adaptation.apply(self, operation: Signature) -> Signature? {
   claim if result is some(adapted) {
-    connects(:input, operation.inputs, @bindings, @inputs, adapted.inputs)
-      and connects(:output, operation.outputs, @bindings, @outputs, adapted.outputs)
+    connects(
+      :input,
+      operation.inputs,
+      @bindings,
+      @inputs,
+      @unwired_inputs.map(input => input.port),
+      adapted.inputs,
+    )
+      and connects(
+        :output, operation.outputs, @bindings, @outputs, @unwired_outputs, adapted.outputs,
+      )
   }
 
+  defaulted = @unwired_inputs.map(input => input.port)
   Signature {
-    inputs: try outer_types(:input, operation.inputs, @bindings, @inputs),
-    outputs: try outer_types(:output, operation.outputs, @bindings, @outputs),
+    inputs: try outer_types(:input, operation.inputs, @bindings, @inputs, defaulted),
+    outputs: try outer_types(:output, operation.outputs, @bindings, @outputs, @unwired_outputs),
   }
 }
 
 // Returns the type at the far end of each wire, seen from the operation.
-fn outer_types(side: Side, ports: [Type], bindings: Bindings, wires: [Wire]) -> List<Type>? {
-  claim if result is some(outer) { connects(side, ports, bindings, wires, outer) }
+fn outer_types(
+  side: Side,
+  ports: [Type],
+  bindings: Bindings,
+  wires: [Wire],
+  unwired: [Size],
+) -> List<Type>? {
+  claim if result is some(outer) { connects(side, ports, bindings, wires, unwired, outer) }
 
-  if not wires_each_port_once(wires, ports.size) { return none }
+  if not names_each_port_once(wires, unwired, ports.size) { return none }
 
   var types = List<Type>()
   for at, wire in wires {
@@ -70,16 +97,17 @@ fn outer_types(side: Side, ports: [Type], bindings: Bindings, wires: [Wire]) -> 
   types
 }
 
-fn wires_each_port_once(wires: [Wire], port_count: Size) -> Bool {
-  claim if result { is_one_to_one(wires, port_count) }
+fn names_each_port_once(wires: [Wire], unwired: [Size], port_count: Size) -> Bool {
+  claim if result { is_one_to_one(wires, unwired, port_count) }
 
-  var is_wired = List.filled(port_count, false)
-  for wire in wires {
-    if wire.port >= port_count or is_wired[wire.port] { return false }
-    is_wired[wire.port] = true
+  ports = wires.map(wire => wire.port) + unwired
+  var is_named = List.filled(port_count, false)
+  for port in ports {
+    if port >= port_count or is_named[port] { return false }
+    is_named[port] = true
   }
 
-  wires.size == port_count
+  ports.size == port_count
 }
 
 fn type_before(steps: [Step], take last: Type) -> Type? {
@@ -113,22 +141,27 @@ pub spec fn wiring_cost(wires: [Wire]) -> Int {
   wires.sum(wire => wire.steps.sum(step => Int(step.conversion.cost)))
 }
 
-// Whether the wires give each port of one side its own outer type, all under the same bindings.
+// Whether each port of one side is either unwired or has its own outer type, all under the same
+// bindings.
 pub spec fn connects(
   side: Side,
   ports: [Type],
   bindings: Bindings,
   wires: [Wire],
+  unwired: [Size],
   outer: [Type],
 ) -> Bool {
-  is_one_to_one(wires, ports.size) and outer.size == wires.size and every i in 0..wires.size {
-    joins(side, ports[wires[i].port], bindings, wires[i].steps, outer[i])
-  }
+  is_one_to_one(wires, unwired, ports.size)
+    and outer.size == wires.size
+    and every i in 0..wires.size {
+      joins(side, ports[wires[i].port], bindings, wires[i].steps, outer[i])
+    }
 }
 
-spec fn is_one_to_one(wires: [Wire], port_count: Int) -> Bool {
-  wires.size == port_count and every j in 0..wires.size {
-    wires[j].port < port_count and every i in 0..j { wires[i].port != wires[j].port }
+spec fn is_one_to_one(wires: [Wire], unwired: [Size], port_count: Int) -> Bool {
+  ports = wires.map(wire => wire.port) + unwired
+  ports.size == port_count and every j in 0..ports.size {
+    ports[j] < port_count and every i in 0..j { ports[i] != ports[j] }
   }
 }
 

@@ -1,3 +1,4 @@
+import ./explanation
 import ./syntax { parse_signature, parse_type }
 
 fn step(source: Str, target: Str, a: Str = "Unused") -> Step {
@@ -53,4 +54,42 @@ test "an adaptation that doesn't connect gives no signature" {
   }
 
   expect broken.apply(pick()) is none
+}
+
+fn trimmed() -> Adaptation {
+  Adaptation {
+    bindings: Map(),
+    inputs: [Wire { port: 1 }],
+    outputs: [Wire { port: 1 }],
+    unwired_inputs: [
+      UnwiredInput { port: 0, default: "on" },
+      UnwiredInput { port: 2, default: "" },
+    ],
+    unwired_outputs: [0, 2],
+  }
+}
+
+fn wide() -> Signature { parse_signature("(A, B, C) -> (D, E, F)") }
+
+test "applying leaves out the unwired ports" {
+  expect trimmed().apply(wide()) == parse_signature("B -> E")
+}
+
+test "a port that's left out, wired and listed, listed twice or unknown gives no signature" {
+  lists: List<List<Size>> = [[0], [0, 1], [0, 1, 2], [0, 0], [0, 2, 2], [0, 3], [0, 2, 3]]
+  ports = lists[each(0..7)]
+  inputs = ports.map(port => UnwiredInput { port, default: "" })
+  expect Adaptation { ..trimmed(), unwired_inputs: inputs }.apply(wide()) is none
+  expect Adaptation { ..trimmed(), unwired_outputs: ports }.apply(wide()) is none
+}
+
+test "the unwired ports are described after the wires" {
+  expect explanation.lines(trimmed()) == [
+    "your input 0 -> its input 1",
+    "its output 1 -> your output 0",
+    "its input 0 = on",
+    "its input 2 = ",
+    "its output 0 is unused",
+    "its output 2 is unused",
+  ]
 }

@@ -1,7 +1,8 @@
 // Describes an adaptation to a person.
 import ./adaptation { Adaptation, Wire }
 
-// Returns a line for each binding, and for each wire that's moved or has conversions.
+// Returns a line for each binding, each wire that's moved or has conversions, and each unwired
+// port.
 pub fn lines(adapted: Adaptation) -> List<Text> {
   var found = adapted.bindings.map((name, bound) => "'{name} = {bound}")
   for position, wire in adapted.inputs {
@@ -13,6 +14,9 @@ pub fn lines(adapted: Adaptation) -> List<Text> {
     if is_straight(wire, position) { continue }
     found.push("its output {wire.port} -> {step_names(wire)}your output {position}")
   }
+
+  for input in adapted.unwired_inputs { found.push("its input {input.port} = {input.default}") }
+  for port in adapted.unwired_outputs { found.push("its output {port} is unused") }
 
   found
 }
