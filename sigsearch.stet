@@ -8,12 +8,15 @@ pub module
 import scan
 import ./src/adaptation
 import ./src/catalog
+import ./src/defaults
 import ./src/limits
 import ./src/ranking
 import ./src/syntax
 import ./src/types
 
 pub type Catalog = catalog.Catalog
+pub type Defaults = defaults.Defaults
+pub type InvalidDefault = defaults.InvalidDefault
 pub type Limits = limits.Limits
 pub type Unfinished = catalog.Unfinished
 pub type Match = ranking.Match

@@ -1,5 +1,6 @@
 // The registered operations, and the search over them.
 import ./adaptation { Adaptation, Conversion, Cost }
+import ./defaults { Defaults, InvalidDefault, check_defaults, is_generic }
 import ./limits { Limits, is_within }
 import ./ranking { Match, OperationId }
 import ./routes { Conversions }
@@ -20,7 +21,7 @@ Unfinished is Shown {
   }
 }
 
-type Operation { name: Text, signature: Signature, template: Template }
+type Operation { name: Text, signature: Signature, defaults: Defaults, template: Template }
 
 pub type Catalog {
   symbols: Symbols = Symbols.new(),
@@ -29,7 +30,7 @@ pub type Catalog {
   conversions: Conversions = Conversions.new(),
 }
   // Nothing is registered or declared behind the caller's back.
-  claim every method except [add] { @operations == old @operations }
+  claim every method except [add, add_with_defaults, register] { @operations == old @operations }
   claim every method except [add_conversion] { @conversions.all() == (old @conversions).all() }
   // Each shelf has just the operations of its shape.
   claim every shape, shelf in @shelves {
@@ -58,11 +59,48 @@ pub fn Catalog.new() -> Catalog {
 pub fn Catalog.add(edit self, name: Str, take signature: Signature) -> ignorable OperationId
     fails TooDeep {
   claim if succeeds {
+    result == old @operations.size and @has_added(old @operations, name, old signature, Map())
+  } else {
+    @operations == old @operations
+  }
+
+  @register(name, signature, Map())
+}
+
+// Registers an operation with defaults for some of its inputs, which a match may then leave
+// unwired. It's apart from `add` so that the callers of that have no InvalidDefault to handle.
+pub fn Catalog.add_with_defaults(
+  edit self,
+  name: Str,
+  take signature: Signature,
+  take defaults: Defaults,
+) -> ignorable OperationId fails InvalidDefault | TooDeep {
+  claim if succeeds {
     result == old @operations.size
-      and @operations.size == result + 1
-      and @operations[..result] == old @operations
-      and @operations[result].name == name
-      and @operations[result].signature == old signature
+      and @has_added(old @operations, name, old signature, old defaults)
+  } else {
+    @operations == old @operations
+  }
+
+  claim if succeeds {
+    every input, _ in old defaults {
+      (old signature).inputs.get(input) is some(tree) and not is_generic(tree)
+    }
+  }
+
+  check_defaults(defaults, signature.inputs)
+  @register(name, signature, defaults)
+}
+
+fn Catalog.register(
+  edit self,
+  name: Str,
+  take signature: Signature,
+  take defaults: Defaults,
+) -> OperationId {
+  claim if succeeds {
+    result == old @operations.size
+      and @has_added(old @operations, name, old signature, old defaults)
   } else {
     @operations == old @operations
   }
@@ -71,7 +109,7 @@ pub fn Catalog.add(edit self, name: Str, take signature: Signature) -> ignorable
   id = @operations.size
   shape = shape_of(signature)
   @shelves.get_or_insert(shape, Shelf.new(shape)).add(id, template.pattern)
-  @operations.push(Operation { name, signature, template })
+  @operations.push(Operation { name, signature, defaults, template })
   id
 }
 
@@ -214,6 +252,21 @@ fn checked(take matches: List<Match>, query: Signature) -> List<Match> {
   matches
 }
 
+// Whether the operations are the earlier ones and then just this one.
+spec fn Catalog.has_added(
+  self,
+  earlier: [Operation],
+  name: Str,
+  signature: Signature,
+  defaults: Defaults,
+) -> Bool {
+  @operations.size == earlier.size + 1
+    and @operations[..earlier.size] == earlier
+    and @operations[earlier.size].name == name
+    and @operations[earlier.size].signature == signature
+    and @operations[earlier.size].defaults == defaults
+}
+
 spec fn Catalog.is_answer(self, matches: [Match], wanted: Signature, limits: Limits) -> Bool {
   matches.size <= limits.max_results
     and ranking.is_ranked(matches)
@@ -266,7 +319,7 @@ spec fn is_decided(
   matches: [Match],
   limits: Limits,
 ) -> Bool {
-  Operation { name, signature, template } = operation
+  Operation { name, signature, template, .. } = operation
   is_ruled_out = any Solver.might_fit(solver, _) returned false {
     is_fair(solver.limits, limits, matches) and not solver.could_fit(template.pattern.terms)
   }
