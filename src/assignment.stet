@@ -36,14 +36,19 @@ type Column {
   is_settled: Bool = false,
 }
 
-// Returns the row for each column of a square table, for the least total effort, or none if they
-// can't all be paired. The table is in row order, with none for a pair that's forbidden. `spend` is
-// told of the work as it's done, and may fail to stop it.
-pub fn cheapest<E>(size: Size, efforts: [Effort?], spend: fn(Size) fails E) -> List<Size>? fails E {
-  require efforts.size == size * size
+// Gives each row a column of its own, for the least total effort, and returns each column's row if
+// it has one. Returns none if the rows can't all be paired. The table is in row order, with none
+// for a pair that's forbidden. `spend` is told of the work as it's done, and may fail to stop it.
+pub fn cheapest<E>(
+  height: Size,
+  width: Size,
+  efforts: [Effort?],
+  spend: fn(Size) fails E,
+) -> List<Size?>? fails E {
+  require efforts.size == height * width
 
-  var columns = List.filled(size, Column {}), row_potentials = List.filled(size, Effort {})
-  for start in 0..size {
+  var columns = List.filled(width, Column {}), row_potentials = List.filled(height, Effort {})
+  for start in 0..height {
     for edit column in columns {
       column = Column { row: column.row, potential: column.potential }
     }
@@ -51,10 +56,10 @@ pub fn cheapest<E>(size: Size, efforts: [Effort?], spend: fn(Size) fails E) -> L
     // Settle the nearest column, and go on from its row, until one is free.
     var row = start, last: Size? = none, reached = Effort {}
     loop {
-      spend(size)
+      spend(width)
       relax(
         edit columns,
-        efforts[row * size..(row + 1) * size],
+        efforts[row * width..(row + 1) * width],
         reached.minus(row_potentials[row]),
         last,
       )
@@ -81,7 +86,7 @@ pub fn cheapest<E>(size: Size, efforts: [Effort?], spend: fn(Size) fails E) -> L
     }
   }
 
-  columns.map(column => column.row else panic("each row took a column"))
+  columns.map(column => column.row)
 }
 
 // Shortens the path to each column that's nearer through this row.

@@ -21,11 +21,12 @@ test "it finds a pairing as cheap as trying every order does" (seed: u64) {
 
     all: List<Size> = List.filled_by(size, i => i)
     least = least_total(size, efforts, 0, all)
-    rows = cheapest(size, efforts, _ => {}) else {
+    takers = cheapest(size, size, efforts, _ => {}) else {
       expect least is none
       continue
     }
 
+    rows = takers.filter_map(row => row)
     var total = Effort {}
     for column, row in rows { total = total.plus(try efforts[row * size + column]) }
     expect rows.sorted() == all and total == least

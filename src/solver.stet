@@ -214,11 +214,12 @@ fn Solver.relaxed_plan(
   }
 
   efforts = List.filled_by(size * size, at => options[at].map(choice => @effort(at / size, choice)))
-  ports = try assignment.cheapest(size, efforts, steps => @unifier.spend(steps))
+  ports = try assignment.cheapest(size, size, efforts, steps => @unifier.spend(steps))
   var plan = Plan { choices: List.filled(size, Choice { query_port: 0 }), effort: Effort {} }
-  for query_port, port in ports {
+  for query_port, row in ports {
     invariant total_cost(@query_ports, plan.choices) <= plan.effort.cost
 
+    port = row else panic("each row took a column")
     choice = options[port * size + query_port] else panic("no forbidden pair is assigned")
     plan.choices[port] = choice
     plan.effort = plan.effort.plus(@effort(port, choice))
