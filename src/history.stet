@@ -5,7 +5,11 @@
 // guesses that leave the same linked ports, with the same types, are worth going on with only if
 // they let the others take some set of the query's ports for less. Without this, each type for one
 // variable would be tried with each type for every other.
+//
+// If the operation has spare ports, it also matters which of the others are wired, and where they
+// leave room for the linked ports to be in order.
 import ./assignment { Effort }
+import ./pairing { Table }
 import ./terms { Pattern, Term }
 import ./unifier { Ref, Unifier }
 
@@ -19,43 +23,119 @@ const max_sets = 1000
 // The linked ports, and their types.
 type Remainder { ports: List<Size>, types: Pattern }
 
-// For each remainder, the least effort so far at which the other ports took each set.
-pub type History { least: Map<Remainder, Map<PortSet, Effort>> = Map(), is_abandoned: Bool = false }
+// The smaller is better. The wired ports are listed only if the operation has some to spare.
+type Score { effort: Effort = Effort {}, wired: List<Size> = [] }
+
+Score is Ordered
+
+// A way for all the ports to be in order: the set that the others take, and the linked ports that
+// take the rest.
+type Layout { taken: PortSet = 0, linked: List<Size> = [] }
+
+// The other ports' best score for each set, and for each layout.
+type Scores { sets: Map<PortSet, Score> = Map(), layouts: Map<Layout, Score> = Map() }
+
+pub type History { best: Map<Remainder, Scores> = Map(), is_abandoned: Bool = false }
 
 pub fn History.new() -> History { History {} }
 
 // Notes where the guesses have led, and returns false if earlier ones did as well in every way.
-// `efforts` has a row for each of the operation's ports, as for `assignment.cheapest`.
 pub fn History.record(
   edit self,
   edit unifier: Unifier,
   terms: [Ref],
   settled: [Bool],
-  efforts: [Effort?],
+  pairs: Table,
 ) -> Bool {
-  size = terms.size
-  if size > max_ports or @is_abandoned { return true }
+  if pairs.width > max_ports or @is_abandoned { return true }
   linked = linked_ports(unifier.extract_all(terms), settled)
-
-  var sets = Map.of_pairs([(PortSet(0), Effort {})])
-  for port in 0..size {
-    if linked.has(port) { continue }
-    unifier.spend(sets.size * size)
-    sets = with_port(sets, efforts[port * size..(port + 1) * size])
-    if sets.size > max_sets {
-      @is_abandoned = true
-      return true
-    }
+  scores = Scores.new(edit unifier, pairs, linked) else {
+    @is_abandoned = true
+    return true
   }
 
   types = unifier.extract_all(linked.map(port => terms[port]))
-  edit least = @least.get_or_insert(Remainder { ports: linked, types }, Map())
+  edit best = @best.get_or_insert(Remainder { ports: linked, types }, Scores {})
   var is_better = false
-  for taken, effort in sets {
-    if improve(edit least, taken, effort) { is_better = true }
+  for taken, score in scores.sets {
+    if improve(edit best.sets, taken, score) { is_better = true }
+  }
+
+  for layout, score in scores.layouts {
+    // Being in order only breaks a tie.
+    if best.sets.get(layout.taken) is some(known) and known.effort < score.effort { continue }
+    if improve(edit best.layouts, layout, score) { is_better = true }
   }
 
   is_better
+}
+
+// Returns none if there are too many to list.
+fn Scores.new(edit unifier: Unifier, pairs: Table, linked: [Size]) -> Scores? {
+  sets = try set_scores(edit unifier, pairs, linked)
+
+  // With no spare ports, an effort's moves already say whether the ports are in order.
+  if pairs.is_square() { return Scores { sets } }
+  Scores { sets, layouts: try layout_scores(edit unifier, pairs, linked) }
+}
+
+fn set_scores(edit unifier: Unifier, pairs: Table, linked: [Size]) -> Map<PortSet, Score>? {
+  var sets = Map.of_pairs([(PortSet(0), Score {})])
+  for port, is_optional in pairs.is_optional {
+    if linked.has(port) { continue }
+    unifier.spend(sets.size * pairs.width)
+    var next = if is_optional { copy sets } else { Map<PortSet, Score>() }
+    for taken, score in sets {
+      for query_port, option in pairs.row(port) {
+        effort = option else continue
+        bit = PortSet(1) << query_port
+        if (taken & bit) == 0 {
+          _ = improve(edit next, taken | bit, score.plus(pairs, port, effort))
+        }
+      }
+    }
+
+    if next.size > max_sets { return none }
+    sets = next
+  }
+
+  sets
+}
+
+fn layout_scores(edit unifier: Unifier, pairs: Table, linked: [Size]) -> Map<Layout, Score>? {
+  var layouts = Map.of_pairs([(Layout {}, Score {})])
+  for port, is_optional in pairs.is_optional {
+    unifier.spend(layouts.size * pairs.width)
+    var next = if is_optional { copy layouts } else { Map<Layout, Score>() }
+    is_linked = linked.has(port)
+    for layout, score in layouts {
+      query_port = layout.size()
+      if query_port == pairs.width { continue }
+      effort = pairs.row(port)[query_port] else continue
+      if is_linked {
+        _ = improve(edit next, Layout { ..layout, linked: layout.linked + [port] }, score)
+      } else {
+        taken = layout.taken | (PortSet(1) << query_port)
+        _ = improve(edit next, Layout { ..layout, taken }, score.plus(pairs, port, effort))
+      }
+    }
+
+    if next.size > max_sets { return none }
+    layouts = next
+  }
+
+  layouts.retain((layout, _) => layout.size() == pairs.width)
+  layouts
+}
+
+// How many of the query's ports it has wired.
+fn Layout.size(self) -> Size { @taken.count_ones() + @linked.size }
+
+fn Score.plus(self, pairs: Table, port: Size, effort: Effort) -> Score {
+  Score {
+    effort: @effort.plus(effort),
+    wired: if pairs.is_square() { [] } else { @wired + [port] },
+  }
 }
 
 fn linked_ports(types: Pattern, settled: [Bool]) -> List<Size> {
@@ -80,23 +160,9 @@ fn unknowns(term: Term) -> List<Size> {
   }
 }
 
-// The least effort for each set that's one larger, when a port with this row takes one more.
-fn with_port(sets: Map<PortSet, Effort>, row: [Effort?]) -> Map<PortSet, Effort> {
-  var larger = Map<PortSet, Effort>()
-  for taken, so_far in sets {
-    for query_port, option in row {
-      effort = option else continue
-      bit = PortSet(1) << query_port
-      if (taken & bit) == 0 { _ = improve(edit larger, taken | bit, so_far.plus(effort)) }
-    }
-  }
-
-  larger
-}
-
-// Returns whether the effort is the least yet for that set.
-fn improve(edit least: Map<PortSet, Effort>, taken: PortSet, effort: Effort) -> Bool {
-  if least.get(taken) is some(known) and known <= effort { return false }
-  least[taken] = effort
+// Returns whether the score is the best yet for that key.
+fn improve<K: Key + Copy + Owned>(edit best: Map<K, Score>, key: K, take score: Score) -> Bool {
+  if best.get(key) is some(known) and known <= score { return false }
+  best[key] = score
   true
 }

@@ -12,6 +12,7 @@ import ./adaptation { Adaptation, Side, Step, Wire, wiring_cost }
 import ./assignment { Effort }
 import ./history { History }
 import ./limits { Limits, is_within }
+import ./pairing { Table }
 import ./query_port { QueryPort, empty_route }
 import ./routes { Conversions, Route }
 import ./summary { Filter, could_wire, heads_of }
@@ -136,7 +137,8 @@ fn Solver.explore(edit self, operation: Instance, edit guesses: Guesses, edit be
   }
 
   terms = List.filled_by(@query_ports.size, at => operation.term(at))
-  if not guesses.history.record(edit @unifier, terms, guesses.settled, efforts) { return }
+  pairs = Table { width: terms.size, efforts, is_optional: List.filled(terms.size, false) }
+  if not guesses.history.record(edit @unifier, terms, guesses.settled, pairs) { return }
 
   var tried = Set<Pattern>()
   for branch in @branches(operation, port, relaxed.effort) {
