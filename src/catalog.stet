@@ -2,11 +2,12 @@
 import ./adaptation { Adaptation, Conversion, Cost }
 import ./defaults { Defaults, InvalidDefault, check_defaults, is_generic }
 import ./limits { Limits, is_within }
+import ./operation { Operation }
 import ./ranking { Match, OperationId }
 import ./routes { Conversions }
 import ./solver { Solver }
 import ./summary { Shape, Shelf, heads_of, shape_of }
-import ./terms { Symbols, Template }
+import ./terms { Symbols }
 import ./types { Signature, Type }
 import ./shortlist { Shortlist, accounts_for, is_full_at }
 
@@ -20,8 +21,6 @@ Unfinished is Shown {
     "the search gave up on {operations}, with max_steps at {@max_steps}"
   }
 }
-
-type Operation { name: Text, signature: Signature, defaults: Defaults, template: Template }
 
 pub type Catalog {
   symbols: Symbols = Symbols.new(),
@@ -183,7 +182,7 @@ pub fn Catalog.search(self, wanted: Signature, limits: Limits = Limits {}) -> Li
     invariant is_fair(solver.limits, used, shortlist.matches)
     invariant every done in shelf.ids[..position] {
       is_decided(done, @operations[done], shortlist.matches, used)
-        or (undecided.has(done) and Solver.adapt(_, @operations[done].template) failed _)
+        or (undecided.has(done) and Solver.adapt(_, @operations[done]) failed _)
     }
 
     invariant undecided.size == 0 or Solver.adapt failed _
@@ -198,7 +197,7 @@ pub fn Catalog.search(self, wanted: Signature, limits: Limits = Limits {}) -> Li
 
     if not solver.might_fit(shelf.heads_at(position)) { continue }
     operation = @operations[id]
-    fit = solver.adapt(operation.template) catch _ {
+    fit = solver.adapt(operation) catch _ {
       undecided.push(id)
       continue
     }
@@ -303,7 +302,7 @@ spec fn Catalog.tries_all(self, matches: [Match], wanted: Signature, limits: Lim
   used = if Solver.new failed _ { Limits { ..limits, max_chain: 0 } } else { limits }
   every id, operation in @operations {
     if has_same_shape(operation.signature, wanted) {
-      is_decided(id, operation, matches, used) or Solver.adapt(_, operation.template) failed _
+      is_decided(id, operation, matches, used) or Solver.adapt(_, operation) failed _
     }
   }
 }
@@ -326,7 +325,7 @@ spec fn is_decided(
 
   is_ruled_out
     or any Solver.adapt(solver, asked) returned fit {
-      asked == template
+      asked == operation
         and is_fair(solver.limits, limits, matches)
         and if fit is some(adaptation) {
           accounts_for(matches, limits.max_results, Match { id, name, signature, adaptation })

@@ -1,17 +1,19 @@
-// Finds the cheapest adaptation of an operation to a query.
+// Finds the best adaptation of an operation to a query.
 //
 // If no two ports shared a variable, this would be an assignment problem. So the solver first
 // solves that, as though they didn't. If the answer's bindings agree, it's the best. Otherwise it's
 // a lower bound, and the solver tries each type for the port that disagreed, and solves again.
 //
 // A guess settles a port's type, and never its position. A settled port may take any of the query's
-// ports, by a route that binds nothing more, so it can't disagree again.
+// ports, by a route that binds nothing more, so it can't disagree again. If the port could be left
+// unwired, that's one more guess, and under each of the others it's wired.
 //
 // Ports are numbered across both sides here, with the inputs first.
 import ./adaptation { Adaptation, Side, Step, Wire, wiring_cost }
 import ./assignment { Effort }
 import ./history { History }
 import ./limits { Limits, is_within }
+import ./operation { Operation }
 import ./pairing { Table }
 import ./query_port { QueryPort, empty_route }
 import ./routes { Conversions, Route }
@@ -40,18 +42,28 @@ pub type Solver {
     }
   }
 
-// What one of the operation's ports is connected to, and by which of that port's routes.
-type Choice { query_port: Size, route: Size = empty_route }
+// An operation whose types are in the unifier.
+type Loaded { instance: Instance, input_count: Size, port_count: Size }
 
-// A choice for each of the operation's ports.
+// Connects one of the operation's ports to one of the query's, by one of the latter's routes.
+type Choice { port: Size, query_port: Size, route: Size = empty_route }
+
+// A choice for each of the operation's wired ports, by rising number. The effort has one move if
+// they're out of order, and otherwise none. The ranking asks no more, and showing that a plan has
+// the fewest moves can take factorial time.
 type Plan { choices: List<Choice>, effort: Effort }
 
-// A choice to explore, and the least effort of any plan that makes it.
-type Branch { choice: Choice, bound: Effort }
+// A choice to explore, or none for leaving the port unwired, and the least effort of any plan that
+// makes it.
+type Branch { choice: Choice?, bound: Effort }
+
+// Whether a plan has to wire a port.
+type Role = wired | optional | unwired
 
 // What the solver keeps while it guesses at one operation's types.
 type Guesses {
   settled: List<Bool>,
+  roles: List<Role>,
   rows: Map<RowKey, Row> = Map(),
   history: History = History.new(),
 }
@@ -95,8 +107,9 @@ pub fn Solver.might_fit(self, heads: [Symbol?]) -> Bool {
   @filter.least_cost(heads) is some(cost) and @limits.allows_cost(cost)
 }
 
-// The operation has to have as many inputs and outputs as the query.
-pub fn Solver.adapt(edit self, template: Template) -> Adaptation? {
+// The operation has to have at least as many inputs and outputs as the query.
+pub fn Solver.adapt(edit self, operation: Operation) -> Adaptation? {
+  claim if succeeds and result is some(found) { operation.agrees_with(found) }
   claim if succeeds and result is some(found) {
     is_within(found.total_cost(), @limits.max_cost) and every wire in found.inputs + found.outputs {
       @conversions.permits(wire, @limits.max_chain)
@@ -105,151 +118,193 @@ pub fn Solver.adapt(edit self, template: Template) -> Adaptation? {
 
   @unifier.undo(@prepared)
   @unifier.allow(@limits.max_steps)
-  operation = @unifier.load(template.pattern)
-  choices = try @best_choices(operation)
-  @adaptation(template, operation, choices)
+  loaded = Loaded {
+    instance: @unifier.load(operation.template.pattern),
+    input_count: operation.signature.inputs.size,
+    port_count: operation.template.pattern.terms.size,
+  }
+
+  choices = try @best_choices(loaded, @roles(operation))
+  @adaptation(operation, loaded, choices)
 }
 
-fn Solver.best_choices(edit self, operation: Instance) -> List<Choice>? {
+// A port is optional only if its side has some to spare.
+fn Solver.roles(self, operation: Operation) -> List<Role> {
+  (inputs, outputs) = (operation.signature.inputs.size, operation.signature.outputs.size)
+  has_spare_outputs = outputs > @query_ports.size - @query.input_count
+  var roles = List<Role>.filled(inputs + outputs, :wired)
+  if has_spare_outputs { roles[inputs..].fill(:optional) }
+  if inputs > @query.input_count {
+    for input, _ in operation.defaults { roles[input] = :optional }
+  }
+
+  roles
+}
+
+fn Solver.best_choices(edit self, operation: Loaded, take roles: List<Role>) -> List<Choice>? {
   claim if succeeds and result is some(choices) {
     is_within(total_cost(@query_ports, choices), @limits.max_cost)
   }
 
-  direct = List.filled_by(@query_ports.size, query_port => Choice { query_port })
-  if @first_conflict(operation, direct) is none { return direct }
+  // Nothing beats wiring the first ports of each side, in order and with no conversions.
+  inputs = @query.input_count
+  if roles[inputs..operation.input_count].all(role => role == :optional) {
+    spare = operation.input_count - inputs
+    direct = List.filled_by(@query_ports.size, query_port => Choice {
+      port: if query_port < inputs { query_port } else { query_port + spare },
+      query_port,
+    })
 
-  var guesses = Guesses { settled: List.filled(@query_ports.size, false) }, best: Plan? = none
+    if @first_conflict(operation, direct) is none { return direct }
+  }
+
+  var guesses = Guesses { settled: List.filled(operation.port_count, false), roles }
+  var best: Plan? = none
   @explore(operation, edit guesses, edit best)
   (try best).choices
 }
 
 // Improves on `best`, if a plan that keeps the guesses so far can. Their bindings are already made.
-fn Solver.explore(edit self, operation: Instance, edit guesses: Guesses, edit best: Plan?) {
+fn Solver.explore(edit self, operation: Loaded, edit guesses: Guesses, edit best: Plan?) {
   max_depth 1000
   proved require is_affordable(@query_ports, best, @limits.max_cost)
   claim is_affordable(@query_ports, best, @limits.max_cost)
 
-  (relaxed, efforts) = @relaxed_plan(operation, edit guesses) else return
-  if not @is_worthwhile(relaxed.effort, best) { return }
+  (relaxed, pairs) = @relaxed_plan(operation, edit guesses) else return
+  if not @is_worthwhile(relaxed.effort, relaxed.choices, best) { return }
   port = @first_conflict(operation, relaxed.choices) else {
     best = relaxed
     return
   }
 
-  terms = List.filled_by(@query_ports.size, at => operation.term(at))
-  pairs = Table { width: terms.size, efforts, is_optional: List.filled(terms.size, false) }
+  terms = List.filled_by(operation.port_count, at => operation.term(at))
   if not guesses.history.record(edit @unifier, terms, guesses.settled, pairs) { return }
 
+  role = guesses.roles[port]
+  guesses.settled[port] = true
   var tried = Set<Pattern>()
-  for branch in @branches(operation, port, relaxed.effort) {
-    if not @is_worthwhile(branch.bound, best) { return }
+  for branch in @branches(operation, port, role, relaxed.effort) {
+    if not @is_worthwhile(branch.bound, relaxed.choices, best) { break }
+    choice = branch.choice else {
+      guesses.roles[port] = :unwired
+      @explore(operation, edit guesses, edit best)
+      continue
+    }
 
     // This binds a copy of the route's end, since another port may yet take that route. One guess
     // stands for all the choices that give the port the same type.
     mark = @unifier.mark()
-    end = @unifier.load(@route(branch.choice).end).term(0)
+    end = @unifier.load(@route(choice).end).term(0)
     if @unifier.unify(terms[port], end) and tried.add(@unifier.extract(terms[port])) {
-      guesses.settled[port] = true
+      guesses.roles[port] = :wired
       @explore(operation, edit guesses, edit best)
-      guesses.settled[port] = false
     }
 
     @unifier.undo(mark)
   }
+
+  (guesses.settled[port], guesses.roles[port]) = (false, role)
 }
 
 // Lists the choices for a port, most promising first. The relaxed plan could only use each pair's
 // cheapest route, so a dearer one adds at least the difference to its effort.
-fn Solver.branches(edit self, operation: Instance, port: Size, relaxed: Effort) -> List<Branch> {
+fn Solver.branches(
+  edit self,
+  operation: Loaded,
+  port: Size,
+  role: Role,
+  relaxed: Effort,
+) -> List<Branch> {
   term = operation.term(port)
   fingerprint = @unifier.fingerprint(term)
   var branches = List<Branch>()
-  for query_port in @same_side(port) {
+  for query_port in @same_side(operation, port) {
     cheapest =
       @query_ports[query_port].cheapest_route(edit @unifier, term, fingerprint) else continue
-    others = relaxed.minus(@effort(port, Choice { query_port, route: cheapest }))
+    others = relaxed.minus(@effort(Choice { port, query_port, route: cheapest }))
     for route in @query_ports[query_port].likely_routes(edit @unifier, term) {
-      choice = Choice { query_port, route }
+      choice = Choice { port, query_port, route }
       if route >= cheapest {
-        branches.push(Branch { choice, bound: others.plus(@effort(port, choice)) })
+        branches.push(Branch { choice, bound: others.plus(@effort(choice)) })
       }
     }
   }
 
+  if role == :optional { branches.push(Branch { choice: none, bound: relaxed }) }
   @unifier.spend(branches.size)
   branches.sort_by(branch => branch.bound)
   branches
 }
 
-fn Solver.is_worthwhile(self, effort: Effort, best: Plan?) -> Bool {
-  if best is some(plan) {
-    coarse(effort) < coarse(plan.effort)
-  } else {
-    @limits.allows_cost(effort.cost)
-  }
+// Whether a plan with this effort, which wires the same ports as these choices, would be the best.
+fn Solver.is_worthwhile(self, effort: Effort, choices: [Choice], best: Plan?) -> Bool {
+  plan = best else return @limits.allows_cost(effort.cost)
+  if effort != plan.effort { return effort < plan.effort }
+  choices.map(choice => choice.port) < plan.choices.map(choice => choice.port)
 }
 
-// Only whether any port moves counts in choosing between plans. The ranking asks no more, and
-// showing that a plan has the fewest moves can take factorial time.
-fn coarse(effort: Effort) -> Effort { Effort { ..effort, moves: min(effort.moves, 1) } }
-
-// Returns the cheapest plan in which each choice fits the bindings so far, though they may not fit
-// each other, and the table of efforts that it was picked from.
-fn Solver.relaxed_plan(
-  edit self,
-  operation: Instance,
-  edit guesses: Guesses,
-) -> (Plan, List<Effort?>)? {
+// Returns the best plan in which each choice fits the bindings so far, though they may not fit
+// each other, and the table that it was picked from.
+fn Solver.relaxed_plan(edit self, operation: Loaded, edit guesses: Guesses) -> (Plan, Table)? {
   claim if succeeds and result is some((found, _)) {
     total_cost(@query_ports, found.choices) <= found.effort.cost
   }
 
-  size = @query_ports.size
-  @unifier.spend(size * size)
-  var options = List<Choice?>.filled(size * size, none)
-  for port in 0..size {
-    for query_port, cheapest in @remembered_row(operation, port, edit guesses) {
-      options[port * size + query_port] = cheapest.map(route => Choice { query_port, route })
+  (height, width) = (operation.port_count, @query_ports.size)
+  @unifier.spend(height * width)
+  var routes = List<Size?>.filled(height * width, none)
+  var efforts = List<Effort?>.filled(height * width, none)
+  for port in 0..height {
+    if guesses.roles[port] == :unwired { continue }
+    row = @remembered_row(operation, port, edit guesses)
+    if guesses.roles[port] == :wired and row.all(route => route is none) { return none }
+    for query_port, cheapest in row {
+      route = cheapest else continue
+      moves = Int(height == width and port != query_port)
+      routes[port * width + query_port] = route
+      efforts[port * width + query_port] = Effort {
+        ..@effort(Choice { port, query_port, route }),
+        moves,
+      }
     }
-
-    if options[port * size..(port + 1) * size].all(option => option is none) { return none }
   }
 
-  efforts = List.filled_by(size * size, at => options[at].map(choice => @effort(at / size, choice)))
-  ports = try assignment.cheapest(size, size, efforts, steps => @unifier.spend(steps))
-  var plan = Plan { choices: List.filled(size, Choice { query_port: 0 }), effort: Effort {} }
-  for query_port, row in ports {
+  pairs = Table { width, efforts, is_optional: guesses.roles.map(role => role != :wired) }
+  ports = try pairs.best_pairing(steps => @unifier.spend(steps))
+  var plan = Plan { choices: [], effort: Effort { moves: Int(not ports.is_sorted()) } }
+  for query_port, port in ports {
     invariant total_cost(@query_ports, plan.choices) <= plan.effort.cost
 
-    port = row else panic("each row took a column")
-    choice = options[port * size + query_port] else panic("no forbidden pair is assigned")
-    plan.choices[port] = choice
-    plan.effort = plan.effort.plus(@effort(port, choice))
+    route = routes[port * width + query_port] else panic("no forbidden pair is assigned")
+    choice = Choice { port, query_port, route }
+    plan.choices.push(choice)
+    plan.effort = plan.effort.plus(@effort(choice))
   }
 
-  (plan, efforts)
+  plan.choices.sort_by(choice => choice.port)
+  (plan, pairs)
 }
 
 // The same types come up under guess after guess.
-fn Solver.remembered_row(edit self, operation: Instance, port: Size, edit guesses: Guesses) -> Row {
+fn Solver.remembered_row(edit self, operation: Loaded, port: Size, edit guesses: Guesses) -> Row {
   is_settled = guesses.settled[port]
   if @limits.max_steps - @unifier.steps_left < few_steps {
     return @row(operation, port, is_settled)
   }
 
   term = @unifier.extract(operation.term(port))
-  key = RowKey { term, is_input: port < @query.input_count, is_settled }
+  key = RowKey { term, is_input: port < operation.input_count, is_settled }
   if guesses.rows.get(key) is some(known) { return known }
   row = @row(operation, port, is_settled)
   guesses.rows[key] = row
   row
 }
 
-fn Solver.row(edit self, operation: Instance, port: Size, is_settled: Bool) -> Row {
+fn Solver.row(edit self, operation: Loaded, port: Size, is_settled: Bool) -> Row {
   term = operation.term(port)
   fingerprint = @unifier.fingerprint(term)
   var routes = List<Size?>.filled(@query_ports.size, none)
-  for query_port in @same_side(port) {
+  for query_port in @same_side(operation, port) {
     routes[query_port] = if is_settled {
       @query_ports[query_port].cheapest_cover(edit @unifier, term, fingerprint)
     } else {
@@ -260,17 +315,25 @@ fn Solver.row(edit self, operation: Instance, port: Size, is_settled: Bool) -> R
   routes
 }
 
-// The query's ports on the same side, starting with the one in the same position.
-fn Solver.same_side(self, port: Size) -> List<Size> {
+// The query's ports on the same side, starting with the one in the same position if there is one.
+fn Solver.same_side(self, operation: Loaded, port: Size) -> List<Size> {
   inputs = @query.input_count
-  (start, end) = if port < inputs { (0, inputs) } else { (inputs, @query_ports.size) }
-  var side: List<Size> = [port]
+  (start, end, facing) = if port < operation.input_count {
+    (0, inputs, port)
+  } else {
+    (inputs, @query_ports.size, inputs + port - operation.input_count)
+  }
+
+  var side = List<Size>()
+  if facing < end { side.push(facing) }
   for other in start..end {
-    if other != port { side.push(other) }
+    if other != facing { side.push(other) }
   }
 
   side
 }
+
+fn Loaded.term(self, port: Size) -> Ref { @instance.term(port) }
 
 fn Solver.route(self, choice: Choice) -> read Route {
   @query_ports[choice.query_port].routes[choice.route]
@@ -278,32 +341,33 @@ fn Solver.route(self, choice: Choice) -> read Route {
 
 fn Solver.end(self, choice: Choice) -> Ref { @query_ports[choice.query_port].ends[choice.route] }
 
-fn Solver.effort(self, port: Size, choice: Choice) -> Effort {
+fn Solver.effort(self, choice: Choice) -> Effort {
   route = @route(choice)
-  Effort { cost: route.cost, conversions: route.chain.size, moves: Int(port != choice.query_port) }
+  Effort { cost: route.cost, conversions: route.chain.size }
 }
 
 // Makes the bindings that a choice needs. If it returns false, the caller has to undo them.
-fn Solver.connect(edit self, operation: Instance, port: Size, choice: Choice) -> Bool {
-  @unifier.unify(operation.term(port), @end(choice))
+fn Solver.connect(edit self, operation: Loaded, choice: Choice) -> Bool {
+  @unifier.unify(operation.term(choice.port), @end(choice))
 }
 
 // Returns the first port whose choice doesn't fit the choices before it, and leaves nothing bound.
-fn Solver.first_conflict(edit self, operation: Instance, choices: [Choice]) -> Size? {
+fn Solver.first_conflict(edit self, operation: Loaded, choices: [Choice]) -> Size? {
   mark = @unifier.mark()
-  var port: Size = 0
-  while port < choices.size and @connect(operation, port, choices[port]) { port += 1 }
+  var at: Size = 0
+  while at < choices.size and @connect(operation, choices[at]) { at += 1 }
   @unifier.undo(mark)
-  if port < choices.size { port } else { none }
+  choices.get(at)?.port
 }
 
 // Spells out a plan in the caller's terms.
 fn Solver.adaptation(
   edit self,
-  template: Template,
-  operation: Instance,
+  operation: Operation,
+  loaded: Loaded,
   choices: [Choice],
 ) -> Adaptation {
+  claim if succeeds { operation.agrees_with(result) }
   claim if succeeds { result.total_cost() <= total_cost(@query_ports, choices) }
   claim if succeeds {
     every wire in result.inputs + result.outputs { @conversions.permits(wire, @limits.max_chain) }
@@ -312,33 +376,40 @@ fn Solver.adaptation(
   // One port's conversions can bind what another's left open, so all are attached before any is
   // read.
   var chains = List<List<Attached>>()
-  for port, choice in choices {
-    invariant chains.size == port
-    invariant every i in 0..port {
+  for at, choice in choices {
+    invariant chains.size == at
+    invariant every i in 0..at {
       chains[i].size <= @limits.max_chain
         and chains[i].sum(attached => @conversions.cost_of(attached.id))
           == cost_of(@query_ports, choices[i])
     }
 
-    chains.push(@attach_route(operation.term(port), choice))
+    chains.push(@attach_route(loaded.term(choice.port), choice))
   }
 
   inputs = @query.input_count
   var wires = List.filled(choices.size, Wire { port: 0 })
-  for port, choice in choices {
-    invariant wiring_cost(wires) <= total_cost(@query_ports, choices[..port])
+  for at, choice in choices {
+    invariant wiring_cost(wires) <= total_cost(@query_ports, choices[..at])
     invariant every wire in wires { @conversions.permits(wire, @limits.max_chain) }
 
-    var steps = @steps(chains[port])
-    if port >= inputs { steps.reverse() }
+    var steps = @steps(chains[at])
+    is_input = choice.query_port < inputs
+    if not is_input { steps.reverse() }
     wires[choice.query_port] = Wire {
-      port: if port < inputs { port } else { port - inputs },
+      port: if is_input { choice.port } else { choice.port - loaded.input_count },
       steps,
     }
   }
 
   outputs = wires.split_off(inputs)
-  Adaptation { bindings: @bindings(template.variables, operation), inputs: wires, outputs }
+  Adaptation {
+    bindings: @bindings(operation.template.variables, loaded.instance),
+    unwired_inputs: operation.unwired_inputs(wires),
+    unwired_outputs: operation.unwired_outputs(outputs),
+    inputs: wires,
+    outputs,
+  }
 }
 
 // A route only remembers its end, so this follows it again to bind each conversion's variables.

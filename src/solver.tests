@@ -8,10 +8,15 @@ test "a row that's remembered is the row that would be worked out" {
   conversions.add(edit symbols, cast)
   template = symbols.template([parse_type("'a"), parse_type("'a")])
   var solver = Solver.new(symbols.query(parse_signature("A -> B")), conversions, Limits {})
-  operation = solver.unifier.load(template.pattern)
+  operation = Loaded {
+    instance: solver.unifier.load(template.pattern),
+    input_count: 1,
+    port_count: 2,
+  }
+
   solver.unifier.allow(solver.limits.max_steps - few_steps)
 
-  var guesses = Guesses { settled: [] }
+  var guesses = Guesses { settled: [], roles: [] }
   for is_settled in [false, true, false, true] {
     guesses.settled = [is_settled, is_settled]
     for port in 0..2 {
@@ -21,4 +26,35 @@ test "a row that's remembered is the row that would be worked out" {
   }
 
   expect guesses.rows.size == 4
+}
+
+// The operation's ports for the query's inputs and outputs. Each input of type D has a default.
+fn wired_ports(registered: Str, query: Str) -> Text {
+  var symbols = Symbols.new(), defaults = Map<Int, Text>()
+  signature = parse_signature(registered)
+  for input, tree in signature.inputs {
+    if tree == parse_type("D") { defaults[input] = "" }
+  }
+
+  template = symbols.template(signature.inputs + signature.outputs)
+  conversions = Conversions.new()
+  var solver = Solver.new(symbols.query(parse_signature(query)), conversions, Limits {})
+  found = solver.adapt(Operation { name: "f", signature, defaults, template }) else return "none"
+  "{found.inputs.map(wire => wire.port)} {found.outputs.map(wire => wire.port)}"
+}
+
+test wired_ports {
+  "(A, D) -> (B, B)", "A -> B"                => "[0] [0]"
+  "(D, A) -> (C, B)", "A -> B"                => "[1] [1]"
+  "(D, A) -> B", "D -> B"                     => "none"
+  "(D, 'a) -> B", "D -> B"                    => "[1] [0]"
+  "(D, A, D) -> B", "(A, D) -> B"             => "[1, 2] [0]"
+
+  // Once the outputs are out of order, nothing is gained by keeping the inputs in theirs.
+  "(D, A, D) -> (B, C)", "(A, D) -> (C, B)"   => "[1, 0] [1, 0]"
+
+  // An output that disagrees with the inputs is left unwired.
+  "('a, 'b) -> ('a, 'b)", "(A, B) -> B"       => "[0, 1] [1]"
+  "('a, 'b) -> ('a, 'b)", "(A, B) -> C"       => "none"
+  "(C, 'a, 'b) -> ('a, 'b)", "(A, B, C) -> B" => "[2, 1, 0] [0]"
 }
