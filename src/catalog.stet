@@ -6,7 +6,7 @@ import ./operation { Operation }
 import ./ranking { Match, OperationId }
 import ./routes { Conversions }
 import ./solver { Solver }
-import ./summary { Shape, Shelf, heads_of, shape_of }
+import ./summary { Shape, Shelf, ports_of, shape_of }
 import ./terms { Symbols }
 import ./types { Signature, Type }
 import ./shortlist { Shortlist, accounts_for, is_full_at }
@@ -43,8 +43,7 @@ pub type Catalog {
   // Each summary is its own operation's.
   claim every _, shelf in @shelves {
     every position, id in shelf.ids {
-      @operations.get(id) is some(operation)
-        and shelf.summary(position) == heads_of(operation.template.pattern.terms)
+      @operations.get(id) is some(operation) and shelf.ports_at(position) == ports_of(operation)
     }
   }
 
@@ -107,8 +106,9 @@ fn Catalog.register(
   template = @symbols.template(signature.inputs + signature.outputs)
   id = @operations.size
   shape = shape_of(signature)
-  @shelves.get_or_insert(shape, Shelf.new(shape)).add(id, template.pattern)
-  @operations.push(Operation { name, signature, defaults, template })
+  operation = Operation { name, signature, defaults, template }
+  @shelves.get_or_insert(shape, Shelf.new(shape)).add(id, operation)
+  @operations.push(operation)
   id
 }
 
@@ -195,7 +195,7 @@ pub fn Catalog.search(self, wanted: Signature, limits: Limits = Limits {}) -> Li
         and (position == shelf.ids.size or found.id < shelf.ids[position])
     }
 
-    if not solver.might_fit(shelf.heads_at(position)) { continue }
+    if not solver.might_fit(shelf.summary(position)) { continue }
     operation = @operations[id]
     fit = solver.adapt(operation) catch _ {
       undecided.push(id)
@@ -318,9 +318,9 @@ spec fn is_decided(
   matches: [Match],
   limits: Limits,
 ) -> Bool {
-  Operation { name, signature, template, .. } = operation
+  Operation { name, signature, .. } = operation
   is_ruled_out = any Solver.might_fit(solver, _) returned false {
-    is_fair(solver.limits, limits, matches) and not solver.could_fit(template.pattern.terms)
+    is_fair(solver.limits, limits, matches) and not solver.could_fit(operation)
   }
 
   is_ruled_out

@@ -17,7 +17,7 @@ import ./operation { Operation }
 import ./pairing { Table }
 import ./query_port { QueryPort, empty_route }
 import ./routes { Conversions, Route }
-import ./summary { Filter, could_wire, heads_of }
+import ./summary { Filter, Summary, could_wire, could_wire_query }
 import ./terms { Pattern, Query, Symbol, Template, Term }
 import ./types { Bindings }
 import ./unifier { Instance, Mark, Ref, Unifier }
@@ -98,14 +98,18 @@ pub fn Solver.lower_max_cost(edit self, cost: Size) {
   @limits.max_cost = min(cost, @limits.max_cost else cost)
 }
 
-// If this is false, `adapt` would find nothing for an operation whose ports have these heads.
-pub fn Solver.might_fit(self, heads: [Symbol?]) -> Bool {
-  claim every terms: List<Term> {
-    if heads_of(terms) == heads and @could_fit(terms) { result }
+// If this is false, `adapt` would find nothing for an operation with this summary.
+pub fn Solver.might_fit(self, summary: Summary) -> Bool {
+  claim every operation: Operation {
+    if summary.describes(operation) and @could_fit(operation) { result }
   }
 
-  @filter.least_cost(heads) is some(cost) and @limits.allows_cost(cost)
+  // The first test says little if most of an operation's ports may be left unwired.
+  @affords(@filter.cost_for_operation(summary))
+    and (summary.ports.size == @query_ports.size or @affords(@filter.cost_for_query(summary)))
 }
+
+fn Solver.affords(self, least: Int?) -> Bool { least is some(cost) and @limits.allows_cost(cost) }
 
 // The operation has to have at least as many inputs and outputs as the query.
 pub fn Solver.adapt(edit self, operation: Operation) -> Adaptation? {
@@ -469,12 +473,16 @@ fn Solver.bindings(edit self, variables: [Text], instance: Instance) -> Bindings
   bindings
 }
 
-// Whether the query's routes could reach an operation with these ports, within `max_cost`.
-pub spec fn Solver.could_fit(self, terms: [Term]) -> Bool {
-  any routes: List<Route> {
-    could_wire(@query_ports, @query.input_count, terms, routes)
-      and is_within(routes.sum(route => route.cost), @limits.max_cost)
-  }
+// Whether the query's routes could reach an operation within `max_cost`, seen from either side.
+pub spec fn Solver.could_fit(self, operation: Operation) -> Bool {
+  (any costs: List<Int> {
+    could_wire(@query_ports, @query.input_count, operation, costs)
+      and is_within(costs.sum(), @limits.max_cost)
+  })
+    and any costs: List<Int> {
+      could_wire_query(@query_ports, @query.input_count, operation, costs)
+        and is_within(costs.sum(), @limits.max_cost)
+    }
 }
 
 // Whether the best plan so far, if there is one, is within the limit and owns up to all it costs.

@@ -1,4 +1,5 @@
 import ./adaptation { Conversion }
+import ./summary { Shelf, shape_of }
 import ./syntax { parse_signature, parse_type }
 import ./terms { Symbols }
 
@@ -28,18 +29,25 @@ test "a row that's remembered is the row that would be worked out" {
   expect guesses.rows.size == 4
 }
 
-// The operation's ports for the query's inputs and outputs. Each input of type D has a default.
-fn wired_ports(registered: Str, query: Str) -> Text {
-  var symbols = Symbols.new(), defaults = Map<Int, Text>()
-  signature = parse_signature(registered)
+// Each input of type D has a default.
+fn operation_of(edit symbols: Symbols, text: Str) -> Operation {
+  signature = parse_signature(text)
+  var defaults = Map<Int, Text>()
   for input, tree in signature.inputs {
     if tree == parse_type("D") { defaults[input] = "" }
   }
 
   template = symbols.template(signature.inputs + signature.outputs)
+  Operation { name: "f", signature, defaults, template }
+}
+
+// The operation's ports for the query's inputs and outputs.
+fn wired_ports(registered: Str, query: Str) -> Text {
+  var symbols = Symbols.new()
+  operation = operation_of(edit symbols, registered)
   conversions = Conversions.new()
   var solver = Solver.new(symbols.query(parse_signature(query)), conversions, Limits {})
-  found = solver.adapt(Operation { name: "f", signature, defaults, template }) else return "none"
+  found = solver.adapt(operation) else return "none"
   "{found.inputs.map(wire => wire.port)} {found.outputs.map(wire => wire.port)}"
 }
 
@@ -57,4 +65,27 @@ test wired_ports {
   "('a, 'b) -> ('a, 'b)", "(A, B) -> B"       => "[0, 1] [1]"
   "('a, 'b) -> ('a, 'b)", "(A, B) -> C"       => "none"
   "(C, 'a, 'b) -> ('a, 'b)", "(A, B, C) -> B" => "[2, 1, 0] [0]"
+}
+
+// There's enough to spend on one conversion from X to D, and not on two.
+fn passes_filter(registered: Str, query: Str) -> Bool {
+  var symbols = Symbols.new(), conversions = Conversions.new()
+  cast = Conversion { name: "cast", source: parse_type("X"), target: parse_type("D"), cost: 1 }
+  conversions.add(edit symbols, cast)
+  operation = operation_of(edit symbols, registered)
+  var shelf = Shelf.new(shape_of(operation.signature))
+  shelf.add(0, operation)
+  solver = Solver.new(symbols.query(parse_signature(query)), conversions, Limits { max_cost: 1 })
+  solver.might_fit(shelf.summary(0))
+}
+
+test passes_filter {
+  "(A, D) -> (C, B)", "A -> B"      => true
+  "(A, D) -> (C, 'a)", "A -> B"     => true
+  "(A, D) -> (C, C)", "A -> B"      => false
+  "(A, D) -> (C, B)", "(A, A) -> B" => false
+  "(A, D) -> B", "D -> B"           => false
+  "(A, D, D) -> B", "(A, C) -> B"   => false
+  "(D, D, D) -> B", "(X, D) -> B"   => true
+  "(D, D, D) -> B", "(X, X) -> B"   => false
 }
