@@ -5,8 +5,9 @@ import ./limits { Limits, is_within }
 import ./operation { Operation }
 import ./ranking { Match, OperationId }
 import ./routes { Conversions }
+import ./shape { Shape, has_room, shape_of }
 import ./solver { Solver }
-import ./summary { Shape, Shelf, ports_of, shape_of }
+import ./summary { Shelf, Summary, ports_of }
 import ./terms { Symbols }
 import ./types { Signature, Type }
 import ./shortlist { Shortlist, accounts_for, is_full_at }
@@ -22,6 +23,9 @@ Unfinished is Shown {
   }
 }
 
+// An operation whose shape could fit a query.
+type Candidate { id: OperationId, summary: Summary }
+
 pub type Catalog {
   symbols: Symbols = Symbols.new(),
   operations: List<Operation> = [],
@@ -33,12 +37,12 @@ pub type Catalog {
   claim every method except [add_conversion] { @conversions.all() == (old @conversions).all() }
   // Each shelf has just the operations of its shape.
   claim every shape, shelf in @shelves {
-    shelf.ids.size > 0 and every id in shelf.ids {
-      id < @operations.size and shape_of(@operations[id].signature) == shape
-    }
+    shelf.shape == shape
+      and shelf.ids.size > 0
+      and every id in shelf.ids { id < @operations.size and shape_of(@operations[id]) == shape }
   }
   claim every id, operation in @operations {
-    @shelves.get(shape_of(operation.signature)) is some(shelf) and shelf.ids.has(id)
+    @shelves.get(shape_of(operation)) is some(shelf) and shelf.ids.has(id)
   }
   // Each summary is its own operation's.
   claim every _, shelf in @shelves {
@@ -105,8 +109,8 @@ fn Catalog.register(
 
   template = @symbols.template(signature.inputs + signature.outputs)
   id = @operations.size
-  shape = shape_of(signature)
   operation = Operation { name, signature, defaults, template }
+  shape = shape_of(operation)
   @shelves.get_or_insert(shape, Shelf.new(shape)).add(id, operation)
   @operations.push(operation)
   id
@@ -158,20 +162,27 @@ pub fn Catalog.search(self, wanted: Signature, limits: Limits = Limits {}) -> Li
       and every found in partial.found { not partial.undecided.has(found.id) }
   }
 
+  // An operation with the wrong numbers of ports and defaults is never undecided.
+  claim if fails Unfinished(partial) {
+    every id in partial.undecided { @is_candidate(id, wanted, limits) }
+  }
+
   query = @symbols.query(wanted)
-  shelf = @shelves.get(shape_of(wanted)) else return []
+  candidates = @candidates(wanted, limits)
+  if candidates.is_empty() { return [] }
+  ids = candidates.map(candidate => candidate.id)
   var skips_conversions = false
   var solver = Solver.new(query, @conversions, limits) catch _ {
     // The conversions can't all be listed, but the matches that need none can still be found.
     skips_conversions = true
     Solver.new(query, @conversions, Limits { ..limits, max_chain: 0 }) catch _ {
-      fail Unfinished { max_steps: limits.max_steps, undecided: shelf.ids, found: [] }
+      fail Unfinished { max_steps: limits.max_steps, undecided: ids, found: [] }
     }
   }
 
   spec used = solver.limits
   var shortlist = Shortlist.new(limits.max_results), undecided = List<OperationId>()
-  for position, id in shelf.ids {
+  for position, id in ids {
     invariant identical(solver.conversions, @conversions)
       and solver.limits.max_chain == used.max_chain
     invariant if limits.max_cost is some(limit) {
@@ -180,22 +191,26 @@ pub fn Catalog.search(self, wanted: Signature, limits: Limits = Limits {}) -> Li
 
     invariant has_best_offers(shortlist.matches, limits)
     invariant is_fair(solver.limits, used, shortlist.matches)
-    invariant every done in shelf.ids[..position] {
+    invariant every done in ids[..position] {
       is_decided(done, @operations[done], shortlist.matches, used)
         or (undecided.has(done) and Solver.adapt(_, @operations[done]) failed _)
     }
 
     invariant undecided.size == 0 or Solver.adapt failed _
-    invariant every done in undecided { position == shelf.ids.size or done < shelf.ids[position] }
+    invariant every done in undecided {
+      ids.has(done) and (position == ids.size or done < ids[position])
+    }
+
     invariant every found in shortlist.matches { not undecided.has(found.id) }
     invariant shortlist.matches.all_distinct(found => found.id)
     invariant every found in shortlist.matches {
       @is_registered(found)
+        and @is_candidate(found.id, wanted, limits)
         and @is_permitted(found.adaptation, used)
-        and (position == shelf.ids.size or found.id < shelf.ids[position])
+        and (position == ids.size or found.id < ids[position])
     }
 
-    if not solver.might_fit(shelf.summary(position)) { continue }
+    if not solver.might_fit(candidates[position].summary) { continue }
     operation = @operations[id]
     fit = solver.adapt(operation) catch _ {
       undecided.push(id)
@@ -216,18 +231,48 @@ pub fn Catalog.search(self, wanted: Signature, limits: Limits = Limits {}) -> Li
 
   found = checked(shortlist.best_first(), wanted)
   prove if skips_conversions { are_unconverted(found) }
-  prove every id in shelf.ids {
+  prove every id in ids {
     undecided.has(id) or is_decided(id, @operations[id], found, used)
   }
 
   // Skipped conversions might have made any other operation fit, but not got it into a full list.
   is_final = found.size == limits.max_results and undecided.is_empty()
-  if skips_conversions and not is_final { undecided = unmatched(shelf.ids, found) }
+  if skips_conversions and not is_final { undecided = unmatched(ids, found) }
   if not undecided.is_empty() {
     fail Unfinished { max_steps: limits.max_steps, undecided, found }
   }
 
   found
+}
+
+// The operations whose shapes could fit, in the order that they were added.
+fn Catalog.candidates(self, wanted: Signature, limits: Limits) -> List<Candidate> {
+  from self
+  claim every candidate in result {
+    @is_candidate(candidate.id, wanted, limits)
+      and candidate.summary.describes(@operations[candidate.id])
+  }
+
+  claim every id in 0..@operations.size {
+    if @is_candidate(id, wanted, limits) {
+      any candidate in result { candidate.id == id }
+    }
+  }
+
+  claim every j in 0..result.size {
+    every i in 0..j { result[i].id < result[j].id }
+  }
+
+  var candidates = List<Candidate>()
+  for shape, shelf in @shelves {
+    if not shape.could_fit(wanted, limits) { continue }
+    for position, id in shelf.ids {
+      candidates.push(Candidate { id, summary: shelf.summary(position) })
+    }
+  }
+
+  candidates.sort_by_int(candidate => candidate.id)
+  candidates
 }
 
 fn unmatched(ids: [OperationId], matches: [Match]) -> List<OperationId> {
@@ -273,6 +318,7 @@ spec fn Catalog.is_answer(self, matches: [Match], wanted: Signature, limits: Lim
     and matches.all_distinct(found => found.id)
     and every found in matches {
       @is_registered(found)
+        and is_wired_enough(found, limits.max_unwired)
         and @is_permitted(found.adaptation, limits)
         and found.adaptation.apply(found.signature) == wanted
     }
@@ -290,7 +336,7 @@ spec fn Catalog.loses_none(
   limits: Limits,
 ) -> Bool {
   every id, operation in @operations {
-    if has_same_shape(operation.signature, wanted) {
+    if @is_candidate(id, wanted, limits) {
       undecided.has(id)
         or is_decided(id, operation, matches, limits)
         or (Solver.new failed _ and is_decided_without_conversions(id, operation, matches, limits))
@@ -301,14 +347,21 @@ spec fn Catalog.loses_none(
 spec fn Catalog.tries_all(self, matches: [Match], wanted: Signature, limits: Limits) -> Bool {
   used = if Solver.new failed _ { Limits { ..limits, max_chain: 0 } } else { limits }
   every id, operation in @operations {
-    if has_same_shape(operation.signature, wanted) {
+    if @is_candidate(id, wanted, limits) {
       is_decided(id, operation, matches, used) or Solver.adapt(_, operation) failed _
     }
   }
 }
 
-spec fn has_same_shape(a: Signature, b: Signature) -> Bool {
-  a.inputs.size == b.inputs.size and a.outputs.size == b.outputs.size
+spec fn Catalog.is_candidate(self, id: Int, wanted: Signature, limits: Limits) -> Bool {
+  @operations.get(id) is some(operation)
+    and has_room(shape_of(operation), wanted, limits.max_unwired)
+}
+
+spec fn is_wired_enough(found: Match, max_unwired: Size?) -> Bool {
+  adapted = found.adaptation
+  is_within(adapted.unwired_inputs.size + adapted.unwired_outputs.size, max_unwired)
+    and (found.signature.outputs.size == 0 or adapted.outputs.size > 0)
 }
 
 // Whether an operation was rightly ruled out, or else the solver was asked and its answer was used.
@@ -372,4 +425,5 @@ spec fn Catalog.is_registered(self, found: Match) -> Bool {
   @operations.get(found.id) is some(operation)
     and found.name == operation.name
     and found.signature == operation.signature
+    and operation.agrees_with(found.adaptation)
 }

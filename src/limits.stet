@@ -13,6 +13,9 @@ pub data Limits {
   // The work to spend on each operation, and on the conversions of each of the query's types. A
   // step is about one look at one name in a type.
   max_steps: Size = 10_000_000,
+
+  // How many of a match's inputs and outputs together may be unwired, if there's a limit.
+  max_unwired: Size? = none,
 }
 
 pub fn Limits.allows_cost(self, cost: Int) -> Bool {

@@ -14,6 +14,7 @@ pub type Kind =
   | exact        // It's the query's signature, apart from its variables' names.
   | specialized  // It's more general than the query, and only needs its variables bound.
   | reordered
+  | trimmed  // It has ports that are left unwired.
   | converted
 
 Match is Shown {
@@ -32,8 +33,10 @@ pub fn Match.kind(self) -> Kind {
   claim if result == :specialized { not is_renaming(@adaptation.bindings) }
   claim result == :converted or @cost() == 0
   claim (result == :converted) == (step_count(self) > 0)
+  claim (result == :trimmed) == (step_count(self) == 0 and unwired_total(self) > 0)
 
   if @conversion_count() > 0 { return :converted }
+  if @unwired_count() > 0 { return :trimmed }
   if @is_reordered() { return :reordered }
   if @only_renames() { :exact } else { :specialized }
 }
@@ -56,15 +59,20 @@ fn Match.conversion_count(self) -> Int {
   @adaptation.inputs.sum(wire => wire.steps.size) + @adaptation.outputs.sum(wire => wire.steps.size)
 }
 
+fn Match.unwired_count(self) -> Int {
+  @adaptation.unwired_inputs.size + @adaptation.unwired_outputs.size
+}
+
 fn Match.is_reordered(self) -> Bool {
   is_moved(@adaptation.inputs) or is_moved(@adaptation.outputs)
 }
 
+// A gap between the wired ports isn't a reordering.
 fn is_moved(wires: [Wire]) -> Bool {
-  claim result == any position, wire in wires { wire.port != position }
+  claim result == has_moves(wires)
 
-  for position, wire in wires {
-    if wire.port != position { return true }
+  for at in 1..wires.size {
+    if wires[at].port <= wires[at - 1].port { return true }
   }
 
   false
@@ -96,6 +104,7 @@ type Rank {
   kind: Int,
   cost: Int,
   conversion_count: Int,
+  unwired_count: Int,
   is_reordered: Bool,
   generality: (Int, Int),
   id: OperationId,
@@ -111,6 +120,7 @@ internal fn Match.rank(self) -> Rank {
       result.kind,
       result.cost,
       result.conversion_count,
+      result.unwired_count,
       result.is_reordered,
       result.generality.0,
       result.generality.1,
@@ -124,6 +134,7 @@ internal fn Match.rank(self) -> Rank {
     kind: Int(@kind()),
     cost: @cost(),
     conversion_count: @conversion_count(),
+    unwired_count: @unwired_count(),
     is_reordered: @is_reordered(),
     generality: (-names, @adaptation.bindings.size),
     id: @id,
@@ -136,13 +147,14 @@ fn name_count(types: [Type]) -> Int {
   types.sum(tree => if tree is :named(_, arguments) { 1 + name_count(arguments) } else { 0 })
 }
 
-// Whether any value goes to another position, or through a conversion.
+// Whether any port is unwired, or any value is out of order or goes through a conversion.
 pub spec fn is_adapted(found: Match) -> Bool {
-  not (is_straight(found.adaptation.inputs) and is_straight(found.adaptation.outputs))
+  unwired_total(found) > 0
+    or not (is_straight(found.adaptation.inputs) and is_straight(found.adaptation.outputs))
 }
 
 spec fn is_straight(wires: [Wire]) -> Bool {
-  every position, wire in wires { wire.port == position and wire.steps.size == 0 }
+  not has_moves(wires) and every wire in wires { wire.steps.size == 0 }
 }
 
 // Whether each variable is bound to a variable, and no two to the same one.
@@ -154,10 +166,12 @@ spec fn is_renaming(bindings: Bindings) -> Bool {
 }
 
 // The README's order. The smaller is better, and the first part that differs decides.
-spec fn standing(found: Match) -> (Int, Int, Int, Bool, Int, Int, Int) {
+spec fn standing(found: Match) -> (Int, Int, Int, Int, Bool, Int, Int, Int) {
   adapted = found.adaptation
   moved = has_moves(adapted.inputs) or has_moves(adapted.outputs)
   kind = if step_count(found) > 0 {
+    4
+  } else if unwired_total(found) > 0 {
     3
   } else if moved {
     2
@@ -173,6 +187,7 @@ spec fn standing(found: Match) -> (Int, Int, Int, Bool, Int, Int, Int) {
     kind,
     adapted.total_cost(),
     step_count(found),
+    unwired_total(found),
     moved,
     -names,
     Int(adapted.bindings.size),
@@ -181,7 +196,11 @@ spec fn standing(found: Match) -> (Int, Int, Int, Bool, Int, Int, Int) {
 }
 
 spec fn has_moves(wires: [Wire]) -> Bool {
-  any position, wire in wires { wire.port != position }
+  any i in 1..wires.size { wires[i - 1].port >= wires[i].port }
+}
+
+spec fn unwired_total(found: Match) -> Int {
+  found.adaptation.unwired_inputs.size + found.adaptation.unwired_outputs.size
 }
 
 spec fn step_count(found: Match) -> Int {

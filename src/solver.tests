@@ -1,5 +1,6 @@
 import ./adaptation { Conversion }
-import ./summary { Shelf, shape_of }
+import ./shape { shape_of }
+import ./summary { Shelf }
 import ./syntax { parse_signature, parse_type }
 import ./terms { Symbols }
 
@@ -73,7 +74,7 @@ fn passes_filter(registered: Str, query: Str) -> Bool {
   cast = Conversion { name: "cast", source: parse_type("X"), target: parse_type("D"), cost: 1 }
   conversions.add(edit symbols, cast)
   operation = operation_of(edit symbols, registered)
-  var shelf = Shelf.new(shape_of(operation.signature))
+  var shelf = Shelf.new(shape_of(operation))
   shelf.add(0, operation)
   solver = Solver.new(symbols.query(parse_signature(query)), conversions, Limits { max_cost: 1 })
   solver.might_fit(shelf.summary(0))

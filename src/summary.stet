@@ -6,13 +6,8 @@ import ./operation { Operation }
 import ./query_port { QueryPort }
 import ./ranking { OperationId }
 import ./routes { Route }
+import ./shape { Shape }
 import ./terms { Symbol, Term, could_be_same }
-import ./types { Signature }
-
-// How many inputs and outputs a signature has. No adaptation changes that.
-pub type Shape = (Size, Size)
-
-pub fn shape_of(signature: Signature) -> Shape { (signature.inputs.size, signature.outputs.size) }
 
 pub data PortSummary { head: Symbol?, has_default: Bool }
 
@@ -31,7 +26,9 @@ pub type Shelf {
     every i in 0..j { @ids[i] < @ids[j] }
   }
 
-pub fn Shelf.new(shape: Shape) -> Shelf { Shelf { shape, port_count: shape.0 + shape.1 } }
+pub fn Shelf.new(shape: Shape) -> Shelf {
+  Shelf { shape, port_count: shape.inputs + shape.outputs }
+}
 
 pub fn Shelf.add(edit self, id: OperationId, operation: Operation) {
   require operation.template.pattern.terms.size == @port_count
@@ -46,10 +43,10 @@ pub fn Shelf.add(edit self, id: OperationId, operation: Operation) {
 }
 
 pub fn Shelf.summary(self, position: Size) -> Summary {
-  claim result.input_count == @shape.0 and result.ports == @ports_at(position)
+  claim result.input_count == @shape.inputs and result.ports == @ports_at(position)
 
   Summary {
-    input_count: @shape.0,
+    input_count: @shape.inputs,
     ports: @ports[position * @port_count..(position + 1) * @port_count],
   }
 }

@@ -37,10 +37,10 @@ test "a match is exact only if its variables are just renamed" {
   expect only_match(catalog, "('x, 'x) -> 'x").kind() == :specialized
 }
 
-test "an operation needs as many inputs and outputs as the query" {
+test "an operation needs a port for each of the query's, and a wire on some output if it has any" {
   catalog =
     catalog_of(["tick: () -> ()", "drop: 'a -> ()", "make: () -> 'a", "two: () -> ('a, 'a)"])
-  expect names(catalog, "() -> ()") == ["tick"] and names(catalog, "() -> Int") == ["make"]
+  expect names(catalog, "() -> ()") == ["tick"] and names(catalog, "() -> Int") == ["make", "two"]
   expect names(catalog, "Int -> Int") == []
 }
 

@@ -1,11 +1,17 @@
-import sigsearch { Catalog, Cost, Limits, Match, parse_signature }
+import sigsearch { Catalog, Cost, Defaults, Limits, Match, parse_signature }
 
-// Each line is a name, a colon and a signature. A conversion is named by its own text.
+// Each line is a name, a colon, a signature and any defaults, as in "f: (A, B) -> C [0 = a, 1 =
+// b]". A conversion is named by its own text.
 pub fn catalog_of(operations: [Str], conversions: [(Str, Cost)] = []) -> Catalog {
   var catalog = Catalog.new()
   for line in operations {
-    (name, signature) = line.cut(':')
-    catalog.add(name, parse_signature(signature else panic("a line needs a colon")))
+    (name, rest) = line.cut(':')
+    (signature, defaults) = (rest else panic("a line needs a colon")).cut('[')
+    if defaults is some(text) {
+      catalog.add_with_defaults(name, parse_signature(signature), parse_defaults(text))
+    } else {
+      catalog.add(name, parse_signature(signature))
+    }
   }
 
   for (text, cost) in conversions {
@@ -14,6 +20,14 @@ pub fn catalog_of(operations: [Str], conversions: [(Str, Cost)] = []) -> Catalog
   }
 
   catalog
+}
+
+fn parse_defaults(text: Str) -> Defaults {
+  Map.of_pairs(text.trim_suffix("]").split(',').map(item => {
+    (input, value) = item.cut('=')
+    number = input.trim().to_int() else panic("a default needs its input's number")
+    (number, Text((value else panic("a default needs a value")).trim()))
+  }))
 }
 
 pub fn names(catalog: Catalog, query: Str, limits: Limits = Limits {}) -> List<Text> {

@@ -16,8 +16,13 @@ fn wrapped(inner: Str, times: Size) -> Text { "L<".repeat(times) + inner + ">".r
 fn row(columns: Size) -> Text { "Row<{List.filled(columns, "Int"[..]).join(", ")}>" }
 
 test "the default limits are those in the README" {
-  expect Limits {}
-    == Limits { max_results: 20, max_cost: none, max_chain: 2, max_steps: 10_000_000 }
+  expect Limits {} == Limits {
+    max_results: 20,
+    max_cost: none,
+    max_chain: 2,
+    max_steps: 10_000_000,
+    max_unwired: none,
+  }
 }
 
 test "a search with no limits given returns 20 matches" {
@@ -34,7 +39,14 @@ test "a search with no limits given chains two conversions, and not three" {
 test "the largest limits are as good as none" {
   most: Size = 1 << 56
   catalog = catalog_of(["f: B -> Z", "g: A -> Z"], [("A -> B", 1)])
-  limits = Limits { max_results: most, max_cost: most, max_chain: most, max_steps: most }
+  limits = Limits {
+    max_results: most,
+    max_cost: most,
+    max_chain: most,
+    max_steps: most,
+    max_unwired: most,
+  }
+
   expect names(catalog, "A -> Z", limits) == ["g", "f"]
 }
 
@@ -51,6 +63,26 @@ test "if a query's conversions run out of steps, just the operations of its shap
   limits = Limits { max_chain: 100, max_steps: 500 }
   expect outcome(catalog, "C -> B", limits) == ([], List.filled_by(300, i => 2 * i))
   expect outcome(catalog, "A -> B", limits) == (List.filled_by(20, i => 2 * i), [])
+}
+
+test "only an operation with the right numbers of ports and defaults is ever undecided" {
+  catalog = catalog_of([
+    "two spare: (A, A) -> (B, B) [1 = a]",
+    "same: A -> B",
+    "no default: (A, A) -> B",
+    "spare output: A -> (B, B)",
+    "too few defaults: (A, A, A) -> B [1 = a]",
+    "no input: () -> (B, B)",
+    "no output: (A, A) -> () [0 = a, 1 = a]",
+    "spare input: (A, A) -> B [0 = a]",
+    "same again: A -> B",
+  ])
+  limits = Limits { max_steps: 0 }
+  expect outcome(catalog, "A -> B", limits) == ([], [0, 1, 3, 7, 8])
+  expect outcome(catalog, "A -> B", Limits { ..limits, max_unwired: 1 }) == ([], [1, 3, 7, 8])
+  expect outcome(catalog, "A -> B", Limits { ..limits, max_unwired: 0 }) == ([], [1, 8])
+  expect outcome(catalog, "A -> ()", limits) == ([], [6])
+  expect outcome(catalog, "A -> ()", Limits { ..limits, max_unwired: 0 }) == ([], [])
 }
 
 test "every operation that runs out of steps is undecided, however few matches are wanted" {

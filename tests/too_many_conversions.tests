@@ -25,7 +25,11 @@ fn currencies(has_fee: Bool) -> Catalog {
     "scale: (Money<C0>, Float) -> Money<C0>",
   ]
 
-  var catalog = catalog_of(operations.last_items(if has_fee { 4 } else { 3 }))
+  with_currencies(operations.last_items(if has_fee { 4 } else { 3 }))
+}
+
+fn with_currencies(operations: [Str]) -> Catalog {
+  var catalog = catalog_of(operations)
   types = List.filled_by(160, i => parse_type("Money<C{i}>"))
   for source in types {
     for target in types {
@@ -58,6 +62,21 @@ test "the search succeeds just when those matches fill max_results" {
 
 test "the search succeeds if every operation is one of those matches" {
   expect outcome(currencies(has_fee: false), money_query) == (["scale", "times", "share"], [])
+}
+
+test "a trimmed match needs no conversion, so it's found too" {
+  catalog = with_currencies([
+    "fee: (Money<C1>, Float) -> Money<C1> [1 = 0.02]",
+    "round: (Money<C0>, Int) -> Money<C0> [1 = 2]",
+    "scale: (Money<C0>, Float) -> Money<C0>",
+  ])
+  _ = catalog.search(parse_signature("Money<C0> -> Money<C0>")) catch Unfinished(partial) {
+    expect partial.undecided == [0]
+    expect partial.found is [found] and found.name == "round" and found.kind() == :trimmed
+    return
+  }
+
+  panic("the search should have given up on fee")
 }
 
 const int_query = "(Int, Text) -> Int"
