@@ -116,7 +116,11 @@ fn layout_scores(edit unifier: Unifier, pairs: Table, linked: [Size]) -> Map<Lay
         _ = improve(edit next, Layout { ..layout, linked: layout.linked + [port] }, score)
       } else {
         taken = layout.taken | (PortSet(1) << query_port)
-        _ = improve(edit next, Layout { ..layout, taken }, score.plus(pairs, port, effort))
+        _ = improve(
+          edit next,
+          Layout { taken, linked: copy layout.linked },
+          score.plus(pairs, port, effort),
+        )
       }
     }
 

@@ -111,7 +111,7 @@ pub fn Solver.might_fit(self, summary: Summary) -> Bool {
 
 fn Solver.affords(self, least: Int?) -> Bool { least is some(cost) and @limits.allows_cost(cost) }
 
-// The operation has to have at least as many inputs and outputs as the query.
+// The operation has to have a shape that could fit the query.
 pub fn Solver.adapt(edit self, operation: Operation) -> Adaptation? {
   claim if succeeds and result is some(found) { operation.agrees_with(found) }
   claim if succeeds and result is some(found) {

@@ -46,6 +46,7 @@ fn operation_of(edit symbols: Symbols, text: Str) -> Operation {
 fn wired_ports(registered: Str, query: Str) -> Text {
   var symbols = Symbols.new()
   operation = operation_of(edit symbols, registered)
+  if not shape_of(operation).could_fit(parse_signature(query), Limits {}) { return "none" }
   conversions = Conversions.new()
   var solver = Solver.new(symbols.query(parse_signature(query)), conversions, Limits {})
   found = solver.adapt(operation) else return "none"

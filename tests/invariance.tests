@@ -1,7 +1,7 @@
 import random
 import sigsearch { Bindings, Catalog, Conversion, Limits, Match, Step, Type, Wire }
 import ./rich_worlds { rich_world, variable_names }
-import ./worlds { World, outcome, random_world, replaced, replaced_in, search }
+import ./worlds { World, outcome, random_world, replaced, replaced_in, search, with_spare_ports }
 
 // Gives the variables new names, which may be each other's or a type's.
 fn random_renaming(edit rng: random.Rng) -> Bindings {
@@ -32,6 +32,7 @@ fn Renamings.world(self, world: World) -> World {
     ),
     conversions: world.conversions.map(conversion => @conversion(conversion)),
     query: replaced_in(world.query, @query),
+    defaults: world.defaults,
     limits: world.limits,
   }
 }
@@ -65,8 +66,9 @@ test "renaming variables changes only their names in the results, even when step
   seed: u64,
 ) {
   var rng = random.new(seed)
-  for round in 0..40 {
-    var world = if round < 20 { random_world(edit rng) } else { rich_world(edit rng) }
+  for round in 0..80 {
+    var world = if round % 40 < 20 { random_world(edit rng) } else { rich_world(edit rng) }
+    if round >= 40 { world = with_spare_ports(edit rng, world) }
     if round % 2 == 0 { world.limits.max_steps = rng.below(300) }
     renamings = Renamings {
       query: random_renaming(edit rng),
@@ -85,8 +87,9 @@ test "renaming variables changes only their names in the results, even when step
 
 test "running out of steps changes no match, and loses none without saying so" (seed: u64) {
   var rng = random.new(seed)
-  for round in 0..40 {
-    world = if round < 20 { random_world(edit rng) } else { rich_world(edit rng) }
+  for round in 0..80 {
+    var world = if round % 40 < 20 { random_world(edit rng) } else { rich_world(edit rng) }
+    if round >= 40 { world = with_spare_ports(edit rng, world) }
     whole = search(world)
     for max_results in [world.limits.max_results, rng.below(4)] {
       limits = Limits { ..world.limits, max_results, max_steps: rng.below(300) }

@@ -1,15 +1,15 @@
 // Compares the search with two slow ones.
 //
-// The model here tries every binding, order and chain of conversions, and so needs no unification.
-// Types are endless, so it binds variables only to small ones, and the search may beat it. Its test
-// therefore asks that each match is sound, and that none is worse than the model's.
+// The model here tries every binding, choice of ports and chain of conversions, and so needs no
+// unification. Types are endless, so it binds variables only to small ones, and the search may beat
+// it. Its test therefore asks that each match is sound, and that none is worse than the model's.
 //
 // The search in reference.tests has no such limit, so the results have to be just the same.
 import random
 import sigsearch { Bindings, Kind, Limits, Match, Signature, Type, Wire, parse_type }
 import ./reference
 import ./rich_worlds { rich_world }
-import ./worlds { World, random_world, replaced, replaced_in, search }
+import ./worlds { World, random_world, replaced, replaced_in, search, with_spare_ports }
 
 // A cost and a number of conversions.
 type Price = (Int, Int)
@@ -42,16 +42,26 @@ fn prices(start: Type, edges: [Edge], max_chain: Size) -> Map<Type, Price> {
   reached
 }
 
-fn orders(size: Int) -> List<List<Int>> {
-  if size == 0 { return [[]] }
-  orders(size - 1)
-    .flat_map(order => List.filled_by(size, at => order[..at] + [size - 1] + order[at..]))
+// Every way to pick that many different ports, one after another.
+fn orders(count: Size, port_count: Size) -> List<List<Int>> {
+  ports = List.filled_by(port_count, port => Int(port))
+  var picks: List<List<Int>> = [[]]
+  for _ in 0..count {
+    picks =
+      picks.flat_map(order => ports.filter(port => not order.has(port)).map(port => order + [port]))
+  }
+
+  picks
 }
 
-// The least price of wiring one side, and whether that takes a reordering.
-fn side_price(ports: [Type], reachable: [Map<Type, Price>]) -> (Int, Int, Bool)? {
-  if not ports.all(port => reachable.any(types => types.has(port))) { return none }
-  orders(ports.size)
+// The least price of wiring one side by one of these orders, and whether that's a reordering.
+fn side_price(
+  ports: [Type],
+  allowed: [List<Int>],
+  reachable: [Map<Type, Price>],
+) -> (Int, Int, Bool)? {
+  if not reachable.all(types => ports.any(port => types.has(port))) { return none }
+  allowed
     .filter_map(order => {
       var cost = 0, count = 0
       for position, port in order {
@@ -76,18 +86,26 @@ fn best_prices(world: World, all_bindings: [Bindings]) -> List<(Int, Int, Bool)?
   backward = forward.map(edge => Edge { start: edge.end, end: edge.start, cost: edge.cost })
   from_inputs = world.query.inputs.map(tree => prices(tree, forward, world.limits.max_chain))
   to_outputs = world.query.outputs.map(tree => prices(tree, backward, world.limits.max_chain))
-  world.operations.map(
-    operation => all_bindings
+  List.filled_by(world.operations.size, id => {
+    if not world.is_candidate(id) { return none }
+    operation = world.operations[id]
+    required = List
+      .filled_by(operation.inputs.size, port => Int(port))
+      .filter(port => not world.defaults_of(id).has(port))
+    input_orders = orders(from_inputs.size, operation.inputs.size)
+      .filter(order => required.all(port => order.has(port)))
+    output_orders = orders(to_outputs.size, operation.outputs.size)
+    all_bindings
       .filter_map(bindings => {
         bound = replaced_in(operation, bindings)
-        inputs = try side_price(bound.inputs, from_inputs)
-        outputs = try side_price(bound.outputs, to_outputs)
+        inputs = try side_price(bound.inputs, input_orders, from_inputs)
+        outputs = try side_price(bound.outputs, output_orders, to_outputs)
         cost = inputs.0 + outputs.0
         if cost > (world.limits.max_cost else cost) { return none }
         some((cost, inputs.1 + outputs.1, inputs.2 or outputs.2))
       })
       .min()
-  )
+  })
 }
 
 // Sends a type down a wire, and returns what comes out.
@@ -103,8 +121,8 @@ fn carried(world: World, wire: Wire, start: Type) -> Type {
   current
 }
 
-// Checks that a match gives the query, and returns its price and whether it's reordered.
-fn verified_price(world: World, found: Match) -> (Int, Int, Bool) {
+// Checks that a match gives the query, and returns its price.
+fn verified_price(world: World, found: Match) -> reference.Price {
   expect found.signature == world.operations[found.id] and found.name == "operation {found.id}"
   bound = replaced_in(found.signature, found.adaptation.bindings)
   (inputs, outputs) = (found.adaptation.inputs, found.adaptation.outputs)
@@ -118,12 +136,29 @@ fn verified_price(world: World, found: Match) -> (Int, Int, Bool) {
 
   input_order = inputs.map(wire => Int(wire.port))
   output_order = outputs.map(wire => Int(wire.port))
-  expect orders(world.query.inputs.size).has(input_order)
-  expect orders(world.query.outputs.size).has(output_order)
+  expect inputs.size == world.query.inputs.size and outputs.size == world.query.outputs.size
+  for input in found.adaptation.unwired_inputs {
+    expect world.defaults_of(found.id).get(input.port) == input.default
+  }
+
+  defaulted = found.adaptation.unwired_inputs.map(input => Int(input.port))
+  unused = found.adaptation.unwired_outputs.map(port => Int(port))
+  expect defaulted.is_sorted() and unused.is_sorted()
+  expect (input_order + defaulted).sorted() == List.filled_by(bound.inputs.size, port => Int(port))
+  expect (output_order + unused).sorted() == List.filled_by(bound.outputs.size, port => Int(port))
+  unwired = defaulted + unused.map(port => bound.inputs.size + port)
+  expect unwired.size <= (world.limits.max_unwired else unwired.size)
+  expect unused.is_empty() or not outputs.is_empty()
+
   steps = (inputs + outputs).flat_map(wire => copy wire.steps)
   cost = steps.sum(step => Int(step.conversion.cost))
   expect found.cost() == cost <= (world.limits.max_cost else cost)
-  (cost, steps.size, not input_order.is_sorted() or not output_order.is_sorted())
+  (
+    cost,
+    steps.size,
+    not input_order.is_sorted() or not output_order.is_sorted(),
+    unwired.sum(port => reference.unwired_weight(port)),
+  )
 }
 
 fn is_renaming(operation: Signature, query: Signature) -> Bool {
@@ -137,12 +172,21 @@ test "every match is sound, none is missed or dearer than it need be, and the be
   set_time_limit(120s)
   var rng = random.new(seed)
   all_bindings = small_bindings()
-  for _ in 0..10 {
-    world = random_world(edit rng)
+  for round in 0..13 {
+    var world = random_world(edit rng)
+    if round >= 10 { world = with_spare_ports(edit rng, world) }
     matches = search(world)
-    ranks = matches.map(
-      found => (verified_price(world, found), not is_renaming(found.signature, world.query))
-    )
+    ranks = matches.map(found => {
+      (cost, conversions, is_reordered, _) = verified_price(world, found)
+      (
+        cost,
+        conversions,
+        reference.ports(found.signature).size,
+        is_reordered,
+        not is_renaming(found.signature, world.query),
+      )
+    })
+
     expect ranks.is_sorted()
     expect Set.of(matches.map(found => found.id)).size == matches.size
     expect matches.all(
@@ -150,7 +194,8 @@ test "every match is sound, none is missed or dearer than it need be, and the be
     )
     for id, best in best_prices(world, all_bindings) {
       price = best else continue
-      expect matches.find_where(found => found.id == id) is some(at) and ranks[at].0 <= price
+      expect matches.find_where(found => found.id == id) is some(at)
+        and (ranks[at].0, ranks[at].1, ranks[at].3) <= price
     }
 
     world_with_two = World { ..world, limits: Limits { ..world.limits, max_results: 2 } }
@@ -163,9 +208,13 @@ fn expect_same_as_reference(world: World) {
   expect matches.map(found => (found.id, verified_price(world, found)))
     == reference.ranked_prices(world)
   for found in matches {
-    (_, conversions, is_reordered) = verified_price(world, found)
-    expect found.kind()
-      == kind_of(conversions > 0, is_reordered, reference.is_exact(found.signature, world.query))
+    (_, conversions, is_reordered, unwired) = verified_price(world, found)
+    expect found.kind() == kind_of(
+      conversions > 0,
+      unwired > 0,
+      is_reordered,
+      reference.is_exact(found.signature, world.query),
+    )
     expect found.adaptation.bindings.keys() == reference.variables(reference.ports(found.signature))
   }
 
@@ -175,11 +224,12 @@ fn expect_same_as_reference(world: World) {
   }
 }
 
-table kind_of(is_converted: Bool, is_reordered: Bool, is_exact: Bool) -> Kind {
-  true | _    | _    => :converted
-  _    | true | _    => :reordered
-  _    | _    | true => :exact
-  _    | _    | _    => :specialized
+table kind_of(is_converted: Bool, is_trimmed: Bool, is_reordered: Bool, is_exact: Bool) -> Kind {
+  true | _    | _    | _    => :converted
+  _    | true | _    | _    => :trimmed
+  _    | _    | true | _    => :reordered
+  _    | _    | _    | true => :exact
+  _    | _    | _    | _    => :specialized
 }
 
 test "the matches, their prices and their order are the reference's, at every max_results" (
@@ -191,6 +241,43 @@ test "the matches, their prices and their order are the reference's, at every ma
     expect_same_as_reference(random_world(edit rng))
     expect_same_as_reference(rich_world(edit rng))
   }
+}
+
+test "with spare ports, so are the ports that are wired" (seed: u64) {
+  set_time_limit(120s)
+  var rng = random.new(seed)
+  for round in 0..10 {
+    var world = if round < 5 { random_world(edit rng) } else { rich_world(edit rng) }
+
+    // With this many ports and longer chains, the reference can take minutes.
+    world.limits.max_chain = min(world.limits.max_chain, 2)
+    expect_same_as_reference(with_spare_ports(edit rng, world))
+  }
+}
+
+test "with max_unwired at 0, defaults change nothing, even when steps run out" (seed: u64) {
+  var rng = random.new(seed)
+  for round in 0..20 {
+    plain = rich_world(edit rng)
+    var world = with_spare_ports(edit rng, plain)
+    world.limits.max_unwired = 0
+    if round % 2 == 0 { world.limits.max_steps = rng.below(300) }
+    expect worlds.outcome(world) == worlds.outcome(World { ..world, defaults: Map() })
+  }
+}
+
+test "spare ports give plenty of trimmed matches, and of converted and generic ones" {
+  var rng = random.new(1)
+  plain = List.filled_by(500, _ => rich_world(edit rng))
+  matches = plain
+    .flat_map(world => search(with_spare_ports(edit rng, world)))
+    .filter(
+      found => found.adaptation.unwired_inputs.size > 0
+        and found.adaptation.unwired_outputs.size > 0
+    )
+  expect matches.count(found => found.kind() == :trimmed) >= 100
+  expect matches.count(found => found.kind() == :converted) >= 100
+  expect matches.count(found => found.adaptation.bindings.size > 2) >= 100
 }
 
 test "the rich worlds have plenty of misses, of each kind of match, and of hard matches" {

@@ -3,7 +3,7 @@ import random
 import sigsearch { Catalog, Conversion, Limits, Unfinished, parse_signature, parse_type }
 import ./helpers { catalog_of }
 import ./rich_worlds { rich_world }
-import ./worlds { World, random_world }
+import ./worlds { World, random_world, with_spare_ports }
 
 // The names of the matches, and the ids of the operations that were given up on.
 fn outcome(catalog: Catalog, query: Str, limits: Limits = Limits {}) -> (List<Text>, List<Size>) {
@@ -148,8 +148,9 @@ fn flooded(edit rng: random.Rng, take world: World) -> World {
 
 test "however many conversions there are, a search gives the matches that need none" (seed: u64) {
   var rng = random.new(seed)
-  for round in 0..20 {
-    var world = if round < 10 { random_world(edit rng) } else { rich_world(edit rng) }
+  for round in 0..40 {
+    var world = if round % 20 < 10 { random_world(edit rng) } else { rich_world(edit rng) }
+    if round >= 20 { world = with_spare_ports(edit rng, world) }
     shape = (world.query.inputs.size, world.query.outputs.size)
     if shape == (0, 0) { continue }  // It has no types to convert.
     world = flooded(edit rng, world)
@@ -158,9 +159,8 @@ test "however many conversions there are, a search gives the matches that need n
     (expected, too_hard) =
       worlds.outcome(World { ..world, limits: Limits { ..world.limits, max_chain: 0 } })
     var others = List<Size>()
-    for id, operation in world.operations {
-      has_shape = (operation.inputs.size, operation.outputs.size) == shape
-      if has_shape and not expected.any(found => found.id == id) { others.push(id) }
+    for id in 0..world.operations.size {
+      if world.is_candidate(id) and not expected.any(found => found.id == id) { others.push(id) }
     }
 
     is_whole = expected.size == world.limits.max_results and too_hard.is_empty()

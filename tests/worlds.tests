@@ -1,9 +1,10 @@
 // Small random catalogs and queries. They have few names, so that many operations fit.
 import random
-import sigsearch { Catalog, Conversion, Limits, Match, Signature, Type, Unfinished }
+import sigsearch { Catalog, Conversion, Defaults, Limits, Match, Signature, Type, Unfinished }
 
 pub data World {
   operations: List<Signature>,
+  defaults: Map<Size, Defaults> = Map(),  // By the operation's id.
   conversions: List<Conversion>,
   query: Signature,
   limits: Limits,
@@ -57,9 +58,59 @@ fn random_type(edit rng: random.Rng, depth: Int, variable_odds: Int) -> Type {
   :named(["A", "B"][rng.below(2)], [])
 }
 
+// Gives the operations more ports, and defaults for some inputs. The new ports have types that are
+// already in use, so they compete with the others.
+pub fn with_spare_ports(edit rng: random.Rng, take world: World) -> World {
+  for id, edit operation in world.operations {
+    pool = operation.inputs
+      + operation.outputs
+      + world.query.inputs
+      + world.query.outputs
+      + [random_type(edit rng, 1, 0), random_type(edit rng, 1, 8)]
+    insert_some(edit rng, edit operation.inputs, pool.filter(tree => not has_variable(tree)))
+    insert_some(edit rng, edit operation.outputs, pool)
+    var defaults: Defaults = Map()
+    for input, tree in operation.inputs {
+      if not has_variable(tree) and rng.below(4) > 0 { defaults[input] = "default {id}.{input}" }
+    }
+
+    world.defaults[id] = defaults
+  }
+
+  if rng.below(4) == 0 { world.limits.max_unwired = rng.below(4) }
+  world
+}
+
+fn insert_some(edit rng: random.Rng, edit ports: List<Type>, pool: [Type]) {
+  for _ in 0..rng.below(3) {
+    ports.insert(rng.below(ports.size + 1), pool[rng.below(pool.size)])
+  }
+}
+
+fn has_variable(tree: Type) -> Bool {
+  :named(_, arguments) = tree else return true
+  arguments.any(argument => has_variable(argument))
+}
+
+pub fn World.defaults_of(self, id: Size) -> Defaults { @defaults.get(id) else Map() }
+
+// Whether an operation could fit, going by its numbers of ports and defaults.
+pub fn World.is_candidate(self, id: Size) -> Bool {
+  operation = @operations[id]
+  spare_inputs = operation.inputs.size - @query.inputs.size
+  spare_outputs = operation.outputs.size - @query.outputs.size
+  0 <= spare_inputs <= @defaults_of(id).size
+    and spare_outputs >= 0
+    and operation.outputs.is_empty() == @query.outputs.is_empty()
+    and spare_inputs + spare_outputs <= (@limits.max_unwired else (1 << 56))
+}
+
 pub fn search(world: World) -> List<Match> {
   var catalog = Catalog.new()
-  for id, signature in world.operations { catalog.add("operation {id}", signature) }
+  for id, signature in world.operations {
+    catalog.add_with_defaults("operation {id}", signature, world.defaults_of(id))
+  }
+
   for conversion in world.conversions {
     catalog.add_conversion(conversion.name, conversion.source, conversion.target, conversion.cost)
   }
