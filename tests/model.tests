@@ -9,7 +9,9 @@ import random
 import sigsearch { Bindings, Kind, Limits, Match, Signature, Type, Wire, parse_type }
 import ./reference
 import ./rich_worlds { rich_world }
-import ./worlds { World, random_world, replaced, replaced_in, search, with_spare_ports }
+import ./worlds {
+  World, crowded_world, random_world, replaced, replaced_in, search, with_spare_ports,
+}
 
 // A cost and a number of conversions.
 type Price = (Int, Int)
@@ -251,6 +253,15 @@ test "with spare ports, so are the ports that are wired" (seed: u64) {
 
     // With this many ports and longer chains, the reference can take minutes.
     world.limits.max_chain = min(world.limits.max_chain, 2)
+    expect_same_as_reference(with_spare_ports(edit rng, world))
+  }
+}
+
+test "and so are they when many ports share a few variables" (seed: u64) {
+  set_time_limit(120s)
+  var rng = random.new(seed)
+  for _ in 0..10 {
+    world = crowded_world(edit rng)
     expect_same_as_reference(with_spare_ports(edit rng, world))
   }
 }

@@ -85,6 +85,11 @@ test "later ports are wired if that keeps them in order" {
   expect wiring(only_match(catalog, "(Image, Float) -> Image")) == "trimmed 0 [1, 2] [0]"
 }
 
+test "ports are kept in order even if an earlier guess at a variable was as cheap" {
+  catalog = catalog_of(["f: ('c, A, 'b, 'b, C) -> ('a, 'b, 'a) [1 = a, 4 = c]"], [("C -> A", 1)])
+  expect wiring(only_match(catalog, "(C, C, A) -> (A, B)")) == "converted 1 [0, 2, 3] [1, 2]"
+}
+
 test "an earlier input counts for more than an earlier output" {
   catalog = catalog_of(["f: (A, B, 'a, C) -> ('a, A, B) [0 = a, 1 = b]"])
   expect wiring(only_match(catalog, "(C, A, B) -> A")) == "trimmed 0 [3, 0, 2] [1]"

@@ -58,6 +58,31 @@ fn random_type(edit rng: random.Rng, depth: Int, variable_odds: Int) -> Type {
   :named(["A", "B"][rng.below(2)], [])
 }
 
+// Many ports that share a few variables, among conversions that often tie. The solver has to guess
+// at several variables, and compare the guesses.
+pub fn crowded_world(edit rng: random.Rng) -> World {
+  names = ["A", "B", "C"].map(name => Type.named(name, []))
+  leaves = names + ["a", "b", "c", "a", "b", "c"].map(name => Type.variable(name))
+  (inputs, outputs) = (2 + rng.below(3), 1 + rng.below(3))
+  World {
+    operations: List.filled_by(4, _ => Signature {
+      inputs: List.filled_by(inputs, _ => leaves[rng.below(leaves.size)]),
+      outputs: List.filled_by(outputs, _ => leaves[rng.below(leaves.size)]),
+    }),
+    conversions: List.filled_by(rng.below(6), i => Conversion {
+      name: "conversion {i}",
+      source: names[rng.below(3)],
+      target: names[rng.below(3)],
+      cost: 1,
+    }),
+    query: Signature {
+      inputs: List.filled_by(inputs, _ => names[rng.below(3)]),
+      outputs: List.filled_by(outputs, _ => names[rng.below(3)]),
+    },
+    limits: Limits { max_chain: 1 },
+  }
+}
+
 // Gives the operations more ports, and defaults for some inputs. The new ports have types that are
 // already in use, so they compete with the others.
 pub fn with_spare_ports(edit rng: random.Rng, take world: World) -> World {
