@@ -8,6 +8,10 @@
 // ports, by a route that binds nothing more, so it can't disagree again. If the port could be left
 // unwired, that's one more guess, and under each of the others it's wired.
 //
+// Twins are unsettled ports that could be left unwired and have just the same type. Guessing at one
+// at a time would try every set of them. So a guess either narrows their type and settles none of
+// them, or settles them all at the type that they have.
+//
 // Ports are numbered across both sides here, with the inputs first.
 import ./adaptation { Adaptation, Side, Step, Wire, wiring_cost }
 import ./assignment { Effort }
@@ -53,8 +57,8 @@ type Choice { port: Size, query_port: Size, route: Size = empty_route }
 // the fewest moves can take factorial time.
 type Plan { choices: List<Choice>, effort: Effort }
 
-// A choice to explore, or none for leaving the port unwired, and the least effort of any plan that
-// makes it.
+// A choice to explore, and the least effort of any plan that makes it. An optional port also has a
+// branch with no choice, which binds nothing.
 type Branch { choice: Choice?, bound: Effort }
 
 // Whether a plan has to wire a port.
@@ -185,13 +189,16 @@ fn Solver.explore(edit self, operation: Loaded, edit guesses: Guesses, edit best
   if not guesses.history.record(edit @unifier, terms, guesses.settled, pairs) { return }
 
   role = guesses.roles[port]
-  guesses.settled[port] = true
+  twins = @twins(terms, port, guesses)
   var tried = Set<Pattern>()
+  if not twins.is_empty() { tried.add(@unifier.extract(terms[port])) }
   for branch in @branches(operation, port, role, relaxed.effort) {
-    if not @is_worthwhile(branch.bound, relaxed.choices, best) { break }
+    if not @is_worthwhile(branch.bound, relaxed.choices, best) { return }
     choice = branch.choice else {
-      guesses.roles[port] = :unwired
+      if twins.is_empty() { guesses.settle(port, :unwired) }
+      for twin in twins { guesses.settle(twin, :optional) }
       @explore(operation, edit guesses, edit best)
+      for guessed in twins + [port] { guesses.reopen(guessed, :optional) }
       continue
     }
 
@@ -200,14 +207,35 @@ fn Solver.explore(edit self, operation: Loaded, edit guesses: Guesses, edit best
     mark = @unifier.mark()
     end = @unifier.load(@route(choice).end).term(0)
     if @unifier.unify(terms[port], end) and tried.add(@unifier.extract(terms[port])) {
-      guesses.roles[port] = :wired
+      if twins.is_empty() { guesses.settle(port, :wired) }
       @explore(operation, edit guesses, edit best)
+      guesses.reopen(port, role)
     }
 
     @unifier.undo(mark)
   }
+}
 
-  (guesses.settled[port], guesses.roles[port]) = (false, role)
+fn Guesses.settle(edit self, port: Size, role: Role) {
+  (@settled[port], @roles[port]) = (true, role)
+}
+
+fn Guesses.reopen(edit self, port: Size, role: Role) {
+  (@settled[port], @roles[port]) = (false, role)
+}
+
+// Returns a port and its twins, or nothing if it has none.
+fn Solver.twins(edit self, terms: [Ref], port: Size, guesses: Guesses) -> List<Size> {
+  if guesses.roles[port] != :optional { return [] }
+  types = @unifier.extract_all(terms).terms
+  twins = List<Size>
+    .filled_by(terms.size, other => other)
+    .filter(
+      other => guesses.roles[other] == :optional
+        and not guesses.settled[other]
+        and types[other] == types[port]
+    )
+  if twins.size > 1 { twins } else { [] }
 }
 
 // Lists the choices for a port, most promising first. The relaxed plan could only use each pair's

@@ -41,16 +41,15 @@ fn random_type(edit rng: random.Rng) -> Type {
 }
 
 // Each search has to finish, and to cost the same whatever the order of the query's ports.
-fn expect_always_decided(operation: Str) {
-  ports = parse_signature(operation)
+fn expect_decided_for(operation: Str, inputs: Size, outputs: Size) {
   for seed in 0..20 {
     var rng = random.new(u64(seed))
     declared = if seed % 2 == 0 { conversions } else { conversions + casts }
     catalog =
       catalog_of(["f: {operation}"], declared.map(text => (text[..], u32(1 + rng.below(5)))))
     var query = Signature {
-      inputs: ports.inputs.map(_ => random_type(edit rng)),
-      outputs: ports.outputs.map(_ => random_type(edit rng)),
+      inputs: List.filled_by(inputs, _ => random_type(edit rng)),
+      outputs: List.filled_by(outputs, _ => random_type(edit rng)),
     }
 
     costs = catalog.search(query).map(found => found.cost())
@@ -58,6 +57,11 @@ fn expect_always_decided(operation: Str) {
     rng.shuffle(edit query.outputs)
     expect catalog.search(query).map(found => found.cost()) == costs
   }
+}
+
+fn expect_always_decided(operation: Str) {
+  ports = parse_signature(operation)
+  expect_decided_for(operation, ports.inputs.size, ports.outputs.size)
 }
 
 test "operations with one variable on many ports are decided" {
@@ -85,4 +89,18 @@ test "operations with several variables are decided" {
       "(Fn<'a, 'b>, Fn<'b, 'c>, Fn<'c, 'd>) -> Fn<'a, 'd>",
     )
   )
+}
+
+test "generic operations with spare ports are decided" {
+  cases: List<(Text, Size, Size)> = [
+    ("('a, 'a, Float, Float, Bool) -> ('a, Int) [3 = 1, 4 = on]", 4, 1),
+    ("(Bool, 'a, 'b, 'a, 'b) -> ('a, 'b, Int) [0 = on]", 4, 2),
+    ("('a, 'b, 'c, 'd, 'e) -> ('e, 'd, 'c, 'b, 'a)", 5, 2),
+    ("('a, 'b, 'c, 'd, Float) -> ('a, 'b, 'c, 'd, Int) [4 = 1]", 4, 4),
+    ("Tuple<'a, 'b, 'c, 'd, 'e, 'f, 'g, 'h> -> ('a, 'b, 'c, 'd, 'e, 'f, 'g, 'h)", 1, 4),
+    ("('a, 'b) -> ('a, 'b, 'a, 'b, 'a, 'b, 'a, 'b)", 2, 4),
+    ("('a, Int) -> ({"'a, ".repeat(99)}'a) [1 = 0]", 1, 3),
+  ]
+  (operation, inputs, outputs) = cases[each(0..7)]
+  expect_decided_for(operation, inputs, outputs)
 }

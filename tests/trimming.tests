@@ -120,3 +120,8 @@ test "a shader with 40 inputs, or with 10,000, is found within the default steps
   found = only_match(catalog, "(Vector, Int, Color, Float, Float, Int) -> (Float, Shader)")
   expect wiring(found) == "converted 2 [3, 5, 8, 9, 10, 13] [0, 8]"
 }
+
+test "an output is found after 2,000 others that disagree with the input" {
+  catalog = catalog_of(["route: 'a -> ({"'a, ".repeat(2000)}B)"])
+  expect wiring(only_match(catalog, "A -> B")) == "trimmed 0 [0] [2000]"
+}
