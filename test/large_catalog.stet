@@ -1,6 +1,6 @@
-// Searches a catalog of 100,000 operations and 600 conversions, and prints how long that takes.
+// Searches catalogs of 100,000 operations and 600 conversions, and prints how long that takes.
 import random
-import sigsearch { Catalog, Signature, Type, parse_signature, parse_type }
+import sigsearch { Catalog, Defaults, Limits, Signature, Type, parse_signature, parse_type }
 
 const operation_count = 100_000
 const type_count = 300
@@ -46,26 +46,74 @@ fn add_conversions(edit catalog: Catalog, edit rng: random.Rng) {
   catalog.add_conversion("values", parse_type("Map<'k, 'v>"), parse_type("List<'v>"), cost: 2)
 }
 
-fn main() {
-  var rng = random.new(1), catalog = Catalog.new()
-  signatures =
-    List.filled_by(operation_count, id => random_signature(edit rng, is_generic: id % 20 == 19))
-  start = Clock.monotonic()
-  for id, signature in signatures { catalog.add("operation {id}", signature) }
-  add_conversions(edit catalog, edit rng)
-  Console.print("added {operation_count} operations in {Clock.monotonic() - start}")
+// Half of the inputs get a default, unless they're generic.
+fn random_defaults(edit rng: random.Rng, signature: Signature) -> Defaults {
+  var defaults: Defaults = Map()
+  for input, tree in signature.inputs {
+    if rng.below(2) == 0 and not tree.text().contains("'") { defaults[input] = "default" }
+  }
 
-  // Each query is a registered signature with its inputs shuffled, so it needs no conversion.
+  defaults
+}
+
+// Each query has to have a match that needs no conversion.
+fn time_searches(title: Str, catalog: Catalog, queries: [Signature], limits: Limits = Limits {}) {
   var times = List<Duration>()
-  for signature in signatures[..query_count] {
-    var query = copy signature
-    rng.shuffle(edit query.inputs)
+  for query in queries {
     began = Clock.monotonic()
-    matches = catalog.search(query)
+    matches = catalog.search(query, limits)
     times.push(Clock.monotonic() - began)
     if not (matches is [best, ..] and best.kind() != :converted) { panic("missed {query}") }
   }
 
   times.sort()
-  Console.print("searches: median {times[query_count / 2]}, slowest {times[query_count - 1]}")
+  Console.print("{title}: median {times[times.size / 2]}, slowest {times[times.size - 1]}")
+}
+
+fn varied_operations() {
+  var rng = random.new(1), defaults_rng = random.new(2), catalog = Catalog.new()
+  signatures =
+    List.filled_by(operation_count, id => random_signature(edit rng, is_generic: id % 20 == 19))
+  defaults = signatures.map(signature => random_defaults(edit defaults_rng, signature))
+  start = Clock.monotonic()
+  for id, signature in signatures {
+    catalog.add_with_defaults("operation {id}", signature, defaults[id])
+  }
+
+  add_conversions(edit catalog, edit rng)
+  Console.print("added {operation_count} operations in {Clock.monotonic() - start}")
+
+  // Each query is a registered signature with its inputs shuffled, or without its spare ports.
+  var whole = copy signatures[..query_count], trimmed = List<Signature>()
+  for id, edit query in whole {
+    var inputs = List<Type>()
+    for input, tree in query.inputs {
+      if not defaults[id].has(input) { inputs.push(tree) }
+    }
+
+    trimmed.push(Signature { inputs, outputs: query.outputs[..1] })
+    rng.shuffle(edit query.inputs)
+  }
+
+  time_searches("max_unwired 0", catalog, whole, Limits { max_unwired: 0 })
+  time_searches("whole signatures", catalog, whole)
+  time_searches("trimmed signatures", catalog, trimmed)
+}
+
+// No summary rules out any of these.
+fn operations_that_all_fit() {
+  var catalog = Catalog.new()
+  signature = parse_signature("(Image, Filter, Int, Bool, Int, Int) -> (Float, Image)")
+  defaults: Defaults = Map.of_pairs([(1, "bicubic"), (3, "on"), (5, "0")])
+  for _ in 0..operation_count {
+    catalog.add_with_defaults("resize", copy signature, copy defaults)
+  }
+
+  query = parse_signature("(Int, Int, Image) -> Image")
+  time_searches("every operation fits", catalog, List.filled(5, query))
+}
+
+fn main() {
+  varied_operations()
+  operations_that_all_fit()
 }
