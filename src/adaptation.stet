@@ -100,6 +100,7 @@ fn outer_types(
 fn names_each_port_once(wires: [Wire], unwired: [Size], port_count: Size) -> Bool {
   claim if result { is_one_to_one(wires, unwired, port_count) }
 
+  if wires.size + unwired.size != port_count { return false }
   ports = wires.map(wire => wire.port) + unwired
   var is_named = List.filled(port_count, false)
   for port in ports {
@@ -107,7 +108,7 @@ fn names_each_port_once(wires: [Wire], unwired: [Size], port_count: Size) -> Boo
     is_named[port] = true
   }
 
-  ports.size == port_count
+  true
 }
 
 fn type_before(steps: [Step], take last: Type) -> Type? {

@@ -171,6 +171,10 @@ pub fn Catalog.search(self, wanted: Signature, limits: Limits = Limits {}) -> Li
   candidates = @candidates(wanted, limits)
   if candidates.is_empty() { return [] }
   ids = candidates.map(candidate => candidate.id)
+  prove every id in 0..@operations.size {
+    if @is_candidate(id, wanted, limits) { ids.has(id) }
+  }
+
   var skips_conversions = false
   var solver = Solver.new(query, @conversions, limits) catch _ {
     // The conversions can't all be listed, but the matches that need none can still be found.
@@ -265,8 +269,24 @@ fn Catalog.candidates(self, wanted: Signature, limits: Limits) -> List<Candidate
 
   var candidates = List<Candidate>()
   for shape, shelf in @shelves {
+    invariant candidates.all_distinct(candidate => candidate.id)
+    invariant every candidate in candidates {
+      @operations.get(candidate.id) is some(operation) and not _rest.has(shape_of(operation))
+    }
+
+    invariant every id, operation in @operations {
+      if @is_candidate(id, wanted, limits) and not _rest.has(shape_of(operation)) {
+        any candidate in candidates { candidate.id == id }
+      }
+    }
+
     if not shape.could_fit(wanted, limits) { continue }
+    spec earlier = candidates
     for position, id in shelf.ids {
+      invariant candidates.size == earlier.size + position
+      invariant every i in 0..earlier.size { candidates[i].id == earlier[i].id }
+      invariant every i in 0..position { candidates[earlier.size + i].id == shelf.ids[i] }
+
       candidates.push(Candidate { id, summary: shelf.summary(position) })
     }
   }
@@ -354,8 +374,7 @@ spec fn Catalog.tries_all(self, matches: [Match], wanted: Signature, limits: Lim
 }
 
 spec fn Catalog.is_candidate(self, id: Int, wanted: Signature, limits: Limits) -> Bool {
-  @operations.get(id) is some(operation)
-    and has_room(shape_of(operation), wanted, limits.max_unwired)
+  @operations.get(id) is some(operation) and has_room(operation, wanted, limits.max_unwired)
 }
 
 spec fn is_wired_enough(found: Match, max_unwired: Size?) -> Bool {

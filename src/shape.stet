@@ -14,7 +14,9 @@ pub fn shape_of(operation: Operation) -> Shape {
 }
 
 pub fn Shape.could_fit(self, wanted: Signature, limits: Limits) -> Bool {
-  claim result == has_room(self, wanted, limits.max_unwired)
+  claim every operation: Operation {
+    if shape_of(operation) == self { result == has_room(operation, wanted, limits.max_unwired) }
+  }
 
   spare_inputs = @inputs - wanted.inputs.size
   spare_outputs = @outputs - wanted.outputs.size
@@ -26,9 +28,9 @@ pub fn Shape.could_fit(self, wanted: Signature, limits: Limits) -> Bool {
 
 // There's a port for each of the query's, a value for each input, and a wire for some output if
 // there are any.
-pub spec fn has_room(shape: Shape, wanted: Signature, max_unwired: Size?) -> Bool {
-  (inputs, outputs) = (wanted.inputs.size, wanted.outputs.size)
-  inputs <= shape.inputs <= inputs + shape.defaults
-    and min(shape.outputs, 1) <= outputs <= shape.outputs
-    and is_within(shape.inputs + shape.outputs - inputs - outputs, max_unwired)
+pub spec fn has_room(operation: Operation, wanted: Signature, max_unwired: Size?) -> Bool {
+  (inputs, outputs) = (operation.signature.inputs.size, operation.signature.outputs.size)
+  wanted.inputs.size <= inputs <= wanted.inputs.size + operation.defaults.size
+    and min(outputs, 1) <= wanted.outputs.size <= outputs
+    and is_within(inputs + outputs - wanted.inputs.size - wanted.outputs.size, max_unwired)
 }

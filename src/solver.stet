@@ -198,7 +198,8 @@ fn Solver.explore(edit self, operation: Loaded, edit guesses: Guesses, edit best
       if twins.is_empty() { guesses.settle(port, :unwired) }
       for twin in twins { guesses.settle(twin, :optional) }
       @explore(operation, edit guesses, edit best)
-      for guessed in twins + [port] { guesses.reopen(guessed, :optional) }
+      for twin in twins { guesses.reopen(twin, :optional) }
+      guesses.reopen(port, role)
       continue
     }
 
