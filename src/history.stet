@@ -48,12 +48,13 @@ pub fn History.record(
   pairs: Table,
 ) -> Bool {
   if pairs.width > max_ports or @is_abandoned { return true }
-  linked = linked_ports(unifier.extract_all(terms), settled)
-  scores = Scores.new(edit unifier, pairs, linked) else {
+  is_linked = linked_ports(unifier.extract_all(terms), settled)
+  scores = Scores.new(edit unifier, pairs, is_linked) else {
     @is_abandoned = true
     return true
   }
 
+  linked = List<Size>.filled_by(terms.size, port => port).filter(port => is_linked[port])
   types = unifier.extract_all(linked.map(port => terms[port]))
   edit best = @best.get_or_insert(Remainder { ports: linked, types }, Scores {})
   var is_better = false
@@ -71,18 +72,18 @@ pub fn History.record(
 }
 
 // Returns none if there are too many to list.
-fn Scores.new(edit unifier: Unifier, pairs: Table, linked: [Size]) -> Scores? {
-  sets = try set_scores(edit unifier, pairs, linked)
+fn Scores.new(edit unifier: Unifier, pairs: Table, is_linked: [Bool]) -> Scores? {
+  sets = try set_scores(edit unifier, pairs, is_linked)
 
   // With no spare ports, an effort's moves already say whether the ports are in order.
   if pairs.is_square() { return Scores { sets } }
-  Scores { sets, layouts: try layout_scores(edit unifier, pairs, linked) }
+  Scores { sets, layouts: try layout_scores(edit unifier, pairs, is_linked) }
 }
 
-fn set_scores(edit unifier: Unifier, pairs: Table, linked: [Size]) -> Map<PortSet, Score>? {
+fn set_scores(edit unifier: Unifier, pairs: Table, is_linked: [Bool]) -> Map<PortSet, Score>? {
   var sets = Map.of_pairs([(PortSet(0), Score {})])
   for port, is_optional in pairs.is_optional {
-    if linked.has(port) { continue }
+    if is_linked[port] { continue }
     unifier.spend(sets.size * pairs.width)
     var next = if is_optional { copy sets } else { Map<PortSet, Score>() }
     for taken, score in sets {
@@ -102,17 +103,16 @@ fn set_scores(edit unifier: Unifier, pairs: Table, linked: [Size]) -> Map<PortSe
   sets
 }
 
-fn layout_scores(edit unifier: Unifier, pairs: Table, linked: [Size]) -> Map<Layout, Score>? {
+fn layout_scores(edit unifier: Unifier, pairs: Table, is_linked: [Bool]) -> Map<Layout, Score>? {
   var layouts = Map.of_pairs([(Layout {}, Score {})])
   for port, is_optional in pairs.is_optional {
     unifier.spend(layouts.size * pairs.width)
     var next = if is_optional { copy layouts } else { Map<Layout, Score>() }
-    is_linked = linked.has(port)
     for layout, score in layouts {
       query_port = layout.size()
       if query_port == pairs.width { continue }
       effort = pairs.row(port)[query_port] else continue
-      if is_linked {
+      if is_linked[port] {
         _ = improve(edit next, Layout { ..layout, linked: layout.linked + [port] }, score)
       } else {
         taken = layout.taken | (PortSet(1) << query_port)
@@ -142,7 +142,8 @@ fn Score.plus(self, pairs: Table, port: Size, effort: Effort) -> Score {
   }
 }
 
-fn linked_ports(types: Pattern, settled: [Bool]) -> List<Size> {
+// Whether each port is linked.
+fn linked_ports(types: Pattern, settled: [Bool]) -> List<Bool> {
   var first_user = List<Size?>.filled(types.unknown_count, none)
   var is_linked = List.filled(settled.size, false)
   for port, term in types.terms {
@@ -154,7 +155,7 @@ fn linked_ports(types: Pattern, settled: [Bool]) -> List<Size> {
     }
   }
 
-  List<Size>.filled_by(settled.size, port => port).filter(port => is_linked[port])
+  is_linked
 }
 
 fn unknowns(term: Term) -> List<Size> {

@@ -22,6 +22,18 @@ fn wide_operation() {
   types = List.filled_by(1000, i => "T{i % 100}")
   catalog.add("wide", parse_signature("({types.join(", ")}) -> A"))
   run("1,000 inputs reversed", catalog, "({types.reversed().join(", ")}) -> A", "found [0]")
+  catalog.add("wider", parse_signature("({types.join(", ")}) -> (C, B)"))
+  run("and a spare output", catalog, "({types.reversed().join(", ")}) -> B", "found [1]")
+}
+
+fn many_spare_ports() {
+  var catalog = Catalog.new()
+  defaults = Map.of_pairs(List.filled_by(100_000, input => (Int(input), "{input}")))
+  inputs = List.filled_by(100_000, i => "T{i % 100}").join(", ")
+  catalog.add_with_defaults("settings", parse_signature("({inputs}) -> A"), defaults)
+  catalog.add("route", parse_signature("'a -> ({"'a, ".repeat(300_000)}B)"))
+  run("100,000 defaults", catalog, "(T9, T7, T7, T1) -> A", "found [0]")
+  run("300,000 spare outputs", catalog, "A -> B", "found [1]")
 }
 
 // The solver goes a level deeper for each variable that disagrees.
@@ -97,6 +109,7 @@ fn many_currencies() {
 
 fn main() {
   wide_operation()
+  many_spare_ports()
   many_variables()
   odd_ring()
   open_conversions()
