@@ -1,5 +1,5 @@
 # sigsearch
-A Stet package that finds operations by their types. You say what you have and what you want, and it returns the operations that fit, best first, each with the variable bindings, reordering and conversions that make it fit.
+A Stet package that finds operations by their types. You say what you have and what you want, and it returns the operations that fit, best first, each with the variable bindings, reordering, defaults and conversions that make it fit.
 
 Add it with `stet add DIR local/sigsearch`, where DIR is this folder.
 
@@ -38,16 +38,38 @@ In text, the name of a type or a variable is made of letters, digits, `_`, `.` a
 
 A variable in a query is never bound: it asks for an operation that works for every type. A conversion may be generic, as from `'a` to `List<'a>`. It goes one way, and applies to a whole input or output.
 
+## Defaults and spare outputs
+Each of your inputs and outputs gets its own port, and the operation's other ports are left *unwired*, at no cost. An input may be unwired only if it has a default. Any output may be, but an operation that has outputs needs at least one wired.
+
+```stet
+resize = parse_signature("(Image, Filter, Int, Int) -> (Image, Float)")
+catalog.add_with_defaults("resize", resize, Map.of_pairs([(1, "bicubic")]))
+```
+A search for `(Image, Int, Int) -> Image` then finds:
+```text
+resize: (Image, Filter, Int, Int) -> (Image, Float)  [trimmed]
+  your input 1 -> its input 2
+  your input 2 -> its input 3
+  its input 1 = bicubic
+  its output 1 is unused
+```
+
+A default is any text, even an empty one, and is handed back uninterpreted. One for an input that doesn't exist, or whose type has a variable in it, fails with an `InvalidDefault` that has the input's number, and nothing is added.
+
 ## Matches
 A `Match` has the `id` that `add` returned, the operation's `name` and `signature`, and an `adaptation`:
 
 | Part | What it holds |
 |-|-|
-| `bindings` | The type for each of the operation's variables. It has `_` for a type that's left open. Any type will do, if you put the same one for every `_` in the match, its steps included. |
+| `bindings` | The type for each of the operation's variables. It has `_` for a type that's left open, as it is for a variable that only unwired outputs have. Any type will do, if you put the same one for every `_` in the match, its steps included. |
 | `inputs`, `outputs` | A `Wire` for each of yours, with the operation's `port` that it connects to, and the conversion `steps` in the order that a value takes them. Each step has its `conversion`, `source()` and `target()`. |
-| `apply(signature)` | The signature that the operation has once it's adapted, which is your query. |
+| `unwired_inputs` | The `port` and `default` of each input that has no wire, by rising number. |
+| `unwired_outputs` | The outputs that have no wire, by rising number. |
+| `apply(signature)` | The signature that the operation has once it's adapted, which is your query. It gives none unless each port is wired or listed as unwired, exactly once. |
 
-Matches are ranked by `kind()`: `exact` (the same but for variables' names), `specialized` (only needs bindings), `reordered` and then `converted`. Converted ones go by lower `cost()`, fewer conversions, and ports in their own order. Ties go to the operation that names more types, then has fewer variables, then was added first.
+Matches are ranked by `kind()`: `exact` (the same but for variables' names), `specialized` (only needs bindings), `reordered`, `trimmed` (has unwired ports, and no conversion) and then `converted`. Within a kind they go by lower `cost()`, fewer conversions, fewer unwired ports, and ports in their own order. That means that the wired port numbers rise on each side, so a gap isn't a reordering. Ties go to the operation whose whole signature names more types, then has fewer variables, and then to the one that was added first.
+
+Each operation appears once, with its best adaptation by that order. Of equally good ones, it's the one that wires the earliest inputs, and then the earliest outputs.
 
 ## Limits
 Pass them as `catalog.search(query, Limits { max_cost: 3 })`.
@@ -58,37 +80,51 @@ Pass them as `catalog.search(query, Limits { max_cost: 3 })`.
 | `max_cost` | none | The total cost of a match's conversions |
 | `max_chain` | 2 | The conversions in a row on one wire |
 | `max_steps` | 10,000,000 | The work on each operation, and on the conversions of each of the query's types |
+| `max_unwired` | none | A match's unwired inputs and outputs together |
 
-Matching can take exponential time, so a search that runs out of steps fails with `Unfinished`. That lists the `undecided` operations, and has the matches `found` among the rest. To use those anyway, write `catalog.search(query) catch Unfinished(partial) { partial.found }`.
+A search only looks at the *candidates*: the operations that could fit going by their numbers of ports and defaults, and by `max_unwired`. Matching can take exponential time, so a search that runs out of steps fails with `Unfinished`. That lists the `undecided` operations, and has the matches `found` among the rest. To use those anyway, write `catalog.search(query) catch Unfinished(partial) { partial.found }`.
 
-A search starts by listing the conversions of the query's types. If that runs out of steps, or grows a type over 1,000 levels deep, you still get the matches that `max_chain: 0` would give: the exact, specialized and reordered ones. Every other operation with the query's number of inputs and outputs is then `undecided`. The search succeeds if there's no such operation. It also succeeds if the matches fill `max_results` and `max_chain: 0` leaves nothing undecided, since no converted match could displace them.
+A search starts by listing the conversions of the query's types. If that runs out of steps, or grows a type over 1,000 levels deep, you still get the matches that `max_chain: 0` would give: the exact, specialized, reordered and trimmed ones. Every other candidate is then `undecided`. The search succeeds if there's no such operation. It also succeeds if the matches fill `max_results` and `max_chain: 0` leaves nothing undecided, since no converted match could displace them.
 
-With 100,000 operations and 600 conversions, a search typically took 3.5 ms, and the slowest 25 ms. Operations with three or more variables on about ten ports, among generic conversions, can need more than the default steps. So can smaller ones once `max_chain` is raised.
+test/large_catalog.stet measured these times, for 100,000 operations with defaults on about half of their inputs. All but the last row are for 200 queries among 600 conversions.
+
+| Searches | Median | Slowest |
+|-|-|-|
+| For a registered signature, with `max_unwired: 0` | 4.7 ms | 35 ms |
+| The same with no bound | 9.5 ms | 65 ms |
+| For a signature less its defaulted inputs and spare outputs | 5.5 ms | 50 ms |
+| When all 100,000 operations fit | 170 ms | 210 ms |
+
+Operations with two or more variables on about ten ports, among generic conversions, can need more than the default steps, and spare ports make that likelier. So can smaller ones once `max_chain` is raised. So can reordering some 270 inputs of one type, if any port is unwired.
 
 Nothing limits a search as a whole, since each operation and each of the query's types has its own steps. Giving up on conversions that multiply without end took up to a second and 550 MB. Twelve inputs whose conversions each stopped short of the limit took 7 seconds and 1.1 GB. If strangers supply the catalog or the query, lower `max_steps` and limit their sizes.
 
 ## What's proved
 These hold for the matches that `search` returns, and for those in an `Unfinished`.
 - Each has the name and signature that were added under its id, and no operation appears twice.
+- Each unwired input has the default that was added for that very input. The unwired ports are listed by rising number, and there are at most `max_unwired`. If the operation has outputs, one is wired.
 - Each uses only conversions that you declared, at most `max_chain` on a wire. `cost()` is the sum of their costs, and is within `max_cost`.
 - They're in the order given above, with every tie-break, so exact ones come first and `cost()` never falls. The proof counts a match's bindings as its operation's variables, and that those agree is only tested.
 - There are at most `max_results`, and they're the best of those found. One is left out only if the list is full of matches that rank at least as high.
-- A match is called exact just when its wires are all straight and its bindings only rename variables.
-- When `apply` gives a signature, each port has one wire, each conversion takes just the type that it's handed, and each variable of the operation stands for one type on all its ports.
+- A match is called exact just when it has no unwired port, its wires are in order with no conversions, and its bindings only rename variables. It's called trimmed just when it has an unwired port and no conversion.
+- When `apply` gives a signature, each port either has one wire or is listed once as unwired, each conversion takes just the type that it's handed, and each variable of the operation stands for one type on all its wired ports.
+
+A default is only accepted for an input that exists and has no variable, and a refusal adds no operation. That every other default is accepted is only tested.
 
 A search first lists the chains of conversions from each of the query's types. Then it rules out operations by their summaries, and has a solver look for an adaptation of each of the rest.
-- No operation with the query's number of inputs and outputs is skipped. It's ruled out, or the solver's answer for it is used, or it's listed as `undecided`.
-- One that's ruled out couldn't have fitted by the chains that were listed, with any bindings or order, unless it cost more than `max_cost` or than every match in a full list. This proof is about the numbered form that types are searched in. Numbering them, and that no chain is missing, are only tested.
-- If the chains can't all be listed, each operation with the query's number of inputs and outputs is still tried without conversions, unless the search gives up on the query itself even with `max_chain: 0`. One that isn't a match is `undecided`, unless the list is full of matches that need no conversion and it was decided without them.
+- No candidate is skipped, whatever its number of ports. It's ruled out, or the solver's answer for it is used, or it's listed as `undecided`. No other operation is ever `undecided`.
+- One that's ruled out couldn't have fitted by the chains that were listed, with any bindings, order or choice of unwired ports, unless it cost more than `max_cost` or than every match in a full list. This proof is about the numbered form that types are searched in. Numbering them, and that no chain is missing, are only tested.
+- If the chains can't all be listed, each candidate is still tried without conversions, unless the search gives up on the query itself even with `max_chain: 0`. One that isn't a match is `undecided`, unless the list is full of matches that need no conversion and it was decided without them.
 - `Unfinished` is only given when listing the chains or solving gave up. It names at least one operation, and none that's among its matches.
 
-**Checked on every call:** applying each returned match gives exactly the query. The search would panic otherwise, and it's proved that no match skips the check.
+**Checked on every call:** applying each returned match gives exactly the query, and so each input has just one wire or default. The search would panic otherwise, and it's proved that no match skips the check.
 
 **Only tested:**
-- The solver finds an adaptation whenever there is one, and finds the cheapest. Random catalogs are compared with two slow searches. One tries every binding to small types. The other handles types of any size, and has to give the same operations, at the same costs and in the same order. Those operations have up to six ports and four variables, with up to three conversions in a row.
+- The solver finds an adaptation whenever there is one, and finds the best, down to which ports are wired. Random catalogs are compared with two slow searches. One tries every binding to small types. The other handles types of any size, and has to give the same operations, at the same costs, with the same ports wired and in the same order. Those operations have up to four variables, and up to six ports with three conversions in a row, or ten ports with two.
+- Every variable gets a binding, even one that only unwired outputs have.
 - Renaming variables changes nothing but their names in the results, even when steps run out.
 - `max_steps` bounds the work on each operation and query type, and running out changes no other operation's match.
 - When the chains can't all be listed, the matches are just those of `max_chain: 0`, and the search does succeed in the two cases given under Limits.
 - The default steps are enough for a sample of everyday generic operations and conversions.
 - A search ends, and doesn't panic. The proofs cover the calls that return or fail, and assume that `cost()` and `kind()` return.
-- The default limits, the limits on depth, and reading and printing types, including which characters a name may have.
+- The default limits, the limits on depth, printing matches, and reading and printing types, including which characters a name may have.
