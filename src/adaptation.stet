@@ -83,6 +83,8 @@ fn outer_types(
   var types = List<Type>()
   for at, wire in wires {
     invariant types.size == at
+
+    // Each wire so far joins its port to the type that was pushed for it.
     invariant every i in 0..at {
       joins(side, ports[wires[i].port], bindings, wires[i].steps, types[i])
     }
