@@ -1,5 +1,9 @@
 # Notes
 
+## Open questions
+- **May a favorite pass an exact match, or a cheaper one?** Taken as no. It's to come "as near the top as it can", and rule 4 always holds. So `max_results` can still cut a favorite off.
+- **Is a `specialized` match exact or adapted, for rule 4?** Taken as adapted, since it isn't the query's signature until it's bound. So a specialized favorite stays behind the exact matches, and any favorite that costs nothing passes a specialized match that isn't one.
+
 ## Rules that always hold
 1. Applying a match's bindings and adaptations gives exactly the signature that I asked for, by conversions that I declared.
 2. A variable stands for one type throughout a match.
@@ -11,6 +15,8 @@
 8. Stray punctuation in text gives an error, and never becomes part of a name.
 9. Every input of a matched operation gets exactly one value: one of mine, or the default that I declared for that very input.
 10. An operation is never undecided if it couldn't fit going by its numbers of ports and defaults, and by `max_unwired`.
+11. Marking a favorite never changes whether an operation fits, or how it's adapted.
+12. A favorite ranks ahead of the other matches wherever rule 4 allows. Favorites keep their usual order among themselves, and so do the others, so with no favorites that's the whole order.
 
 ## Other rules
 - If several of an operation's defaults are refused, the error names the first that I gave.
@@ -23,5 +29,6 @@
 - A name with another number of arguments is another type, so `Tuple<A>` never matches `Tuple<A, B>`.
 - In text, `_` alone is refused as a name, since it isn't a wildcard.
 - If text has a stray character outside ASCII, the error is at the first one, even if there's another mistake before it.
+- When the conversions can't all be listed, any conversion of cost 0 is taken as one that might make a favorite fit, whatever its types.
 - Once the conversions are listed, an operation that runs out of its own steps is undecided. It isn't tried again without them.
 - An operation whose bindings grow over 1,000 levels deep is undecided too. So is one that needs guesses about 1,000 ports at once, at their types or at whether they're wired, whatever `max_steps` is.
