@@ -17,6 +17,7 @@ import ./src/types
 pub type Catalog = catalog.Catalog
 pub type Defaults = defaults.Defaults
 pub type InvalidDefault = defaults.InvalidDefault
+pub type NoSuchOperation = catalog.NoSuchOperation
 pub type Limits = limits.Limits
 pub type Unfinished = catalog.Unfinished
 pub type Match = ranking.Match

@@ -23,6 +23,12 @@ Unfinished is Shown {
   }
 }
 
+pub data NoSuchOperation { id: Int }
+
+NoSuchOperation is Shown {
+  fn text(self) -> Text { "no operation has the id {@id}" }
+}
+
 // An operation whose shape could fit a query.
 type Candidate { id: OperationId, summary: Summary }
 
@@ -31,6 +37,9 @@ pub type Catalog {
   operations: List<Operation> = [],
   shelves: Map<Shape, Shelf> = Map(),
   conversions: Conversions = Conversions.new(),
+
+  // These are kept apart from the operations, so that the solver can't tell a favorite.
+  favorites: Set<OperationId> = Set(),
 }
   // Nothing is registered or declared behind the caller's back.
   claim every method except [add, add_with_defaults, register] { @operations == old @operations }
@@ -132,6 +141,21 @@ pub fn Catalog.add_conversion(
   @conversions.add(edit @symbols, Conversion { name, source, target, cost })
 }
 
+// Makes an operation a favorite, if it isn't one already.
+pub fn Catalog.mark_favorite(edit self, id: Int) fails NoSuchOperation {
+  @favorites.add(@known_id(id))
+}
+
+// Stops an operation being a favorite, if it is one.
+pub fn Catalog.unmark_favorite(edit self, id: Int) fails NoSuchOperation {
+  @favorites.swap_remove(@known_id(id))
+}
+
+fn Catalog.known_id(self, id: Int) -> OperationId {
+  if not (0 <= id < @operations.size) { fail NoSuchOperation { id } }
+  id
+}
+
 // Returns the operations that can be adapted to have the wanted signature, best first.
 pub fn Catalog.search(self, wanted: Signature, limits: Limits = Limits {}) -> List<Match>
     fails Unfinished | TooDeep {
@@ -227,6 +251,7 @@ pub fn Catalog.search(self, wanted: Signature, limits: Limits = Limits {}) -> Li
         name: operation.name,
         signature: operation.signature,
         adaptation,
+        is_favorite: @favorites.has(id),
       })
 
       if shortlist.max_cost is some(cost) { solver.lower_max_cost(cost) }

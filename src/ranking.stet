@@ -7,7 +7,13 @@ import ./types { Bindings, Signature, Type }
 pub type OperationId = Size
 
 // An operation as it was registered, and how to make it fit the query.
-pub data Match { id: OperationId, name: Text, signature: Signature, adaptation: Adaptation }
+pub data Match {
+  id: OperationId,
+  name: Text,
+  signature: Signature,
+  adaptation: Adaptation,
+  is_favorite: Bool = false,
+}
 
 // The most that a match needs, from the best kind to the worst.
 pub type Kind =
@@ -21,7 +27,8 @@ Match is Shown {
   fn text(self) -> Text {
     kind = @kind()
     price = if kind == :converted { ", cost {@cost()}" } else { "" }
-    var text = "{@name}: {@signature}  [{kind.name}{price}]"
+    mark = if @is_favorite { ", favorite" } else { "" }
+    var text = "{@name}: {@signature}  [{kind.name}{price}{mark}]"
     for line in explanation.lines(@adaptation) { text.add("\n  {line}") }
     text
   }
