@@ -264,9 +264,16 @@ pub fn Catalog.search(self, wanted: Signature, limits: Limits = Limits {}) -> Li
     undecided.has(id) or is_decided(id, @operations[id], found, used)
   }
 
-  // Skipped conversions might have made any other operation fit, but not got it into a full list.
-  is_final = found.size == limits.max_results and undecided.is_empty()
-  if skips_conversions and not is_final { undecided = unmatched(ids, found) }
+  // Skipped conversions might have made any other operation fit, but could only have got a
+  // favorite into a full list.
+  if skips_conversions {
+    others = unmatched(ids, found)
+    is_final = found.size == limits.max_results
+      and undecided.is_empty()
+      and not @might_displace(others, found)
+    if not is_final { undecided = others }
+  }
+
   if not undecided.is_empty() {
     fail Unfinished { max_steps: limits.max_steps, undecided, found }
   }
@@ -318,6 +325,13 @@ fn Catalog.candidates(self, wanted: Signature, limits: Limits) -> List<Candidate
 
   candidates.sort_by_int(candidate => candidate.id)
   candidates
+}
+
+// Whether one of the other operations, if it were converted, might outrank an unconverted match.
+fn Catalog.might_displace(self, others: [OperationId], unconverted: [Match]) -> Bool {
+  unconverted.any(found => not found.is_favorite and found.kind() != :exact)
+    and @conversions.any_is_free()
+    and others.any(id => @favorites.has(id))
 }
 
 fn unmatched(ids: [OperationId], matches: [Match]) -> List<OperationId> {

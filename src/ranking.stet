@@ -106,10 +106,13 @@ fn Match.only_renames(self) -> Bool {
   true
 }
 
-// Matches are compared by these fields in turn, and the smaller one is better.
+// Matches are compared by these fields in turn, and the smaller one is better. Being exact or
+// cheaper counts for more than being a favorite, and a Shortlist relies on the cost never falling.
 type Rank {
-  kind: Int,
+  is_inexact: Bool,
   cost: Int,
+  is_unmarked: Bool,
+  kind: Int,
   conversion_count: Int,
   unwired_count: Int,
   is_reordered: Bool,
@@ -137,9 +140,12 @@ internal fn Match.rank(self) -> Rank {
   // An operation that names more types, or else has fewer variables, is likelier to be the one
   // meant.
   names = name_count(@signature.inputs) + name_count(@signature.outputs)
+  kind = @kind()
   Rank {
-    kind: Int(@kind()),
+    is_inexact: kind != :exact,
     cost: @cost(),
+    is_unmarked: not @is_favorite,
+    kind: Int(kind),
     conversion_count: @conversion_count(),
     unwired_count: @unwired_count(),
     is_reordered: @is_reordered(),

@@ -31,6 +31,10 @@ pub fn Conversions.add(edit self, edit symbols: Symbols, take conversion: Conver
   @declared.push(Declared { conversion, template })
 }
 
+pub fn Conversions.any_is_free(self) -> Bool {
+  @declared.any(declared => declared.conversion.cost == 0)
+}
+
 // Returns the best route to each end that's within the limits, cheapest and then shortest first. So
 // the first is the empty route.
 pub fn Conversions.routes(

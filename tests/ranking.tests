@@ -37,3 +37,33 @@ test "a tie goes to fewer variables, and then to the operation that was added fi
   catalog = catalog_of(["two: 'a -> 'b", "z: 'b -> 'b", "a: 'a -> 'a"])
   expect names(catalog, "Int -> Int") == ["z", "a", "two"]
 }
+
+test "a favorite passes every match but the exact and the cheaper ones" {
+  query = "(A, B) -> A"
+  var catalog = catalog_of(
+    [
+      "exact: (A, B) -> A",
+      "exact too: (A, B) -> A",
+      "specialized: (A, 'b) -> A",
+      "more general: ('a, 'b) -> 'a",
+      "reordered: (B, A) -> A",
+      "trimmed: (A, B) -> (A, B)",
+      "free: (A, Free) -> A",
+      "cheap: (A, Cheap) -> A",
+      "cheap and reordered: (Cheap, A) -> A",
+      "dear: (A, Dear) -> A",
+    ],
+    [("B -> Free", 0), ("B -> Cheap", 1), ("B -> Dear", 2)],
+  )
+
+  id = each(0..10)
+  place = [0, 0, 2, 2, 2, 2, 2, 7, 7, 9][id]
+  var expected = names(catalog, query)
+  favorite = expected.remove(id)
+  expected.insert(place, favorite)
+
+  catalog.mark_favorite(id)
+  for max_results in 0..=expected.size {
+    expect names(catalog, query, Limits { max_results }) == expected[..max_results]
+  }
+}

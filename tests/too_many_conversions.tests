@@ -79,6 +79,16 @@ test "a trimmed match needs no conversion, so it's found too" {
   panic("the search should have given up on fee")
 }
 
+test "a favorite comes first among the matches in an Unfinished" {
+  var catalog = with_currencies([
+    "fee: Money<C1> -> Money<C1>",
+    "round: Money<C0> -> Money<C0>",
+    "floor: Money<C0> -> Money<C0>",
+  ])
+  catalog.mark_favorite(2)
+  expect outcome(catalog, "Money<C0> -> Money<C0>") == (["floor", "round"], [0])
+}
+
 const int_query = "(Int, Text) -> Int"
 
 fn five_operations(conversions: [Str]) -> Catalog {
@@ -121,6 +131,26 @@ test "a full list is no whole answer if an operation is too hard even without co
 
   catalog.add("wide", parse_signature("(Int<{"A, ".repeat(1000)}A>, Text) -> Int"))
   expect outcome(catalog, int_query, limits) == (["a", "b"], [2, 3, 4, 5])
+}
+
+test "nor is it if a free conversion might get a favorite into it" {
+  var catalog = four_wrappers()
+  limits = Limits { max_results: 2, max_chain: 10, max_steps: 1000 }
+  catalog.mark_favorite(3)
+  expect outcome(catalog, int_query, limits) == (["a", "b"], [])
+
+  catalog.add_conversion("single", parse_type("Int"), parse_type("List<Int>"), cost: 0)
+  expect outcome(catalog, int_query, Limits { ..limits, max_chain: 1 }) == (["a", "d"], [])
+  expect outcome(catalog, int_query, limits) == (["a", "b"], [2, 3, 4])
+
+  // It couldn't pass an exact match, or a favorite that needs no conversion.
+  expect outcome(catalog, int_query, Limits { ..limits, max_results: 1 }) == (["a"], [])
+  catalog.mark_favorite(2)
+  expect outcome(catalog, int_query, limits) == (["a", "c"], [])
+
+  // Nothing can be displaced once every favorite is in the list.
+  catalog.unmark_favorite(3)
+  expect outcome(catalog, int_query, Limits { ..limits, max_results: 3 }) == (["a", "c", "b"], [])
 }
 
 // Wraps the query's inputs, or its outputs, in more levels each time that it's used.
