@@ -1,7 +1,9 @@
 import random
 import sigsearch { Bindings, Catalog, Conversion, Limits, Match, Step, Type, Wire }
 import ./rich_worlds { rich_world, variable_names }
-import ./worlds { World, outcome, random_world, replaced, replaced_in, search, with_spare_ports }
+import ./worlds {
+  World, outcome, random_world, replaced, replaced_in, search, with_favorites, with_spare_ports,
+}
 
 // Gives the variables new names, which may be each other's or a type's.
 fn random_renaming(edit rng: random.Rng) -> Bindings {
@@ -33,6 +35,7 @@ fn Renamings.world(self, world: World) -> World {
     conversions: world.conversions.map(conversion => @conversion(conversion)),
     query: replaced_in(world.query, @query),
     defaults: world.defaults,
+    favorites: world.favorites,
     limits: world.limits,
   }
 }
@@ -66,9 +69,10 @@ test "renaming variables changes only their names in the results, even when step
   seed: u64,
 ) {
   var rng = random.new(seed)
-  for round in 0..80 {
+  for round in 0..90 {
     var world = if round % 40 < 20 { random_world(edit rng) } else { rich_world(edit rng) }
     if round >= 40 { world = with_spare_ports(edit rng, world) }
+    if round >= 80 { world = with_favorites(edit rng, world) }
     if round % 2 == 0 { world.limits.max_steps = rng.below(300) }
     renamings = Renamings {
       query: random_renaming(edit rng),
@@ -85,17 +89,50 @@ test "renaming variables changes only their names in the results, even when step
   }
 }
 
+fn expect_no_silent_loss(edit rng: random.Rng, world: World) {
+  whole = search(world)
+  for max_results in [world.limits.max_results, rng.below(4)] {
+    limits = Limits { ..world.limits, max_results, max_steps: rng.below(300) }
+    (matches, undecided) = outcome(World { ..world, limits })
+    expect matches == whole.filter(found => not undecided.has(found.id)).first_items(max_results)
+  }
+}
+
 test "running out of steps changes no match, and loses none without saying so" (seed: u64) {
   var rng = random.new(seed)
   for round in 0..80 {
     var world = if round % 40 < 20 { random_world(edit rng) } else { rich_world(edit rng) }
     if round >= 40 { world = with_spare_ports(edit rng, world) }
-    whole = search(world)
-    for max_results in [world.limits.max_results, rng.below(4)] {
-      limits = Limits { ..world.limits, max_results, max_steps: rng.below(300) }
-      (matches, undecided) = outcome(World { ..world, limits })
-      expect matches == whole.filter(found => not undecided.has(found.id)).first_items(max_results)
+    expect_no_silent_loss(edit rng, world)
+  }
+}
+
+test "nor does it lose a favorite, even one that free conversions would raise" (seed: u64) {
+  var rng = random.new(seed)
+  for round in 0..40 {
+    var world = if round < 20 { random_world(edit rng) } else { rich_world(edit rng) }
+    for edit conversion in world.conversions {
+      if rng.below(2) == 0 { conversion.cost = 0 }
     }
+
+    world = with_favorites(edit rng, world)
+    expect_no_silent_loss(edit rng, world)
+  }
+}
+
+test "favorites change neither what fits nor how it's adapted, even when steps run out" (
+  seed: u64,
+) {
+  var rng = random.new(seed)
+  for round in 0..40 {
+    var world = if round % 20 < 10 { random_world(edit rng) } else { rich_world(edit rng) }
+    if round >= 20 { world = with_spare_ports(edit rng, world) }
+    if round % 2 == 0 { world.limits.max_steps = rng.below(300) }
+    (before, undecided_before) = outcome(world)
+    (after, undecided_after) = outcome(with_favorites(edit rng, world))
+    expect undecided_after == undecided_before
+    expect Map.of(after, found => (found.id, found.adaptation))
+      == Map.of(before, found => (found.id, found.adaptation))
   }
 }
 

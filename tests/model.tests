@@ -10,7 +10,8 @@ import sigsearch { Bindings, Kind, Limits, Match, Signature, Type, Wire, parse_t
 import ./reference
 import ./rich_worlds { rich_world }
 import ./worlds {
-  World, crowded_world, random_world, replaced, replaced_in, search, with_spare_ports,
+  World, crowded_world, random_world, replaced, replaced_in, search, with_favorites,
+  with_spare_ports,
 }
 
 // A cost and a number of conversions.
@@ -126,6 +127,7 @@ fn carried(world: World, wire: Wire, start: Type) -> Type {
 // Checks that a match gives the query, and returns its price.
 fn verified_price(world: World, found: Match) -> reference.Price {
   expect found.signature == world.operations[found.id] and found.name == "operation {found.id}"
+  expect found.is_favorite == world.favorites.has(found.id)
   bound = replaced_in(found.signature, found.adaptation.bindings)
   (inputs, outputs) = (found.adaptation.inputs, found.adaptation.outputs)
   for position, wire in inputs {
@@ -263,6 +265,17 @@ test "and so are they when many ports share a few variables" (seed: u64) {
   for _ in 0..10 {
     world = crowded_world(edit rng)
     expect_same_as_reference(with_spare_ports(edit rng, world))
+  }
+}
+
+test "with favorites, the order is still the reference's" (seed: u64) {
+  set_time_limit(120s)
+  var rng = random.new(seed)
+  for round in 0..6 {
+    var world = if round % 2 == 0 { random_world(edit rng) } else { rich_world(edit rng) }
+    world.limits.max_chain = min(world.limits.max_chain, 2)
+    if round >= 4 { world = with_spare_ports(edit rng, world) }
+    expect_same_as_reference(with_favorites(edit rng, world))
   }
 }
 

@@ -30,7 +30,7 @@ pub fn ranked_prices(world: World) -> List<(Size, Price)> {
     if least_price(world, ends, id) is some(price) { ranked.push((id, price)) }
   }
 
-  ranked.sorted_by(((id, price)) => {
+  ranked.sort_by(((id, price)) => {
     operation = world.operations[id]
     names = ports(operation).flat_map(tree => parts(tree)).count(part => part is :named(_, _))
     unwired = ports(operation).size - ports(world.query).size
@@ -42,6 +42,25 @@ pub fn ranked_prices(world: World) -> List<(Size, Price)> {
       id,
     )
   })
+
+  raise_favorites(world, edit ranked)
+  ranked
+}
+
+// Moves each favorite up a place at a time, until it meets another favorite, or a match that has to
+// stay ahead for being exact or cheaper.
+fn raise_favorites(world: World, edit ranked: List<(Size, Price)>) {
+  for start in 0..ranked.size {
+    (id, price) = ranked[start]
+    if not world.favorites.has(id) { continue }
+    is_adapted = not is_exact(world.operations[id], world.query)
+    for above in reverse 0..start {
+      (other, other_price) = ranked[above]
+      if world.favorites.has(other) or other_price.0 < price.0 { break }
+      if is_adapted and is_exact(world.operations[other], world.query) { break }
+      ranked.swap(above, above + 1)
+    }
+  }
 }
 
 // Leaving a port unwired weighs more than leaving all the later ones. Inputs are numbered first.

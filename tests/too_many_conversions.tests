@@ -3,7 +3,7 @@ import random
 import sigsearch { Catalog, Conversion, Limits, Unfinished, parse_signature, parse_type }
 import ./helpers { catalog_of }
 import ./rich_worlds { rich_world }
-import ./worlds { World, random_world, with_spare_ports }
+import ./worlds { World, random_world, with_favorites, with_spare_ports }
 
 // The names of the matches, and the ids of the operations that were given up on.
 fn outcome(catalog: Catalog, query: Str, limits: Limits = Limits {}) -> (List<Text>, List<Size>) {
@@ -178,9 +178,10 @@ fn flooded(edit rng: random.Rng, take world: World) -> World {
 
 test "however many conversions there are, a search gives the matches that need none" (seed: u64) {
   var rng = random.new(seed)
-  for round in 0..40 {
+  for round in 0..60 {
     var world = if round % 20 < 10 { random_world(edit rng) } else { rich_world(edit rng) }
-    if round >= 20 { world = with_spare_ports(edit rng, world) }
+    if 20 <= round < 50 { world = with_spare_ports(edit rng, world) }
+    if round >= 40 { world = with_favorites(edit rng, world) }
     shape = (world.query.inputs.size, world.query.outputs.size)
     if shape == (0, 0) { continue }  // It has no types to convert.
     world = flooded(edit rng, world)
@@ -193,7 +194,11 @@ test "however many conversions there are, a search gives the matches that need n
       if world.is_candidate(id) and not expected.any(found => found.id == id) { others.push(id) }
     }
 
-    is_whole = expected.size == world.limits.max_results and too_hard.is_empty()
+    // The endless conversion is free, so a favorite that needs it could pass the last match.
+    is_open = expected.last() is some(last)
+      and not (last.is_favorite or last.kind() == :exact)
+      and others.any(id => world.favorites.has(id))
+    is_whole = expected.size == world.limits.max_results and too_hard.is_empty() and not is_open
     (matches, undecided) = worlds.outcome(world)
     expect matches == expected
     expect undecided == if is_whole { [] } else { others }

@@ -5,6 +5,7 @@ import sigsearch { Catalog, Conversion, Defaults, Limits, Match, Signature, Type
 pub data World {
   operations: List<Signature>,
   defaults: Map<Size, Defaults> = Map(),  // By the operation's id.
+  favorites: List<Size> = [],
   conversions: List<Conversion>,
   query: Signature,
   limits: Limits,
@@ -117,6 +118,13 @@ fn has_variable(tree: Type) -> Bool {
   arguments.any(argument => has_variable(argument))
 }
 
+// Marks about a third of the operations, in any order, and some of them twice.
+pub fn with_favorites(edit rng: random.Rng, take world: World) -> World {
+  count = world.operations.size
+  for _ in 0..=rng.below(count) { world.favorites.push(rng.below(count)) }
+  world
+}
+
 pub fn World.defaults_of(self, id: Size) -> Defaults { @defaults.get(id) else Map() }
 
 // Whether an operation could fit, going by its numbers of ports and defaults.
@@ -139,6 +147,8 @@ pub fn search(world: World) -> List<Match> {
   for conversion in world.conversions {
     catalog.add_conversion(conversion.name, conversion.source, conversion.target, conversion.cost)
   }
+
+  for id in world.favorites { catalog.mark_favorite(id) }
 
   catalog.search(world.query, world.limits)
 }
