@@ -98,6 +98,9 @@ fn varied_operations() {
   time_searches("max_unwired 0", catalog, whole, Limits { max_unwired: 0 })
   time_searches("whole signatures", catalog, whole)
   time_searches("trimmed signatures", catalog, trimmed)
+
+  for id in 0..operation_count by 10 { catalog.mark_favorite(id) }
+  time_searches("whole signatures, one in ten a favorite", catalog, whole)
 }
 
 // No summary rules out any of these.
@@ -111,6 +114,13 @@ fn operations_that_all_fit() {
 
   query = parse_signature("(Int, Int, Image) -> Image")
   time_searches("every operation fits", catalog, List.filled(5, query))
+
+  for id in 0..operation_count { catalog.mark_favorite(id) }
+  time_searches("every operation fits and is a favorite", catalog, List.filled(5, query))
+
+  start = Clock.monotonic()
+  for id in 0..operation_count { catalog.unmark_favorite(id) }
+  Console.print("unmarked {operation_count} favorites in {Clock.monotonic() - start}")
 }
 
 fn main() {
