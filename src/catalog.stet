@@ -41,9 +41,12 @@ pub type Catalog {
   // These are kept apart from the operations, so that the solver can't tell a favorite.
   favorites: Set<OperationId> = Set(),
 }
-  // Nothing is registered or declared behind the caller's back.
+  // Nothing is registered, declared or marked behind the caller's back.
   claim every method except [add, add_with_defaults, register] { @operations == old @operations }
   claim every method except [add_conversion] { @conversions.all() == (old @conversions).all() }
+  claim every method except [mark_favorite, unmark_favorite] { @favorites == old @favorites }
+  // Only an operation that exists is marked, so a new one isn't a favorite.
+  claim every id in @favorites { id < @operations.size }
   // Each shelf has just the operations of its shape.
   claim every shape, shelf in @shelves {
     shelf.shape == shape
@@ -143,11 +146,27 @@ pub fn Catalog.add_conversion(
 
 // Makes an operation a favorite, if it isn't one already.
 pub fn Catalog.mark_favorite(edit self, id: Int) fails NoSuchOperation {
+  claim fails == (@operations.get(id) is none)
+  claim if fails NoSuchOperation(refusal) { refusal.id == id and identical(self, old self) }
+  claim if succeeds {
+    every other: OperationId {
+      @favorites.has(other) == (other == id or (old @favorites).has(other))
+    }
+  }
+
   @favorites.add(@known_id(id))
 }
 
 // Stops an operation being a favorite, if it is one.
 pub fn Catalog.unmark_favorite(edit self, id: Int) fails NoSuchOperation {
+  claim fails == (@operations.get(id) is none)
+  claim if fails NoSuchOperation(refusal) { refusal.id == id and identical(self, old self) }
+  claim if succeeds {
+    every other: OperationId {
+      @favorites.has(other) == (other != id and (old @favorites).has(other))
+    }
+  }
+
   @favorites.swap_remove(@known_id(id))
 }
 
@@ -220,7 +239,7 @@ pub fn Catalog.search(self, wanted: Signature, limits: Limits = Limits {}) -> Li
     invariant has_best_offers(shortlist.matches, limits)
     invariant is_fair(solver.limits, used, shortlist.matches)
     invariant every done in ids[..position] {
-      is_decided(done, @operations[done], shortlist.matches, used)
+      @is_decided(done, @operations[done], shortlist.matches, used)
         or (undecided.has(done) and Solver.adapt(_, @operations[done]) failed _)
     }
 
@@ -261,7 +280,7 @@ pub fn Catalog.search(self, wanted: Signature, limits: Limits = Limits {}) -> Li
   found = checked(shortlist.best_first(), wanted)
   prove if skips_conversions { are_unconverted(found) }
   prove every id in ids {
-    undecided.has(id) or is_decided(id, @operations[id], found, used)
+    undecided.has(id) or @is_decided(id, @operations[id], found, used)
   }
 
   // Skipped conversions might have made any other operation fit, but could only have got a
@@ -329,6 +348,10 @@ fn Catalog.candidates(self, wanted: Signature, limits: Limits) -> List<Candidate
 
 // Whether one of the other operations, if it were converted, might outrank an unconverted match.
 fn Catalog.might_displace(self, others: [OperationId], unconverted: [Match]) -> Bool {
+  claim if are_unconverted(unconverted) and not result {
+    every id in others { @cannot_pass_by_converting(id, unconverted) }
+  }
+
   unconverted.any(found => not found.is_favorite and found.kind() != :exact)
     and @conversions.any_is_free()
     and others.any(id => @favorites.has(id))
@@ -397,8 +420,8 @@ spec fn Catalog.loses_none(
   every id, operation in @operations {
     if @is_candidate(id, wanted, limits) {
       undecided.has(id)
-        or is_decided(id, operation, matches, limits)
-        or (Solver.new failed _ and is_decided_without_conversions(id, operation, matches, limits))
+        or @is_decided(id, operation, matches, limits)
+        or (Solver.new failed _ and @is_decided_without_conversions(id, operation, matches, limits))
     }
   }
 }
@@ -407,7 +430,7 @@ spec fn Catalog.tries_all(self, matches: [Match], wanted: Signature, limits: Lim
   used = if Solver.new failed _ { Limits { ..limits, max_chain: 0 } } else { limits }
   every id, operation in @operations {
     if @is_candidate(id, wanted, limits) {
-      is_decided(id, operation, matches, used) or Solver.adapt(_, operation) failed _
+      @is_decided(id, operation, matches, used) or Solver.adapt(_, operation) failed _
     }
   }
 }
@@ -423,13 +446,15 @@ spec fn is_wired_enough(found: Match, max_unwired: Size?) -> Bool {
 }
 
 // Whether an operation was rightly ruled out, or else the solver was asked and its answer was used.
-spec fn is_decided(
+spec fn Catalog.is_decided(
+  self,
   id: OperationId,
   operation: Operation,
   matches: [Match],
   limits: Limits,
 ) -> Bool {
   Operation { name, signature, .. } = operation
+  is_favorite = @favorites.has(id)
   is_ruled_out = any Solver.might_fit(solver, _) returned false {
     is_fair(solver.limits, limits, matches) and not solver.could_fit(operation)
   }
@@ -439,14 +464,21 @@ spec fn is_decided(
       asked == operation
         and is_fair(solver.limits, limits, matches)
         and if fit is some(adaptation) {
-          accounts_for(matches, limits.max_results, Match { id, name, signature, adaptation })
+          accounts_for(matches, limits.max_results, Match {
+            id,
+            name,
+            signature,
+            adaptation,
+            is_favorite,
+          })
         }
     }
 }
 
 // Whether conversions would make no difference to an operation. It's a match without them, or it
 // was tried without them and the list is full of matches that outrank any converted one.
-spec fn is_decided_without_conversions(
+spec fn Catalog.is_decided_without_conversions(
+  self,
   id: OperationId,
   operation: Operation,
   matches: [Match],
@@ -454,8 +486,26 @@ spec fn is_decided_without_conversions(
 ) -> Bool {
   is_match = any found in matches { found.id == id }
   is_outranked = matches.size == limits.max_results
-    and is_decided(id, operation, matches, Limits { ..limits, max_chain: 0 })
+    and @is_decided(id, operation, matches, Limits { ..limits, max_chain: 0 })
+    and @cannot_pass_by_converting(id, matches)
   (is_match or is_outranked) and are_unconverted(matches)
+}
+
+// Whether no use of the declared conversions would put an operation ahead of any of the matches.
+spec fn Catalog.cannot_pass_by_converting(self, id: OperationId, matches: [Match]) -> Bool {
+  every rival: Match {
+    if rival.is_favorite == @favorites.has(id) and @is_converted(rival) {
+      every found in matches { not ranking.is_ahead(rival, found) }
+    }
+  }
+}
+
+// Whether a match has some conversions, and only declared ones.
+spec fn Catalog.is_converted(self, found: Match) -> Bool {
+  ranking.step_count(found) > 0
+    and every wire in found.adaptation.inputs + found.adaptation.outputs {
+      @conversions.permits(wire, wire.steps.size)
+    }
 }
 
 spec fn are_unconverted(matches: [Match]) -> Bool {
@@ -483,5 +533,6 @@ spec fn Catalog.is_registered(self, found: Match) -> Bool {
   @operations.get(found.id) is some(operation)
     and found.name == operation.name
     and found.signature == operation.signature
+    and found.is_favorite == @favorites.has(found.id)
     and operation.agrees_with(found.adaptation)
 }

@@ -125,6 +125,7 @@ pub Rank is Ordered
 internal fn Match.rank(self) -> Rank {
   claim result.kind == Int(@kind()) and result.cost == @cost()
   claim result.cost >= 0 and (result.cost == 0 or @kind() == :converted)
+  claim tier(self) == (result.is_inexact, result.cost, result.is_unmarked)
   claim standing(self)
     == (
       result.kind,
@@ -178,7 +179,17 @@ spec fn is_renaming(bindings: Bindings) -> Bool {
   }
 }
 
-// The README's order. The smaller is better, and the first part that differs decides.
+spec fn is_exact(found: Match) -> Bool {
+  not is_adapted(found) and is_renaming(found.adaptation.bindings)
+}
+
+// Matches go by their tier, and then by their standing. The smaller is better, and the first part
+// that differs decides.
+spec fn tier(found: Match) -> (Bool, Int, Bool) {
+  (not is_exact(found), found.adaptation.total_cost(), not found.is_favorite)
+}
+
+// The README's order when there are no favorites.
 spec fn standing(found: Match) -> (Int, Int, Int, Int, Bool, Int, Int, Int) {
   adapted = found.adaptation
   moved = has_moves(adapted.inputs) or has_moves(adapted.outputs)
@@ -216,7 +227,7 @@ spec fn unwired_total(found: Match) -> Int {
   found.adaptation.unwired_inputs.size + found.adaptation.unwired_outputs.size
 }
 
-spec fn step_count(found: Match) -> Int {
+pub spec fn step_count(found: Match) -> Int {
   found.adaptation.inputs.sum(wire => wire.steps.size)
     + found.adaptation.outputs.sum(wire => wire.steps.size)
 }
@@ -226,7 +237,9 @@ spec fn names_in(tree: Type) -> Int {
   1 + arguments.sum(argument => names_in(argument))
 }
 
-pub spec fn is_ahead(a: Match, b: Match) -> Bool { standing(a) < standing(b) }
+pub spec fn is_ahead(a: Match, b: Match) -> Bool {
+  if tier(a) == tier(b) { standing(a) < standing(b) } else { tier(a) < tier(b) }
+}
 
 pub spec fn is_in_order(matches: [Match]) -> Bool {
   every j in 0..matches.size {
@@ -234,13 +247,29 @@ pub spec fn is_in_order(matches: [Match]) -> Bool {
   }
 }
 
-// No match comes after one that's of a worse kind, costs more, or is adapted when it isn't.
 pub spec fn is_ranked(matches: [Match]) -> Bool {
   every j in 0..matches.size {
-    every i in 0..j {
-      Int(matches[i].kind()) <= Int(matches[j].kind())
-        and matches[i].cost() <= matches[j].cost()
-        and (is_adapted(matches[j]) or not is_adapted(matches[i]))
-    }
+    every i in 0..j { may_precede(matches[i], matches[j]) }
   }
+}
+
+// Exact matches come first, and cheaper ones before dearer ones. Nothing else holds a favorite
+// back, and no match leaves its usual order except for a favorite to pass one that isn't.
+spec fn may_precede(first: Match, second: Match) -> Bool {
+  not must_precede(second, first) and match (first.is_favorite, second.is_favorite) {
+    (true, false) => true
+    (false, true) => must_precede(first, second)
+    else => is_usual_order(first, second)
+  }
+}
+
+spec fn must_precede(first: Match, second: Match) -> Bool {
+  (first.kind() == :exact and second.kind() != :exact) or first.cost() < second.cost()
+}
+
+// The first isn't of a worse kind, adapted when the second isn't, or behind it by any tie-break.
+spec fn is_usual_order(first: Match, second: Match) -> Bool {
+  Int(first.kind()) <= Int(second.kind())
+    and (is_adapted(second) or not is_adapted(first))
+    and standing(first) <= standing(second)
 }

@@ -32,6 +32,13 @@ pub fn Conversions.add(edit self, edit symbols: Symbols, take conversion: Conver
 }
 
 pub fn Conversions.any_is_free(self) -> Bool {
+  // If none is, each step of a wire adds to its cost.
+  claim result or every wire: Wire {
+    if @permits(wire, wire.steps.size) {
+      wire.steps.sum(step => Int(step.conversion.cost)) >= wire.steps.size
+    }
+  }
+
   @declared.any(declared => declared.conversion.cost == 0)
 }
 
