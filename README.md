@@ -57,7 +57,7 @@ resize: (Image, Filter, Int, Int) -> (Image, Float)  [trimmed]
 A default is any text, even an empty one, and is handed back uninterpreted. One for an input that doesn't exist, or whose type has a variable in it, fails with an `InvalidDefault` that has the input's number, and nothing is added.
 
 ## Matches
-A `Match` has the `id` that `add` returned, the operation's `name` and `signature`, and an `adaptation`:
+A `Match` has the `id` that `add` returned, the operation's `name` and `signature`, `is_favorite`, and an `adaptation`:
 
 | Part | What it holds |
 |-|-|
@@ -67,9 +67,23 @@ A `Match` has the `id` that `add` returned, the operation's `name` and `signatur
 | `unwired_outputs` | The outputs that have no wire, by rising number. |
 | `apply(signature)` | The signature that the operation has once it's adapted, which is your query. It gives none unless each port is wired or listed as unwired, exactly once. |
 
-Matches are ranked by `kind()`: `exact` (the same but for variables' names), `specialized` (only needs bindings), `reordered`, `trimmed` (has unwired ports, and no conversion) and then `converted`. Within a kind they go by lower `cost()`, fewer conversions, fewer unwired ports, and ports in their own order. That means that the wired port numbers rise on each side, so a gap isn't a reordering. Ties go to the operation whose whole signature names more types, then has fewer variables, and then to the one that was added first.
+Favorites aside, matches are ranked by `kind()`: `exact` (the same but for variables' names), `specialized` (only needs bindings), `reordered`, `trimmed` (has unwired ports, and no conversion) and then `converted`. Within a kind they go by lower `cost()`, fewer conversions, fewer unwired ports, and ports in their own order. That means that the wired port numbers rise on each side, so a gap isn't a reordering. Ties go to the operation whose whole signature names more types, then has fewer variables, and then to the one that was added first.
 
 Each operation appears once, with its best adaptation by that order. Of equally good ones, it's the one that wires the earliest inputs, and then the earliest outputs.
+
+## Favorites
+```stet
+id = catalog.add("grayscale", parse_signature("Image -> Image"))
+catalog.mark_favorite(id)
+```
+Its matches then have `is_favorite` set, and print as `[exact, favorite]` or `[converted, cost 1, favorite]`, until you call `catalog.unmark_favorite(id)`. Repeating either call does nothing. An id that no operation has fails with a `NoSuchOperation` that has the `id`, and nothing changes.
+
+A favorite ranks as high as it can while exact matches still come before all others, and cheaper ones before dearer ones. So it goes to the top of its group:
+1. The exact matches.
+2. All others that cost nothing, whether specialized, reordered, trimmed or converted.
+3. A group for each higher cost.
+
+Favorites keep the usual order among themselves, and so do the others. `max_results` cuts the list after that, so a favorite is only cut off by exact matches, cheaper ones or other favorites. The same goes for the matches in an `Unfinished`. A favorite still has to fit within your limits, and is adapted just as it would be otherwise.
 
 ## Limits
 Pass them as `catalog.search(query, Limits { max_cost: 3 })`.
@@ -84,7 +98,7 @@ Pass them as `catalog.search(query, Limits { max_cost: 3 })`.
 
 A search only looks at the *candidates*: the operations that could fit going by their numbers of ports and defaults, and by `max_unwired`. Matching can take exponential time, so a search that runs out of steps fails with `Unfinished`. That lists the `undecided` operations, and has the matches `found` among the rest. To use those anyway, write `catalog.search(query) catch Unfinished(partial) { partial.found }`.
 
-A search starts by listing the conversions of the query's types. If that runs out of steps, or grows a type over 1,000 levels deep, you still get the matches that `max_chain: 0` would give: the exact, specialized, reordered and trimmed ones. Every other candidate is then `undecided`. The search succeeds if there's no such operation. It also succeeds if the matches fill `max_results` and `max_chain: 0` leaves nothing undecided, since no converted match could displace them.
+A search starts by listing the conversions of the query's types. If that runs out of steps, or grows a type over 1,000 levels deep, you still get the matches that `max_chain: 0` would give: the exact, specialized, reordered and trimmed ones. Every other candidate is then `undecided`. The search succeeds if there's no such operation. It also succeeds if the matches fill `max_results` and `max_chain: 0` leaves nothing undecided, provided that no converted match could displace them. One could if you've declared a conversion of cost 0, a favorite is among the other candidates, and some match is neither exact nor a favorite.
 
 test/large_catalog.stet measured these times, for 100,000 operations with defaults on about half of their inputs. All but the last row are for 200 queries among 600 conversions.
 
@@ -92,6 +106,7 @@ test/large_catalog.stet measured these times, for 100,000 operations with defaul
 |-|-|-|
 | For a registered signature, with `max_unwired: 0` | 4.7 ms | 35 ms |
 | The same with no bound | 9.5 ms | 65 ms |
+| The same with 10,000 favorites | 9 ms | 60 ms |
 | For a signature less its defaulted inputs and spare outputs | 5.5 ms | 50 ms |
 | When all 100,000 operations fit | 170 ms | 210 ms |
 
@@ -101,26 +116,29 @@ Nothing limits a search as a whole, since each operation and each of the query's
 
 ## What's proved
 These hold for the matches that `search` returns, and for those in an `Unfinished`.
-- Each has the name and signature that were added under its id, and no operation appears twice.
+- Each has the name and signature that were added under its id, and no operation appears twice. It's a favorite just when that id is marked.
 - Each unwired input has the default that was added for that very input. The unwired ports are listed by rising number, and there are at most `max_unwired`. If the operation has outputs, one is wired.
 - Each uses only conversions that you declared, at most `max_chain` on a wire. `cost()` is the sum of their costs, and is within `max_cost`.
-- They're in the order given above, with every tie-break, so exact ones come first and `cost()` never falls. The proof counts a match's bindings as its operation's variables, and that those agree is only tested.
+- They're in the order given above, with every tie-break, so exact ones come first and `cost()` never falls. Only those two rules put a favorite behind a match that isn't one. Favorites keep the usual order among themselves, and so do the others. The proof counts a match's bindings as its operation's variables, and that those agree is only tested.
 - There are at most `max_results`, and they're the best of those found. One is left out only if the list is full of matches that rank at least as high.
 - A match is called exact just when it has no unwired port, its wires are in order with no conversions, and its bindings only rename variables. It's called trimmed just when it has an unwired port and no conversion.
 - When `apply` gives a signature, each port either has one wire or is listed once as unwired, each conversion takes just the type that it's handed, and each variable of the operation stands for one type on all its wired ports.
 
 A default is only accepted for an input that exists and has no variable, and a refusal adds no operation. That every other default is accepted is only tested.
 
+Marking or unmarking changes the mark of just that operation, and no other call changes any. It's refused just when no operation has the id, and then names the id and changes nothing.
+
 A search first lists the chains of conversions from each of the query's types. Then it rules out operations by their summaries, and has a solver look for an adaptation of each of the rest.
 - No candidate is skipped, whatever its number of ports. It's ruled out, or the solver's answer for it is used, or it's listed as `undecided`. No other operation is ever `undecided`.
 - One that's ruled out couldn't have fitted by the chains that were listed, with any bindings, order or choice of unwired ports, unless it cost more than `max_cost` or than every match in a full list. This proof is about the numbered form that types are searched in. Numbering them, and that no chain is missing, are only tested.
-- If the chains can't all be listed, each candidate is still tried without conversions, unless the search gives up on the query itself even with `max_chain: 0`. One that isn't a match is `undecided`, unless the list is full of matches that need no conversion and it was decided without them.
+- If the chains can't all be listed, each candidate is still tried without conversions, unless the search gives up on the query itself even with `max_chain: 0`. One that isn't a match is `undecided`, unless it was decided without them and the list is full of matches that it couldn't pass by any declared conversions.
 - `Unfinished` is only given when listing the chains or solving gave up. It names at least one operation, and none that's among its matches.
 
 **Checked on every call:** applying each returned match gives exactly the query, and so each input has just one wire or default. The search would panic otherwise, and it's proved that no match skips the check.
 
 **Only tested:**
 - The solver finds an adaptation whenever there is one, and finds the best, down to which ports are wired. Random catalogs are compared with two slow searches. One tries every binding to small types. The other handles types of any size, and has to give the same operations, at the same costs, with the same ports wired and in the same order. Those operations have up to four variables, and up to six ports with three conversions in a row, or ten ports with two.
+- Marking favorites changes neither which operations fit nor their adaptations, even when steps run out.
 - Every variable gets a binding, even one that only unwired outputs have.
 - Renaming variables changes nothing but their names in the results, even when steps run out.
 - `max_steps` bounds the work on each operation and query type, and running out changes no other operation's match.
