@@ -115,23 +115,26 @@ Operations with two or more variables on about ten ports, among generic conversi
 Nothing limits a search as a whole, since each operation and each of the query's types has its own steps. Giving up on conversions that multiply without end took up to a second and 550 MB. Twelve inputs whose conversions each stopped short of the limit took 7 seconds and 1.1 GB. If strangers supply the catalog or the query, lower `max_steps` and limit their sizes.
 
 ## What's proved
+The proofs say that the matches you get are in order and within your limits on results, cost, chains and unwired ports. That a search finds every operation that fits, each with its best adaptation, is only partly proved: the *solver*, which looks for one operation's adaptation, is only tested for that.
+
 These hold for the matches that `search` returns, and for those in an `Unfinished`.
 - Each has the name and signature that were added under its id, and no operation appears twice. It's a favorite just when that id is marked.
-- Each unwired input has the default that was added for that very input. The unwired ports are listed by rising number, and there are at most `max_unwired`. If the operation has outputs, one is wired.
+- Each unwired input has the default that was added for that very input. The unwired ports are listed by rising number, and there are at most `max_unwired`. If the operation has outputs, at least one is wired.
 - Each uses only conversions that you declared, at most `max_chain` on a wire. `cost()` is the sum of their costs, and is within `max_cost`.
-- They're in the order given above, with every tie-break, so exact ones come first and `cost()` never falls. Only those two rules put a favorite behind a match that isn't one. Favorites keep the usual order among themselves, and so do the others. The proof counts a match's bindings as its operation's variables, and that those agree is only tested.
+- They're in the order given above, with every tie-break, so exact ones come first and `cost()` never falls. The tie-break on fewer variables counts a match's bindings, and it's only tested that there's one for each variable.
+- A favorite is ahead of every match that isn't one, unless that match is cheaper, or is exact when the favorite isn't. Favorites keep the usual order among themselves, and so do the others.
 - There are at most `max_results`, and they're the best of those found. One is left out only if the list is full of matches that rank at least as high.
 - A match is called exact just when it has no unwired port, its wires are in order with no conversions, and its bindings only rename variables. It's called trimmed just when it has an unwired port and no conversion.
 - When `apply` gives a signature, each port either has one wire or is listed once as unwired, each conversion takes just the type that it's handed, and each variable of the operation stands for one type on all its wired ports.
 
-A default is only accepted for an input that exists and has no variable, and a refusal adds no operation. That every other default is accepted is only tested.
+A default is only accepted for an input that exists and has no variable, and a refusal adds no operation. That valid defaults, operations, conversions and queries are always accepted is only tested.
 
 Marking or unmarking changes the mark of just that operation, and no other call changes any. It's refused just when no operation has the id, and then names the id and changes nothing.
 
-A search first lists the chains of conversions from each of the query's types. Then it rules out operations by their summaries, and has a solver look for an adaptation of each of the rest.
+A search first lists the chains of conversions from each of the query's types. Then it rules out candidates by the outermost name of each port's type, and gives the rest to the solver.
 - No candidate is skipped, whatever its number of ports. It's ruled out, or the solver's answer for it is used, or it's listed as `undecided`. No other operation is ever `undecided`.
-- One that's ruled out couldn't have fitted by the chains that were listed, with any bindings, order or choice of unwired ports, unless it cost more than `max_cost` or than every match in a full list. This proof is about the numbered form that types are searched in. Numbering them, and that no chain is missing, are only tested.
-- If the chains can't all be listed, each candidate is still tried without conversions, unless the search gives up on the query itself even with `max_chain: 0`. One that isn't a match is `undecided`, unless it was decided without them and the list is full of matches that it couldn't pass by any declared conversions.
+- A candidate is only ruled out if the listed chains can't make it fit, or if it would cost more than `max_cost` or than every match in a full list. It's only tested that no chain is missing, and that types are translated correctly into the form that the search works on.
+- If the chains can't all be listed, each candidate is still tried without conversions, unless the search gives up on the query itself even with `max_chain: 0`. A candidate that isn't returned is `undecided`, unless that try finished and the list is full of matches that no declared conversion could put it ahead of.
 - `Unfinished` is only given when listing the chains or solving gave up. It names at least one operation, and none that's among its matches.
 
 **Checked on every call:** applying each returned match gives exactly the query, and so each input has just one wire or default. The search would panic otherwise, and it's proved that no match skips the check.
