@@ -38,3 +38,10 @@ pub fn only_match(catalog: Catalog, query: Str, limits: Limits = Limits {}) -> M
   [found] = catalog.search(parse_signature(query), limits) else panic("expected one match")
   found
 }
+
+// The kind and cost, and the operation's ports for the query's inputs and outputs.
+pub fn wiring(found: Match) -> Text {
+  inputs = found.adaptation.inputs.map(wire => wire.port)
+  outputs = found.adaptation.outputs.map(wire => wire.port)
+  "{found.kind().name} {found.cost()} {inputs} {outputs}"
+}

@@ -1,5 +1,5 @@
-import sigsearch { parse_type }
-import ./helpers { catalog_of, names, only_match }
+import sigsearch { UnwiredInput, parse_type }
+import ./helpers { catalog_of, names, only_match, wiring }
 
 test "each wire names the port that it goes to" {
   catalog = catalog_of(["split: (A, B, C) -> (D, E)"])
@@ -41,4 +41,28 @@ test "a node with 200 inputs is matched, or ruled out, within the default limits
   catalog = catalog_of(["shader: ('a, {types.join(", ")}) -> 'a"])
   expect only_match(catalog, "({types.reversed().join(", ")}, Mesh) -> Mesh").kind() == :reordered
   expect names(catalog, "({types.reversed().join(", ")}, Mesh) -> T0") == []
+}
+
+test "a width and a height keep their order, as inputs and as outputs" {
+  catalog = catalog_of(["resize: (Image, Int, Int) -> Image", "open: Path -> (Image, Int, Int)"])
+  expect wiring(only_match(catalog, "(Int, Int, Image) -> Image")) == "reordered 0 [1, 2, 0] [0]"
+  expect wiring(only_match(catalog, "Path -> (Int, Int, Image)")) == "reordered 0 [0] [1, 2, 0]"
+}
+
+test "values of one type keep their order among unwired ports" {
+  catalog = catalog_of(["range: (Int, Int, Int) -> (List<Int>, Int) [0 = 0, 2 = 1]"])
+  found = only_match(catalog, "(Int, Int) -> (Int, List<Int>)")
+  expect wiring(found) == "trimmed 0 [0, 1] [1, 0]"
+  expect found.adaptation.unwired_inputs == [UnwiredInput { port: 2, default: "1" }]
+}
+
+test "converted values keep their order, if they or their ports have one type" {
+  (operation, query) = each(
+    ("scale: (Image, Float, Float) -> Image", "(Int, Float, Image) -> Image"),
+    ("blur: (Image, Float, Int) -> Image", "(Int, Int, Image) -> Image"),
+    ("clamp: (Image, 'a, Float) -> List<'a>", "(Int, Float, Image) -> List<Float>"),
+  )
+  found = only_match(catalog_of([operation], [("Int -> Float", 1)]), query)
+  expect wiring(found) == "converted 1 [1, 2, 0] [0]"
+  expect found.adaptation.inputs.map(wire => wire.steps.size) == [1, 0, 0]
 }

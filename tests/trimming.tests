@@ -1,14 +1,7 @@
-import sigsearch { Catalog, Limits, Match, UnwiredInput, parse_signature, parse_type }
-import ./helpers { catalog_of, names, only_match }
+import sigsearch { Catalog, Limits, UnwiredInput, parse_signature, parse_type }
+import ./helpers { catalog_of, names, only_match, wiring }
 
 fn with_to_float(operations: [Str]) -> Catalog { catalog_of(operations, [("Int -> Float", 1)]) }
-
-// The kind and cost, and the operation's ports for the query's inputs and outputs.
-fn wiring(found: Match) -> Text {
-  inputs = found.adaptation.inputs.map(wire => wire.port)
-  outputs = found.adaptation.outputs.map(wire => wire.port)
-  "{found.kind().name} {found.cost()} {inputs} {outputs}"
-}
 
 const resize = "resize: (Image, Filter, Int, Int) -> (Image, Float) [1 = bicubic]"
 
