@@ -8,6 +8,7 @@ import ./routes { Conversions }
 import ./shape { Shape, has_room, shape_of }
 import ./solver { Solver }
 import ./summary { Shelf, Summary, ports_of }
+import ./swaps { swaps_nothing }
 import ./terms { Symbols }
 import ./types { Signature, Type }
 import ./shortlist { Shortlist, accounts_for, is_full_at }
@@ -403,6 +404,7 @@ spec fn Catalog.is_answer(self, matches: [Match], wanted: Signature, limits: Lim
         and is_wired_enough(found, limits.max_unwired)
         and @is_permitted(found.adaptation, limits)
         and found.adaptation.apply(found.signature) == wanted
+        and swaps_nothing(found.adaptation, found.signature, wanted)
     }
 }
 

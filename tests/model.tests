@@ -10,7 +10,7 @@ import sigsearch { Bindings, Kind, Limits, Match, Signature, Type, Wire, parse_t
 import ./reference
 import ./rich_worlds { rich_world }
 import ./worlds {
-  World, crowded_world, random_world, replaced, replaced_in, search, with_favorites,
+  World, crowded_world, random_world, replaced, replaced_in, search, wide_world, with_favorites,
   with_spare_ports,
 }
 
@@ -124,7 +124,17 @@ fn carried(world: World, wire: Wire, start: Type) -> Type {
   current
 }
 
-// Checks that a match gives the query, and returns its price.
+fn expect_no_swap(wires: [Wire], values: [Type], ports: [Type]) {
+  for later, second in wires {
+    for earlier, first in wires[..later] {
+      if values[earlier] == values[later] or ports[first.port] == ports[second.port] {
+        expect first.port < second.port
+      }
+    }
+  }
+}
+
+// Checks that a match gives the query with nothing swapped, and returns its price.
 fn verified_price(world: World, found: Match) -> reference.Price {
   expect found.signature == world.operations[found.id] and found.name == "operation {found.id}"
   expect found.is_favorite == world.favorites.has(found.id)
@@ -137,6 +147,9 @@ fn verified_price(world: World, found: Match) -> reference.Price {
   for position, wire in outputs {
     expect carried(world, wire, bound.outputs[wire.port]) == world.query.outputs[position]
   }
+
+  expect_no_swap(inputs, world.query.inputs, bound.inputs)
+  expect_no_swap(outputs, world.query.outputs, bound.outputs)
 
   input_order = inputs.map(wire => Int(wire.port))
   output_order = outputs.map(wire => Int(wire.port))
@@ -265,6 +278,18 @@ test "and so are they when many ports share a few variables" (seed: u64) {
   for _ in 0..10 {
     world = crowded_world(edit rng)
     expect_same_as_reference(with_spare_ports(edit rng, world))
+  }
+}
+
+test "nothing is swapped when many values of a few types are converted to a few others" (
+  seed: u64,
+) {
+  var rng = random.new(seed)
+  for _ in 0..5 {
+    world = wide_world(edit rng)
+    matches = search(world)
+    expect matches.size == world.operations.size
+    for found in matches { _ = verified_price(world, found) }
   }
 }
 

@@ -84,6 +84,28 @@ pub fn crowded_world(edit rng: random.Rng) -> World {
   }
 }
 
+// Up to 20 ports a side, of four types that all convert to each other, so every operation fits.
+pub fn wide_world(edit rng: random.Rng) -> World {
+  names = ["A", "B", "C", "D"].map(name => Type.named(name, []))
+  (inputs, outputs) = (rng.below(21), rng.below(21))
+  signatures = List.filled_by(4, _ => Signature {
+    inputs: List.filled_by(inputs, _ => names[rng.below(4)]),
+    outputs: List.filled_by(outputs, _ => names[rng.below(4)]),
+  })
+
+  World {
+    operations: signatures[1..],
+    conversions: List.filled_by(16, i => Conversion {
+      name: "conversion {i}",
+      source: names[i / 4],
+      target: names[i % 4],
+      cost: u32(rng.below(3)),
+    }),
+    query: signatures[0],
+    limits: Limits {},
+  }
+}
+
 // Gives the operations more ports, and defaults for some inputs. The new ports have types that are
 // already in use, so they compete with the others.
 pub fn with_spare_ports(edit rng: random.Rng, take world: World) -> World {
