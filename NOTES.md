@@ -17,6 +17,7 @@
 10. An operation is never undecided if it couldn't fit going by its numbers of ports and defaults, and by `max_unwired`.
 11. Marking a favorite never changes whether an operation fits, or how it's adapted.
 12. A favorite ranks ahead of the other matches wherever rule 4 allows. Favorites keep their usual order among themselves, and so do the others, so with no favorites that's the whole order.
+13. A match never swaps two values of one type, or the values of two ports of one type.
 
 ## Other rules
 - If several of an operation's defaults are refused, the error names the first that I gave.
@@ -24,7 +25,7 @@
 - `apply` sees only a signature, so it doesn't check a default's text, the order of the unwired ports, or that an output is wired.
 - Every type that's left open is the type named `_`. A match doesn't show which of them have to agree, and a caller's own tree named `_` looks the same.
 - Each operation appears once in the results, with one adaptation, even if others are as good.
-- A reordered match keeps ports in place where it easily can, but may not have the fewest moves. If it has unwired ports too, the ranking decides which ports are wired, but not which of my values of one type goes to which.
+- A reordered match keeps ports in place where it easily can, but may not have the fewest moves.
 - Operations may share a name or a signature, and each gets its own id. Nothing can be removed from a catalog.
 - A name with another number of arguments is another type, so `Tuple<A>` never matches `Tuple<A, B>`.
 - In text, `_` alone is refused as a name, since it isn't a wildcard.

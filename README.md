@@ -71,6 +71,8 @@ Favorites aside, matches are ranked by `kind()`: `exact` (the same but for varia
 
 Each operation appears once, with its best adaptation by that order. Of equally good ones, it's the one that wires the earliest inputs, and then the earliest outputs.
 
+A width and a height are never swapped. If two of your inputs have the same type, or their two ports have the same type once bound, the earlier input goes to the earlier port. The same goes for outputs, and with conversions and unwired ports too. This only chooses among equally good adaptations, so it changes no kind, cost or rank, nor which ports are wired.
+
 ## Favorites
 ```stet
 id = catalog.add("grayscale", parse_signature("Image -> Image"))

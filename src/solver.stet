@@ -22,6 +22,7 @@ import ./pairing { Table }
 import ./query_port { QueryPort, empty_route }
 import ./routes { Conversions, Route }
 import ./summary { Filter, Summary, could_wire, could_wire_query }
+import ./swaps { undo_swaps }
 import ./terms { Pattern, Query, Symbol, Template, Term }
 import ./types { Bindings }
 import ./unifier { Instance, Mark, Ref, Unifier }
@@ -133,7 +134,9 @@ pub fn Solver.adapt(edit self, operation: Operation) -> Adaptation? {
   }
 
   choices = try @best_choices(loaded, @roles(operation))
-  @adaptation(operation, loaded, choices)
+  var adapted = @adaptation(operation, loaded, choices)
+  undo_swaps(edit adapted, operation.signature, @query.signature)
+  adapted
 }
 
 // A port is optional only if its side has some to spare.

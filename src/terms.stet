@@ -16,8 +16,13 @@ pub data Pattern { terms: List<Term>, unknown_count: Size }
 // The types of an operation or a conversion. Unknown number i is the variable `variables[i]`.
 pub data Template { pattern: Pattern, variables: List<Text> }
 
-// A query's inputs and then its outputs, as terms with no unknowns.
-pub data Query { ports: List<Term>, input_count: Size, vocabulary: Vocabulary }
+// The ports are the signature's inputs and then its outputs, as terms with no unknowns.
+pub data Query {
+  signature: Signature,
+  ports: List<Term>,
+  input_count: Size,
+  vocabulary: Vocabulary,
+}
 
 // Numbers the names in a catalog.
 pub type Symbols { names: Numbering<Text> = Numbering {} }
@@ -81,7 +86,7 @@ pub fn Symbols.query(self, signature: Signature) -> Query {
 
   var vocabulary = Vocabulary.new(self)
   ports = (signature.inputs + signature.outputs).map(tree => vocabulary.fixed_term(tree))
-  Query { ports, input_count: signature.inputs.size, vocabulary }
+  Query { signature, ports, input_count: signature.inputs.size, vocabulary }
 }
 
 fn Vocabulary.fixed_term(edit self, tree: Type) -> Term {
