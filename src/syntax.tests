@@ -51,6 +51,30 @@ test "stray punctuation is refused where it stands" {
   expect error_position(text) == (1, column)
 }
 
+test "so is a stray dot, colon or invisible character" {
+  (text, column) = each(
+    ("Int -> Int.", 11),
+    ("(x:Int, y:Int) -> Int", 3),
+    ("(Int, ...) -> Int", 7),
+    ("a..b -> Int", 2),
+    ("std:::string -> Int", 4),
+    ("::A -> Int", 1),
+    ("'a. -> Int", 3),
+    ("Int\u{200d} -> Int", 4),
+    ("Int\u{fe0f} -> Int", 4),
+  )
+  expect error_position(text) == (1, column)
+}
+
+test "a name may have them where they belong" {
+  text = each(
+    "(geo.Point, std::string) -> a.b::c",
+    "\u{2764}\u{fe0f} -> \u{d28}\u{d4d}\u{200d}",
+    "\u{2764}\u{fe0f}\u{200d}\u{1f525} -> 'a.b::c",
+  )
+  expect parse_signature(text).text() == text
+}
+
 test "an error names a stray character by its code" {
   expect parse_type("A\u{200b}") fails scan.ParseError {
     message: "unexpected character U+200B",
