@@ -95,13 +95,13 @@ test "a name may have letters, marks, numbers and signs from any script" {
   expect signature.text() == text
 }
 
-// Puts a character at each place in a signature. One that a name may have is read just as the
-// letter x would be, and any other is refused at that place.
+// Puts a character at each place in a signature of ASCII. One that a name may have there is read
+// just as the letter x would be, and any other is refused at that place.
 fn expect_everywhere(char: Char, is_for_names: Bool) {
   sample = "(Map<_k, 'v>,\n a.B) -> ()"
   for at in 0..=sample.size {
     (text, with_x) = ("{sample[..at]}{char}{sample[at..]}", "{sample[..at]}x{sample[at..]}")
-    if not is_for_names {
+    if not is_for_names or Int(char) is 0x200c | 0x200d | 0xfe00..=0xfe0f {
       place = scan.position(sample, at)
       expect error_position(text) == (place.line, place.column)
     } else if error_position(with_x) is some(position) {
@@ -131,9 +131,44 @@ test "outside ASCII, a name has only categories L, M, N, Sc and So, and the join
   }
 }
 
-test "a name may have the two joiners, but not the invisible characters like them" {
-  for char in "\u{200c}\u{200d}".chars { expect_everywhere(char, is_for_names: true) }
+test "a name may not have the invisible characters that are like the joiners" {
   for char in "\u{80}\u{ad}\u{200b}\u{200e}\u{2060}\u{feff}".chars {
     expect_everywhere(char, is_for_names: false)
+  }
+}
+
+// Where a name is refused, counting from 0. It's given by its pattern, in which x is a character of
+// ASCII, é is one outside it, and ~ is a joiner or a variation selector.
+fn first_mistake(pattern: Str) -> Size? {
+  padded = " {pattern.replace("é", "e")} "
+  if [" ~", "x~", ".~", ":~"].filter_map(stray => padded.find_bytes(stray)).min() is some(at) {
+    return at
+  }
+
+  var rest = padded.replace("e", "x").replace("~", "x")
+  for _ in 0..pattern.size { rest = rest.replace("x.x", "xxx").replace("x::x", "xxxx") }
+  rest[1..].find_in(ascii_set(".:"))
+}
+
+test "each name of up to five characters is read whole, or refused at its mistake" {
+  (before, after) = each(("", " -> A"), ("A -> ", ""), ("(A, '", ") -> A"), ("L<", "> -> A"))
+  var patterns: List<Text> = [""]
+  for _ in 0..5 {
+    patterns = patterns.flat_map(start => ["x", "é", "~", ".", ":"].map(last => start + last))
+    for pattern in patterns {
+      text = before + pattern.replace("~", "\u{200d}") + after
+      if first_mistake(pattern) is some(at) {
+        expect error_position(text) == (1, before.size + at + 1)
+      } else {
+        expect parse_signature(text).text() == text
+      }
+    }
+  }
+}
+
+test "each joiner and variation selector is stray unless it follows a character outside ASCII" {
+  for code in [0x200c, 0x200d] + List.filled_by(16, i => 0xfe00 + i) {
+    char = Char.of(u32(code)) else panic("these are characters")
+    expect_everywhere(char, is_for_names: true)
   }
 }
