@@ -29,7 +29,8 @@
 - Operations may share a name or a signature, and each gets its own id. Nothing can be removed from a catalog.
 - A name with another number of arguments is another type, so `Tuple<A>` never matches `Tuple<A, B>`.
 - In text, `_` alone is refused as a name, since it isn't a wildcard.
-- If text has a stray character outside ASCII, the error is at the first one, even if there's another mistake before it.
+- If text has a stray character outside ASCII, the error is at the first one, even if there's another mistake before it. Failing that, the same goes for a stray run of dots and colons.
+- A joiner or a variation selector that's accepted is itself a name's character outside ASCII, so another may follow it, as in some emoji.
 - When the conversions can't all be listed, any conversion of cost 0 is taken as one that might make a favorite fit, whatever its types.
 - Once the conversions are listed, an operation that runs out of its own steps is undecided. It isn't tried again without them.
 - An operation whose bindings grow over 1,000 levels deep is undecided too. So is one that needs guesses about 1,000 ports at once, at their types or at whether they're wired, whatever `max_steps` is.

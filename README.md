@@ -34,7 +34,9 @@ demo/main.stet searches a node editor's catalog. Build it with `stet build demo/
 ## Types
 A quote marks a variable, so `List<'t>` is generic and `List<T>` is a list of a type named T. A signature has any number of inputs and outputs, as in `() -> Time` or `Image -> (Image, Mask)`. You can also build the trees yourself, with any names: `Type.named("List", [Type.variable("t")])` and `Signature { inputs, outputs }`. A type that nests over 100 levels fails with `TooDeep`.
 
-In text, the name of a type or a variable is made of letters, digits, `_`, `.` and `:`. A character outside ASCII may be part of one only if it's a letter, a mark, a number, a currency sign or an "other symbol" (Unicode's categories L, M, N, Sc and So), or one of the joiners U+200C and U+200D. So `Größe`, `m²`, `°C` and `€` are names. Any other, such as a curly quote, a full-width comma or a zero-width space, gives a `ParseError` at that character. Nothing is corrected or normalized, so names that merely look alike are different types, as a Latin `A` and a Cyrillic `А` are.
+In text, the name of a type or a variable is made of letters, digits and `_`. A single `.` or a `::` may stand between two of its other characters, as in `geo.Point` and `std::string`. Any other run of dots and colons, a lone `:` included, gives a `ParseError` at its first character.
+
+A character outside ASCII may be part of a name only if it's a letter, a mark, a number, a currency sign or an "other symbol" (Unicode's categories L, M, N, Sc and So). So `Größe`, `m²`, `°C` and `€` are names. The invisible U+200C, U+200D and U+FE00 to U+FE0F are accepted only straight after a name's character that's outside ASCII. Any other character, such as a curly quote, a full-width comma or a zero-width space, gives a `ParseError` at that character. Nothing is corrected or normalized, so names that merely look alike are different types, as a Latin `A` and a Cyrillic `А` are.
 
 A variable in a query is never bound: it asks for an operation that works for every type. A conversion may be generic, as from `'a` to `List<'a>`. It goes one way, and applies to a whole input or output.
 

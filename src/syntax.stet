@@ -23,16 +23,42 @@ pub fn parse_signature(text: Str) -> Signature {
 }
 
 // Refuses stray characters before anything is read, so that the error points at one wherever it is,
-// even inside an arrow. The message gives its code, since it may be invisible or look like ASCII.
+// even inside an arrow.
 fn scanner_for(text: Str) -> scan.Scanner {
-  input = scan.new(text)
+  check_outside_ascii(text)
+  check_separators(text)
+  scan.new(text)
+}
+
+// The message gives a stray character's code, since it may be invisible or look like ASCII.
+fn check_outside_ascii(text: Str) {
+  var previous: Char = ' '
   for (at, char) in unicode.char_indices(text) {
-    if Int(char) > 127 and not is_name_char(char) {
-      fail input.error_at(at, "unexpected character U+{Int(char).hex(4).upper_ascii()}")
+    is_allowed = if is_modifier(char) { Int(previous) > 127 } else { is_name_char(char) }
+    if Int(char) > 127 and not is_allowed {
+      fail scan.new(text).error_at(at, "unexpected character U+{Int(char).hex(4).upper_ascii()}")
+    }
+
+    previous = char
+  }
+}
+
+fn check_separators(text: Str) {
+  var input = scan.new(text)
+  loop {
+    before = input.eat_chars_while(is_name_char)
+    start = input.offset()
+    run = input.eat_chars_while(is_separator)
+    if run.is_empty() {
+      _ = input.next() else return
+      continue
+    }
+
+    is_inside = not before.is_empty() and input.peek() is some(after) and is_name_char(after)
+    if not (is_inside and run is "." | "::") {
+      fail input.error_at(start, "a name may have . or :: only between two other characters")
     }
   }
-
-  input
 }
 
 fn read_side(edit input: scan.Scanner) -> List<Type> {
@@ -59,7 +85,7 @@ fn read_type(edit input: scan.Scanner) -> Type {
 fn read_name(edit input: scan.Scanner) -> Text {
   _ = input.skip_to_token()
   start = input.offset()
-  name = input.eat_chars_while(is_name_char)
+  name = input.eat_chars_while(char => is_name_char(char) or is_separator(char))
   if name.is_empty() { fail input.error("expected a type") }
 
   // Whoever writes this wants a wildcard, and a type of that name would silently match nothing.
@@ -71,15 +97,18 @@ fn read_name(edit input: scan.Scanner) -> Text {
 }
 
 fn is_name_char(char: Char) -> Bool {
-  if Int(char) <= 127 {
-    return char is 'a'..='z' | 'A'..='Z' | '0'..='9' | '_' | '.' | ':'
-  }
+  if Int(char) <= 127 { return char is 'a'..='z' | 'A'..='Z' | '0'..='9' | '_' }
 
   match unicode.category(char) {
     :nonspacing_mark | :spacing_mark | :enclosing_mark => true
     :decimal_number | :letter_number | :other_number => true
     :currency_symbol | :other_symbol => true
-    :format => char is '\u{200c}' | '\u{200d}'  // Some scripts need these joiners.
+    :format => is_modifier(char)
     else => unicode.is_letter(char)
   }
 }
+
+fn is_separator(char: Char) -> Bool { char is '.' | ':' }
+
+// The joiners and variation selectors, which are invisible, but which some scripts and emoji need.
+fn is_modifier(char: Char) -> Bool { char is '\u{200c}' | '\u{200d}' | '\u{fe00}'..='\u{fe0f}' }

@@ -98,10 +98,11 @@ test "a name may have letters, marks, numbers and signs from any script" {
 // Puts a character at each place in a signature of ASCII. One that a name may have there is read
 // just as the letter x would be, and any other is refused at that place.
 fn expect_everywhere(char: Char, is_for_names: Bool) {
+  has_to_follow = Int(char) is 0x200c | 0x200d | 0xfe00..=0xfe0f
   sample = "(Map<_k, 'v>,\n a.B) -> ()"
   for at in 0..=sample.size {
     (text, with_x) = ("{sample[..at]}{char}{sample[at..]}", "{sample[..at]}x{sample[at..]}")
-    if not is_for_names or Int(char) is 0x200c | 0x200d | 0xfe00..=0xfe0f {
+    if not is_for_names or has_to_follow {
       place = scan.position(sample, at)
       expect error_position(text) == (place.line, place.column)
     } else if error_position(with_x) is some(position) {
@@ -112,7 +113,8 @@ fn expect_everywhere(char: Char, is_for_names: Bool) {
   }
 
   if is_for_names {
-    expect parse_type("é{char}<'{char}>") == :named("é{char}", [:variable("{char}")])
+    shortest = if has_to_follow { "é{char}" } else { "{char}" }
+    expect parse_type("é{char}<'{shortest}>") == :named("é{char}", [:variable(shortest)])
   } else {
     expect parse_type("é{char}") fails scan.ParseError { line: 1, column: 2, .. }
   }
