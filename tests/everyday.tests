@@ -3,31 +3,7 @@
 // Some searches will always need more, so the seeds are fixed.
 import random
 import sigsearch { Signature, Type, parse_signature, parse_type }
-import ./helpers { catalog_of }
-
-const conversions: List<Text> = [
-  "Int -> Float",
-  "Float -> Int",
-  "Bool -> Int",
-  "Float -> Color",
-  "Float -> Vector",
-  "Vector -> Color",
-  "Color -> Image",
-  "Image -> Mask",
-  "Mask -> Image",
-  "Text -> Int",
-  "Text -> Path",
-  "Path -> Image",
-  "'a -> List<'a>",
-  "'a -> Option<'a>",
-  "'a -> Result<'a, 'e>",
-  "'b -> Fn<'a, 'b>",
-  "'a -> Text",
-  "List<'a> -> Int",
-  "List<'a> -> 'a",
-  "Option<'a> -> 'a",
-  "Result<'a, 'e> -> Option<'a>",
-]
+import ./helpers { catalog_of, everyday_conversions }
 
 const casts: List<Text> = ["'a -> Any", "Any -> 'a"]
 
@@ -44,7 +20,7 @@ fn random_type(edit rng: random.Rng) -> Type {
 fn expect_decided_for(operation: Str, inputs: Size, outputs: Size) {
   for seed in 0..20 {
     var rng = random.new(u64(seed))
-    declared = if seed % 2 == 0 { conversions } else { conversions + casts }
+    declared = if seed % 2 == 0 { everyday_conversions } else { everyday_conversions + casts }
     catalog =
       catalog_of(["f: {operation}"], declared.map(text => (text[..], u32(1 + rng.below(5)))))
     var query = Signature {

@@ -1,5 +1,29 @@
 import sigsearch { Catalog, Cost, Defaults, Limits, Match, parse_signature }
 
+pub const everyday_conversions: List<Text> = [
+  "Int -> Float",
+  "Float -> Int",
+  "Bool -> Int",
+  "Float -> Color",
+  "Float -> Vector",
+  "Vector -> Color",
+  "Color -> Image",
+  "Image -> Mask",
+  "Mask -> Image",
+  "Text -> Int",
+  "Text -> Path",
+  "Path -> Image",
+  "'a -> List<'a>",
+  "'a -> Option<'a>",
+  "'a -> Result<'a, 'e>",
+  "'b -> Fn<'a, 'b>",
+  "'a -> Text",
+  "List<'a> -> Int",
+  "List<'a> -> 'a",
+  "Option<'a> -> 'a",
+  "Result<'a, 'e> -> Option<'a>",
+]
+
 // Each line is a name, a colon, a signature and any defaults, as in "f: (A, B) -> C [0 = a, 1 =
 // b]". A conversion is named by its own text.
 pub fn catalog_of(operations: [Str], conversions: [(Str, Cost)] = []) -> Catalog {

@@ -1,7 +1,8 @@
-// What a search gives when the conversions of one of the query's types can't all be listed.
+// What a search gives when the conversions of one of the query's types can't all be listed, or
+// are too many to try for an operation.
 import random
 import sigsearch { Catalog, Conversion, Limits, Unfinished, parse_signature, parse_type }
-import ./helpers { catalog_of }
+import ./helpers { catalog_of, everyday_conversions, only_match }
 import ./rich_worlds { rich_world }
 import ./worlds { World, random_world, with_favorites, with_spare_ports }
 
@@ -87,6 +88,28 @@ test "a favorite comes first among the matches in an Unfinished" {
   ])
   catalog.mark_favorite(2)
   expect outcome(catalog, "Money<C0> -> Money<C0>") == (["floor", "round"], [0])
+}
+
+test "an operation that fits without conversions isn't undecided, even if it's cut off" {
+  var catalog = with_currencies([
+    "round: (Money<C0>, Int) -> Money<C0> [1 = 2]",
+    "floor: (Money<C0>, Int) -> Money<C0> [1 = 2]",
+    "invert: Image -> Image",
+  ])
+  catalog.add_conversion("name", parse_type("Path"), parse_type("Text"), cost: 0)
+  catalog.mark_favorite(2)
+  expect outcome(catalog, "Money<C0> -> Money<C0>", Limits { max_results: 1 }) == (["round"], [2])
+}
+
+test "the everyday conversions don't lose a wide generic operation that needs none" {
+  catalog = catalog_of(
+    ["f: ('a, 'b, 'c, 'd, 'c, 'e, 'f, 'f) -> ('a, 'f, 'b, 'd, 'e)"],
+    everyday_conversions.map(text => (text[..], u32(1))),
+  )
+  query = "(Mask, Vector, Audio, Text, Bool, Color, Audio, Bool) -> (Vector, Mask, Bool)"
+  found = only_match(catalog, query)
+  expect found.kind() == :trimmed and found.cost() == 0
+  expect found.adaptation.unwired_outputs == [3, 4]
 }
 
 const int_query = "(Int, Text) -> Int"
