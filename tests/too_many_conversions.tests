@@ -1,10 +1,10 @@
 // What a search gives when the conversions of one of the query's types can't all be listed, or
 // are too many to try for an operation.
 import random
-import sigsearch { Catalog, Conversion, Limits, Unfinished, parse_signature, parse_type }
+import sigsearch { Catalog, Conversion, Limits, Match, Unfinished, parse_signature, parse_type }
 import ./helpers { catalog_of, everyday_conversions, only_match }
 import ./rich_worlds { rich_world }
-import ./worlds { World, random_world, with_favorites, with_spare_ports }
+import ./worlds { World, crowded_world, random_world, with_favorites, with_spare_ports }
 
 // The names of the matches, and the ids of the operations that were given up on.
 fn outcome(catalog: Catalog, query: Str, limits: Limits = Limits {}) -> (List<Text>, List<Size>) {
@@ -199,6 +199,12 @@ fn flooded(edit rng: random.Rng, take world: World) -> World {
   world
 }
 
+// Every match that `max_chain: 0` gives, and the operations that it gives up on.
+fn without_conversions(world: World) -> (List<Match>, List<Size>) {
+  limits = Limits { ..world.limits, max_chain: 0, max_results: world.operations.size }
+  worlds.outcome(World { ..world, limits })
+}
+
 test "however many conversions there are, a search gives the matches that need none" (seed: u64) {
   var rng = random.new(seed)
   for round in 0..60 {
@@ -210,11 +216,11 @@ test "however many conversions there are, a search gives the matches that need n
     world = flooded(edit rng, world)
     world.limits.max_results = [0, 1, 2, 3, 20][rng.below(5)]
 
-    (expected, too_hard) =
-      worlds.outcome(World { ..world, limits: Limits { ..world.limits, max_chain: 0 } })
+    (fits, too_hard) = without_conversions(world)
+    expected = fits.first_items(world.limits.max_results)
     var others = List<Size>()
     for id in 0..world.operations.size {
-      if world.is_candidate(id) and not expected.any(found => found.id == id) { others.push(id) }
+      if world.is_candidate(id) and not fits.any(found => found.id == id) { others.push(id) }
     }
 
     // The endless conversion is free, so a favorite that needs it could pass the last match.
@@ -225,5 +231,34 @@ test "however many conversions there are, a search gives the matches that need n
     (matches, undecided) = worlds.outcome(world)
     expect matches == expected
     expect undecided == if is_whole { [] } else { others }
+  }
+}
+
+// A world with so few steps that they may run out anywhere.
+fn starved_world(edit rng: random.Rng) -> World {
+  var world = match rng.below(3) {
+    0 => random_world(edit rng)
+    1 => rich_world(edit rng)
+    else => crowded_world(edit rng)
+  }
+
+  if rng.below(2) == 0 { world = with_spare_ports(edit rng, world) }
+  if rng.below(2) == 0 { world = with_favorites(edit rng, world) }
+  world.limits.max_steps = rng.below([300, 1500][rng.below(2)])
+  world.limits.max_results = [0, 1, 2, 3, 20][rng.below(5)]
+  world
+}
+
+test "wherever steps run out, conversions never lose a match that needs none" (seed: u64) {
+  var rng = random.new(seed)
+  for _ in 0..20 {
+    world = starved_world(edit rng)
+    (fits, _) = without_conversions(world)
+    (matches, undecided) = worlds.outcome(world)
+    expect not fits.any(found => undecided.has(found.id))
+
+    kept = matches.filter(found => fits.any(fit => fit.id == found.id))
+    expect kept == fits[..kept.size]
+    expect kept.size == fits.size or matches.size == world.limits.max_results
   }
 }
