@@ -11,7 +11,7 @@
 4. Exact matches rank ahead of adapted ones, and cheaper adaptations ahead of dearer ones.
 5. No operation that fits within my limits is missed, whatever its number of ports, and each comes with its best adaptation.
 6. A search stays within my limits, and never passes off a partial answer as a whole one.
-7. However many conversions there are to list, I still get the matches that need none.
+7. Declaring conversions never loses a match that needs none, and its operation is never undecided.
 8. Stray punctuation in text gives an error, and never becomes part of a name.
 9. Every input of a matched operation gets exactly one value: one of mine, or the default that I declared for that very input.
 10. An operation is never undecided if it couldn't fit going by its numbers of ports and defaults, and by `max_unwired`.
@@ -32,5 +32,5 @@
 - If text has a stray character outside ASCII, the error is at the first one, even if there's another mistake before it. Failing that, the same goes for a stray run of dots and colons.
 - A joiner or a variation selector that's accepted is itself a name's character outside ASCII, so another may follow it, as in some emoji.
 - When the conversions can't all be listed, any conversion of cost 0 is taken as one that might make a favorite fit, whatever its types.
-- Once the conversions are listed, an operation that runs out of its own steps is undecided. It isn't tried again without them.
+- An operation that runs out of steps without conversions is still tried with them, and isn't undecided if that finishes.
 - An operation whose bindings grow over 1,000 levels deep is undecided too. So is one that needs guesses about 1,000 ports at once, at their types or at whether they're wired, whatever `max_steps` is.

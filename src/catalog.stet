@@ -9,7 +9,7 @@ import ./shape { Shape, has_room, shape_of }
 import ./solver { Solver }
 import ./summary { Shelf, Summary, ports_of }
 import ./swaps { swaps_nothing }
-import ./terms { Symbols }
+import ./terms { Query, Symbols }
 import ./types { Signature, Type }
 import ./shortlist { Shortlist, accounts_for, is_full_at }
 
@@ -32,6 +32,9 @@ NoSuchOperation is Shown {
 
 // An operation whose shape could fit a query.
 type Candidate { id: OperationId, summary: Summary }
+
+// The candidates that a solver found no match for, and those of them that it gave up on.
+type Leftovers { unmatched: List<Candidate> = [], undecided: List<OperationId> = [] }
 
 pub type Catalog {
   symbols: Symbols = Symbols.new(),
@@ -214,91 +217,75 @@ pub fn Catalog.search(self, wanted: Signature, limits: Limits = Limits {}) -> Li
   query = @symbols.query(wanted)
   candidates = @candidates(wanted, limits)
   if candidates.is_empty() { return [] }
-  ids = candidates.map(candidate => candidate.id)
-  prove every id in 0..@operations.size {
-    if @is_candidate(id, wanted, limits) { ids.has(id) }
+
+  // A match with no conversions is an operation's best. Looking for those first, with their own
+  // steps, means that no number of conversions can lose one.
+  solver = Solver.new(query, @conversions, Limits { ..limits, max_chain: 0 }) catch _ {
+    fail Unfinished { max_steps: limits.max_steps, undecided: ids_of(candidates), found: [] }
   }
 
-  var skips_conversions = false
-  var solver = Solver.new(query, @conversions, limits) catch _ {
-    // The conversions can't all be listed, but the matches that need none can still be found.
-    skips_conversions = true
-    Solver.new(query, @conversions, Limits { ..limits, max_chain: 0 }) catch _ {
-      fail Unfinished { max_steps: limits.max_steps, undecided: ids, found: [] }
-    }
-  }
-
-  spec used = solver.limits
-  var shortlist = Shortlist.new(limits.max_results), undecided = List<OperationId>()
-  for position, id in ids {
-    invariant identical(solver.conversions, @conversions)
-      and solver.limits.max_chain == used.max_chain
-    invariant if limits.max_cost is some(limit) {
-      solver.limits.max_cost is some(lower) and lower <= limit
-    }
-
-    invariant has_best_offers(shortlist.matches, limits)
-    invariant is_fair(solver.limits, used, shortlist.matches)
-    invariant every done in ids[..position] {
-      @is_decided(done, @operations[done], shortlist.matches, used)
-        or (undecided.has(done) and Solver.adapt(_, @operations[done]) failed _)
-    }
-
-    invariant undecided.size == 0 or Solver.adapt failed _
-    invariant every done in undecided {
-      ids.has(done) and (position == ids.size or done < ids[position])
-    }
-
-    invariant every found in shortlist.matches { not undecided.has(found.id) }
-    invariant shortlist.matches.all_distinct(found => found.id)
-    invariant every found in shortlist.matches {
-      @is_registered(found)
-        and @is_candidate(found.id, wanted, limits)
-        and @is_permitted(found.adaptation, used)
-        and (position == ids.size or found.id < ids[position])
-    }
-
-    if not solver.might_fit(candidates[position].summary) { continue }
-    operation = @operations[id]
-    fit = solver.adapt(operation) catch _ {
-      undecided.push(id)
-      continue
-    }
-
-    if fit is some(adaptation) {
-      shortlist.offer(Match {
-        id,
-        name: operation.name,
-        signature: operation.signature,
-        adaptation,
-        is_favorite: @favorites.has(id),
-      })
-
-      if shortlist.max_cost is some(cost) { solver.lower_max_cost(cost) }
+  var shortlist = Shortlist.new(limits.max_results)
+  unconverted = @try_each(solver, candidates, edit shortlist)
+  others = ids_of(unconverted.unmatched)
+  var undecided = unconverted.undecided
+  if limits.max_chain > 0 and not @conversions.declared.is_empty() and not others.is_empty() {
+    undecided = @try_converted(query, limits, unconverted.unmatched, edit shortlist) catch _ {
+      is_final =
+        unconverted.undecided.is_empty() and @is_final(shortlist.best_first(), others, limits)
+      if is_final { [] } else { others }
     }
   }
 
   found = checked(shortlist.best_first(), wanted)
-  prove if skips_conversions { are_unconverted(found) }
-  prove every id in ids {
-    undecided.has(id) or @is_decided(id, @operations[id], found, used)
-  }
-
-  // Skipped conversions might have made any other operation fit, but could only have got a
-  // favorite into a full list.
-  if skips_conversions {
-    others = unmatched(ids, found)
-    is_final = found.size == limits.max_results
-      and undecided.is_empty()
-      and not @might_displace(others, found)
-    if not is_final { undecided = others }
-  }
-
   if not undecided.is_empty() {
     fail Unfinished { max_steps: limits.max_steps, undecided, found }
   }
 
   found
+}
+
+// Returns the candidates that it gave up on. Fails if the conversions can't all be listed.
+fn Catalog.try_converted(
+  self,
+  take query: Query,
+  limits: Limits,
+  candidates: [Candidate],
+  edit shortlist: Shortlist,
+) -> List<OperationId> {
+  @try_each(Solver.new(query, @conversions, limits), candidates, edit shortlist).undecided
+}
+
+// Offers the shortlist each candidate that the solver can adapt.
+fn Catalog.try_each(
+  self,
+  take solver: Solver,
+  candidates: [Candidate],
+  edit shortlist: Shortlist,
+) -> Leftovers {
+  from candidates
+
+  var left = Leftovers {}
+  for candidate in candidates {
+    if shortlist.max_cost is some(cost) { solver.lower_max_cost(cost) }
+    id = candidate.id
+    var fit: Adaptation? = none
+    if solver.might_fit(candidate.summary) {
+      fit = solver.adapt(@operations[id]) catch _ {
+        left.undecided.push(id)
+        none
+      }
+    }
+
+    adaptation = fit else {
+      left.unmatched.push(candidate)
+      continue
+    }
+
+    Operation { name, signature, .. } = @operations[id]
+    shortlist.offer(Match { id, name, signature, adaptation, is_favorite: @favorites.has(id) })
+  }
+
+  left
 }
 
 // The operations whose shapes could fit, in the order that they were added.
@@ -347,6 +334,11 @@ fn Catalog.candidates(self, wanted: Signature, limits: Limits) -> List<Candidate
   candidates
 }
 
+// Whether the list is full of matches that converting the other operations couldn't displace.
+fn Catalog.is_final(self, matches: [Match], others: [OperationId], limits: Limits) -> Bool {
+  matches.size == limits.max_results and not @might_displace(others, matches)
+}
+
 // Whether one of the other operations, if it were converted, might outrank an unconverted match.
 fn Catalog.might_displace(self, others: [OperationId], unconverted: [Match]) -> Bool {
   claim if are_unconverted(unconverted) and not result {
@@ -358,13 +350,8 @@ fn Catalog.might_displace(self, others: [OperationId], unconverted: [Match]) -> 
     and others.any(id => @favorites.has(id))
 }
 
-fn unmatched(ids: [OperationId], matches: [Match]) -> List<OperationId> {
-  claim every id: OperationId {
-    result.has(id) == (ids.has(id) and every found in matches { found.id != id })
-  }
-
-  matched = Set.of(matches.map(found => found.id))
-  ids.filter(id => not matched.has(id))
+fn ids_of(candidates: [Candidate]) -> List<OperationId> {
+  candidates.map(candidate => candidate.id)
 }
 
 // The solver only proposes. A match that doesn't give the query is a bug in it, and never leaves.

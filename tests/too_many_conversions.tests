@@ -153,7 +153,7 @@ test "a full list is no whole answer if an operation is too hard even without co
   expect outcome(catalog, int_query, limits) == (["a", "b"], [])
 
   catalog.add("wide", parse_signature("(Int<{"A, ".repeat(1000)}A>, Text) -> Int"))
-  expect outcome(catalog, int_query, limits) == (["a", "b"], [2, 3, 4, 5])
+  expect outcome(catalog, int_query, limits) == (["a", "b"], [3, 4, 5])
 }
 
 test "nor is it if a free conversion might get a favorite into it" {
@@ -164,7 +164,7 @@ test "nor is it if a free conversion might get a favorite into it" {
 
   catalog.add_conversion("single", parse_type("Int"), parse_type("List<Int>"), cost: 0)
   expect outcome(catalog, int_query, Limits { ..limits, max_chain: 1 }) == (["a", "d"], [])
-  expect outcome(catalog, int_query, limits) == (["a", "b"], [2, 3, 4])
+  expect outcome(catalog, int_query, limits) == (["a", "b"], [3, 4])
 
   // It couldn't pass an exact match, or a favorite that needs no conversion.
   expect outcome(catalog, int_query, Limits { ..limits, max_results: 1 }) == (["a"], [])
