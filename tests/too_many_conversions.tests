@@ -112,6 +112,32 @@ test "the everyday conversions don't lose a wide generic operation that needs no
   expect found.adaptation.unwired_outputs == [3, 4]
 }
 
+const variant_query = "(Variant, List<T1>) -> T2"
+
+// Has that many exact matches, and an operation that runs out of steps among the conversions.
+fn variants(exact_count: Size, append_id: Size) -> Catalog {
+  exact = "exact: {variant_query}"
+  var operations = List.filled(exact_count, exact[..])
+  operations.insert(append_id, "append: (List<'a>, 'a) -> List<'a>")
+  texts = List
+      .filled_by(1000, i => "T{i}")
+      .flat_map(name => ["Variant -> {name}", "{name} -> Variant"])
+    + everyday_conversions
+  catalog_of(operations, texts.map(text => (text[..], u32(1))))
+}
+
+test "a search succeeds if exact matches fill the list, whatever the order of adding" {
+  count = each(20, 40)
+  expect outcome(variants(count, append_id: each(0, count)), variant_query)
+    == (List.filled(20, Text("exact")), [])
+}
+
+test "with a place left in the list, the operation that ran out of steps is undecided" {
+  append_id = each(0, 19)
+  expect outcome(variants(19, append_id), variant_query)
+    == (List.filled(19, Text("exact")), [append_id])
+}
+
 const int_query = "(Int, Text) -> Int"
 
 fn five_operations(conversions: [Str]) -> Catalog {
