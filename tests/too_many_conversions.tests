@@ -202,6 +202,32 @@ test "nor is it if a free conversion might get a favorite into it" {
   expect outcome(catalog, int_query, Limits { ..limits, max_results: 3 }) == (["a", "c", "b"], [])
 }
 
+test "the same goes for a favorite that runs out of its own steps" {
+  texts = List.filled_by(2000, i => "A -> T{i}")
+  (spare, query) = (List.filled_by(38, i => "'v{i}").join(", "), "(B{", A".repeat(39)}) -> ()")
+  (hard, easy, other) = (
+    "hard: ('a, 'a, {spare}) -> ()",
+    "easy: ('a, 'b, {spare}) -> ()",
+    "other: (C, C, {spare}) -> ()",
+  )
+  var catalog = catalog_of([hard, easy, other], texts.map(text => (text[..], u32(1))))
+  limits = Limits { max_results: 1, max_steps: 50_000 }
+  catalog.mark_favorite(0)
+  expect outcome(catalog, query, limits) == (["easy"], [])
+
+  catalog.add_conversion("free", parse_type("X"), parse_type("Y"), cost: 0)
+  expect outcome(catalog, query, limits) == (["easy"], [0])
+
+  // No conversion can bring in a favorite that's known not to fit.
+  catalog.unmark_favorite(0)
+  catalog.mark_favorite(2)
+  expect outcome(catalog, query, limits) == (["easy"], [])
+
+  // Once one is brought in, the list is no longer full of matches that need no conversion.
+  catalog.add_conversion("free", parse_type("A"), parse_type("C"), cost: 0)
+  expect outcome(catalog, query, limits) == (["other"], [0])
+}
+
 // Wraps the query's inputs, or its outputs, in more levels each time that it's used.
 fn endless_conversion(is_for_inputs: Bool, levels: Size) -> Conversion {
   bare = parse_type("'a")
@@ -286,5 +312,20 @@ test "wherever steps run out, conversions never lose a match that needs none" (s
     kept = matches.filter(found => fits.any(fit => fit.id == found.id))
     expect kept == fits[..kept.size]
     expect kept.size == fits.size or matches.size == world.limits.max_results
+  }
+}
+
+test "nor do they fail a search whose list those matches fill" (seed: u64) {
+  var rng = random.new(seed)
+  for _ in 0..20 {
+    world = starved_world(edit rng)
+    (fits, too_hard) = without_conversions(world)
+    best = fits.first_items(world.limits.max_results)
+    is_open = world.conversions.any(conversion => conversion.cost == 0)
+      and world.favorites.any(id => world.is_candidate(id) and fits.all(found => found.id != id))
+      and best.any(found => not found.is_favorite and found.kind() != :exact)
+    if best.size == world.limits.max_results and too_hard.is_empty() and not is_open {
+      expect worlds.search(world) == best
+    }
   }
 }
