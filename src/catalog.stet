@@ -227,21 +227,25 @@ pub fn Catalog.search(self, wanted: Signature, limits: Limits = Limits {}) -> Li
   var shortlist = Shortlist.new(limits.max_results)
   unconverted = @try_each(solver, candidates, edit shortlist)
   others = ids_of(unconverted.unmatched)
+  has_all_unconverted = unconverted.undecided.is_empty()
+  if has_all_unconverted and shortlist.matches.size >= limits.max_results {
+    best = shortlist.best_first()
+    if @is_final(best, others, limits) { return checked(best, wanted) }
+  }
+
   var undecided = unconverted.undecided
   if limits.max_chain > 0 and not @conversions.declared.is_empty() and not others.is_empty() {
     undecided = @try_converted(query, limits, unconverted.unmatched, edit shortlist) catch _ {
-      is_final =
-        unconverted.undecided.is_empty() and @is_final(shortlist.best_first(), others, limits)
-      if is_final { [] } else { others }
+      others
     }
   }
 
   found = checked(shortlist.best_first(), wanted)
-  if not undecided.is_empty() {
-    fail Unfinished { max_steps: limits.max_steps, undecided, found }
+  if undecided.is_empty() or (has_all_unconverted and @is_final(found, undecided, limits)) {
+    return found
   }
 
-  found
+  fail Unfinished { max_steps: limits.max_steps, undecided, found }
 }
 
 // Returns the candidates that it gave up on. Fails if the conversions can't all be listed.
@@ -334,9 +338,11 @@ fn Catalog.candidates(self, wanted: Signature, limits: Limits) -> List<Candidate
   candidates
 }
 
-// Whether the list is full of matches that converting the other operations couldn't displace.
+// Whether the list is full of unconverted matches, and converting the others couldn't displace any.
 fn Catalog.is_final(self, matches: [Match], others: [OperationId], limits: Limits) -> Bool {
-  matches.size == limits.max_results and not @might_displace(others, matches)
+  matches.size == limits.max_results
+    and matches.all(found => found.kind() != :converted)
+    and not @might_displace(others, matches)
 }
 
 // Whether one of the other operations, if it were converted, might outrank an unconverted match.

@@ -203,15 +203,13 @@ test "nor is it if a free conversion might get a favorite into it" {
 }
 
 test "the same goes for a favorite that runs out of its own steps" {
-  texts = List.filled_by(2000, i => "A -> T{i}")
-  (spare, query) = (List.filled_by(38, i => "'v{i}").join(", "), "(B{", A".repeat(39)}) -> ()")
-  (hard, easy, other) = (
-    "hard: ('a, 'a, {spare}) -> ()",
-    "easy: ('a, 'b, {spare}) -> ()",
-    "other: (C, C, {spare}) -> ()",
+  texts = List.filled_by(200, i => if i < 100 { "A -> T{i}" } else { "B -> T{i}" })
+  var catalog = catalog_of(
+    ["hard: ('a, 'a, 'a) -> ()", "easy: ('a, 'b, 'b) -> ()", "other: (C, B, B) -> ()"],
+    texts.map(text => (text[..], u32(1))),
   )
-  var catalog = catalog_of([hard, easy, other], texts.map(text => (text[..], u32(1))))
-  limits = Limits { max_results: 1, max_steps: 50_000 }
+  (query, limits) = ("(A, B, B) -> ()", Limits { max_results: 1, max_steps: 3000 })
+  expect outcome(catalog, query, Limits { ..limits, max_chain: 0 }) == (["easy"], [])
   catalog.mark_favorite(0)
   expect outcome(catalog, query, limits) == (["easy"], [])
 
