@@ -1,5 +1,5 @@
 import sigsearch { Limits, Match, Unfinished, Wire, parse_type }
-import ./helpers { catalog_of, names, only_match }
+import ./helpers { catalog_of, names, only_match, wiring }
 
 fn step_names(wire: Wire) -> List<Text> { wire.steps.map(step => step.conversion.name) }
 
@@ -102,6 +102,16 @@ test "a known type finds its route without trying the others" {
     texts.map(text => (text[..], u32(1))) + [("List<T399> -> C", u32(1))],
   )
   expect only_match(catalog, "(A, B) -> C", Limits { max_steps: 50_000 }).cost() == 3
+}
+
+test "an operation is found among 5,000 upcasts, or as many downcasts" {
+  upcasts = List.filled_by(5000, i => "Ref<C{i}> -> Ref<Object>")
+  up = catalog_of(["load: Text -> Ref<C0>"], upcasts.map(text => (text[..], u32(1))))
+  expect wiring(only_match(up, "Text -> Ref<Object>")) == "converted 1 [0] [0]"
+
+  downcasts = List.filled_by(5000, i => "Ref<Object> -> Ref<C{i}>")
+  down = catalog_of(["name: Ref<C4999> -> Text"], downcasts.map(text => (text[..], u32(1))))
+  expect wiring(only_match(down, "Ref<Object> -> Text")) == "converted 1 [0] [0]"
 }
 
 test "a cheap match gets in after many dear ones, and a tie goes to the less general" {
