@@ -68,3 +68,23 @@ test "six variables that have nothing to do with each other are decided" {
   expect names(catalog, "({inputs}) -> (Int, Text, Int, Text, Int, Mesh)") == []
   expect only_match(catalog, "({inputs}) -> (Int, Text, Int, Text, Int, Text)").cost() == 9
 }
+
+// Each is a way to write a class's type, with its name in place of the #.
+const spellings: List<Text> = ["#", "Ref<#>", "Ref<Ref<#>>", "Pair<#, Error>", "Pair<Key, List<#>>"]
+
+// With these, some chains end in types that are partly open.
+const generic_conversions: List<Text> = [
+  "'a -> Pair<'a, 'e>", "Pair<'k, 'a> -> 'a", "Ref<'a> -> 'a",
+]
+
+test "steps grow with the number of casts and not its square, however their types are spelled" {
+  spelling = spellings[each(0..spellings.size)]
+  root = spelling.replace("#", "Object")
+  classes = numbered("C", 1000).map(name => spelling.replace("#", name))
+  casts = classes.flat_map(class => ["{class} -> {root}", "{root} -> {class}"])
+  texts = if each(false, true) { casts + generic_conversions } else { casts }
+  operation = "f: {classes[1]} -> {classes[2]}"
+  catalog = catalog_of([operation], texts.map(text => (text[..], u32(1))))
+  limits = Limits { max_chain: 3, max_steps: 500 * casts.size }
+  expect only_match(catalog, "{root} -> {root}", limits).cost() == 2
+}
