@@ -3,8 +3,8 @@
 // A route starts at the query, so it follows conversions forward from an input and backward from an
 // output. It can end in unknowns: going back from Int by List<'a> to Int ends at any List.
 import ./adaptation { Conversion, Side, Wire }
-import ./head_index { HeadIndex }
 import ./limits { Limits }
+import ./term_index { TermIndex }
 import ./terms { Pattern, Symbols, Template, Term }
 import ./unifier { Instance, Ref, Unifier }
 
@@ -13,8 +13,8 @@ pub data Declared { conversion: Conversion, template: Template }
 
 pub type Conversions {
   pub readonly declared: List<Declared> = [],
-  by_source: HeadIndex = HeadIndex.new(),
-  by_target: HeadIndex = HeadIndex.new(),
+  by_source: TermIndex = TermIndex.new(),
+  by_target: TermIndex = TermIndex.new(),
 }
 
 // The chain holds positions in `declared`, starting with the conversion nearest the query.
@@ -26,8 +26,8 @@ pub fn Conversions.add(edit self, edit symbols: Symbols, take conversion: Conver
   claim @all() == if succeeds { (old self).all() + [old conversion] } else { (old self).all() }
 
   template = symbols.template([conversion.source, conversion.target])
-  @by_source.push(template.pattern.terms[0].head())
-  @by_target.push(template.pattern.terms[1].head())
+  @by_source.push(template.pattern.terms[0])
+  @by_target.push(template.pattern.terms[1])
   @declared.push(Declared { conversion, template })
 }
 
@@ -106,7 +106,7 @@ fn Conversions.extensions(
   loaded = unifier.mark()
   index = if side == :input { @by_source } else { @by_target }
   var longer = List<Route>()
-  for id in index.candidates(unifier.head(end)) {
+  for id in index.candidates(route.end.terms[0]) {
     unifier.spend(1 + route.chain.size)
     cost = route.cost + @declared[id].conversion.cost
     if limits.allows_cost(cost) and @follow(edit unifier, side, id, end) is some((_, next)) {

@@ -86,7 +86,8 @@ fn endless_conversions(targets: [Str]) {
   })
 }
 
-// Half of the operations need no conversion, and the other half have to be listed as undecided.
+// Half of the operations need no conversion. With too few steps to list the conversions, the other
+// half have to be listed as undecided.
 fn many_currencies() {
   var catalog = Catalog.new()
   types = List.filled_by(500, i => parse_type("Money<C{i}>"))
@@ -98,13 +99,29 @@ fn many_currencies() {
     catalog.add("spend", parse_signature("Money<C{id % 2}> -> ()"))
   }
 
-  start = Clock.monotonic()
-  outcome = search_outcome(catalog, "Money<C0> -> ()", Limits { max_results: 100_000 })
-  Console.print("500 currencies and 100,000 operations, in {Clock.monotonic() - start}")
   evens = List.filled_by(50_000, i => 2 * i)
-  if outcome != "found {evens}, gave up on {evens.map(id => id + 1)}" {
-    panic("expected to find the even ids, and give up on the odd ones")
+  odds = evens.map(id => id + 1)
+  for (max_steps, expected) in [
+    (1_000_000, "found {evens}, gave up on {odds}"),
+    (10_000_000, "found {evens + odds}"),
+  ] {
+    start = Clock.monotonic()
+    outcome = search_outcome(catalog, "Money<C0> -> ()", Limits { max_results: 100_000, max_steps })
+    Console.print(
+      "500 currencies and 100,000 operations, with {max_steps} steps, in {Clock.monotonic() - start}"
+    )
+    if outcome != expected { panic("expected the even ids, and then the odd ones") }
   }
+}
+
+fn many_upcasts() {
+  var catalog = Catalog.new()
+  for i in 0..100_000 {
+    catalog.add_conversion("upcast", parse_type("Ref<C{i}>"), parse_type("Ref<Object>"), cost: 1)
+  }
+
+  catalog.add("load", parse_signature("Text -> Ref<C0>"))
+  run("100,000 upcasts", catalog, "Text -> Ref<Object>", "found [0]")
 }
 
 fn main() {
@@ -117,4 +134,5 @@ fn main() {
   endless_conversions(["Pair<'a, 'a>"])
   endless_conversions(["List<'a>", "Option<'a>", "Set<'a>"])
   many_currencies()
+  many_upcasts()
 }

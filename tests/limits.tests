@@ -99,7 +99,7 @@ test "each operation has its own steps" {
 
 test "each of the query's types has its own steps" {
   // Each input spends over half of its steps on finding that the conversion doesn't apply.
-  conversion = "{row(600)} -> Z"
+  conversion = "Row<'a, {row(600)}> -> Z"
   catalog = catalog_of(["f: ('a, 'a) -> B", "g: (Z, Z) -> B"], [(conversion, 1)])
   expect outcome(catalog, "(Row<Int>, Row<Int>) -> B", Limits { max_steps: 1000 }) == ([0], [])
   expect outcome(catalog, "(Row<Int>, Row<Int>) -> B", Limits { max_steps: 500 }) == ([0], [1])

@@ -18,6 +18,9 @@ fn outcome(catalog: Catalog, query: Str, limits: Limits = Limits {}) -> (List<Te
 
 const money_query = "(Money<C0>, Float) -> Money<C0>"
 
+// Too few to list the conversions among 160 currencies.
+const few_steps = Limits { max_steps: 100_000 }
+
 fn currencies(has_fee: Bool) -> Catalog {
   operations = [
     "fee: (Money<C1>, Float) -> Money<C1>",
@@ -41,8 +44,13 @@ fn with_currencies(operations: [Str]) -> Catalog {
   catalog
 }
 
+test "the default steps are enough for 160 currencies" {
+  expect outcome(currencies(has_fee: true), money_query) == (["scale", "times", "share", "fee"], [])
+}
+
 test "among 160 currencies, the matches that need no conversion are found" {
-  _ = currencies(has_fee: true).search(parse_signature(money_query)) catch Unfinished(partial) {
+  _ = currencies(has_fee: true)
+      .search(parse_signature(money_query), few_steps) catch Unfinished(partial) {
     expect partial.undecided == [0]
     expect partial.found.map(found => found.name) == ["scale", "times", "share"]
     expect partial.found.map(found => found.kind()) == [:exact, :specialized, :reordered]
@@ -56,13 +64,15 @@ test "among 160 currencies, the matches that need no conversion are found" {
 test "the search succeeds just when those matches fill max_results" {
   max_results = each(2..=4)
   best: List<Text> = ["scale", "times", "share"]
-  (found, undecided) = outcome(currencies(has_fee: true), money_query, Limits { max_results })
+  (found, undecided) =
+    outcome(currencies(has_fee: true), money_query, Limits { ..few_steps, max_results })
   expect found == best.first_items(max_results)
   expect undecided == if max_results == 4 { [0] } else { [] }
 }
 
 test "the search succeeds if every operation is one of those matches" {
-  expect outcome(currencies(has_fee: false), money_query) == (["scale", "times", "share"], [])
+  expect outcome(currencies(has_fee: false), money_query, few_steps)
+    == (["scale", "times", "share"], [])
 }
 
 test "a trimmed match needs no conversion, so it's found too" {
@@ -71,7 +81,10 @@ test "a trimmed match needs no conversion, so it's found too" {
     "round: (Money<C0>, Int) -> Money<C0> [1 = 2]",
     "scale: (Money<C0>, Float) -> Money<C0>",
   ])
-  _ = catalog.search(parse_signature("Money<C0> -> Money<C0>")) catch Unfinished(partial) {
+  _ = catalog.search(
+    parse_signature("Money<C0> -> Money<C0>"),
+    few_steps,
+  ) catch Unfinished(partial) {
     expect partial.undecided == [0]
     expect partial.found is [found] and found.name == "round" and found.kind() == :trimmed
     return
@@ -87,7 +100,7 @@ test "a favorite comes first among the matches in an Unfinished" {
     "floor: Money<C0> -> Money<C0>",
   ])
   catalog.mark_favorite(2)
-  expect outcome(catalog, "Money<C0> -> Money<C0>") == (["floor", "round"], [0])
+  expect outcome(catalog, "Money<C0> -> Money<C0>", few_steps) == (["floor", "round"], [0])
 }
 
 test "an operation that fits without conversions isn't undecided, even if it's cut off" {
@@ -98,7 +111,8 @@ test "an operation that fits without conversions isn't undecided, even if it's c
   ])
   catalog.add_conversion("name", parse_type("Path"), parse_type("Text"), cost: 0)
   catalog.mark_favorite(2)
-  expect outcome(catalog, "Money<C0> -> Money<C0>", Limits { max_results: 1 }) == (["round"], [2])
+  expect outcome(catalog, "Money<C0> -> Money<C0>", Limits { ..few_steps, max_results: 1 })
+    == (["round"], [2])
 }
 
 test "the everyday conversions don't lose a wide generic operation that needs none" {
