@@ -33,8 +33,8 @@ NoSuchOperation is Shown {
 // An operation whose shape could fit a query.
 type Candidate { id: OperationId, summary: Summary }
 
-// The candidates that a solver found no match for, and those of them that it gave up on.
-type Leftovers { unmatched: List<Candidate> = [], undecided: List<OperationId> = [] }
+// The candidates that a solver found a match for, and those that it gave up on.
+type Tally { matched: Set<OperationId> = Set(), undecided: List<OperationId> = [] }
 
 pub type Catalog {
   symbols: Symbols = Symbols.new(),
@@ -215,7 +215,7 @@ pub fn Catalog.search(self, wanted: Signature, limits: Limits = Limits {}) -> Li
   }
 
   query = @symbols.query(wanted)
-  candidates = @candidates(wanted, limits)
+  var candidates = @candidates(wanted, limits)
   if candidates.is_empty() { return [] }
 
   // A match with no conversions is an operation's best. Looking for those first, with their own
@@ -226,18 +226,16 @@ pub fn Catalog.search(self, wanted: Signature, limits: Limits = Limits {}) -> Li
 
   var shortlist = Shortlist.new(limits.max_results)
   unconverted = @try_each(solver, candidates, edit shortlist)
-  others = ids_of(unconverted.unmatched)
+  candidates.retain(candidate => not unconverted.matched.has(candidate.id))
   has_all_unconverted = unconverted.undecided.is_empty()
   if has_all_unconverted and shortlist.matches.size >= limits.max_results {
-    best = shortlist.best_first()
-    if @is_final(best, others, limits) { return checked(best, wanted) }
+    best = (copy shortlist).best_first()
+    if @is_final(best, ids_of(candidates), limits) { return checked(best, wanted) }
   }
 
   var undecided = unconverted.undecided
-  if limits.max_chain > 0 and not @conversions.declared.is_empty() and not others.is_empty() {
-    undecided = @try_converted(query, limits, unconverted.unmatched, edit shortlist) catch _ {
-      others
-    }
+  if limits.max_chain > 0 and not @conversions.declared.is_empty() and not candidates.is_empty() {
+    undecided = @try_converted(query, limits, candidates, edit shortlist)
   }
 
   found = checked(shortlist.best_first(), wanted)
@@ -248,7 +246,7 @@ pub fn Catalog.search(self, wanted: Signature, limits: Limits = Limits {}) -> Li
   fail Unfinished { max_steps: limits.max_steps, undecided, found }
 }
 
-// Returns the candidates that it gave up on. Fails if the conversions can't all be listed.
+// Returns the candidates that it gave up on, which is all of them if it can't list the conversions.
 fn Catalog.try_converted(
   self,
   take query: Query,
@@ -256,7 +254,8 @@ fn Catalog.try_converted(
   candidates: [Candidate],
   edit shortlist: Shortlist,
 ) -> List<OperationId> {
-  @try_each(Solver.new(query, @conversions, limits), candidates, edit shortlist).undecided
+  solver = Solver.new(query, @conversions, limits) catch _ { return ids_of(candidates) }
+  @try_each(solver, candidates, edit shortlist).undecided
 }
 
 // Offers the shortlist each candidate that the solver can adapt.
@@ -265,31 +264,33 @@ fn Catalog.try_each(
   take solver: Solver,
   candidates: [Candidate],
   edit shortlist: Shortlist,
-) -> Leftovers {
-  from candidates
-
-  var left = Leftovers {}
+) -> Tally {
+  var tally = Tally {}
+  if shortlist.max_cost is some(cost) { solver.lower_max_cost(cost) }
   for candidate in candidates {
-    if shortlist.max_cost is some(cost) { solver.lower_max_cost(cost) }
+    if not solver.might_fit(candidate.summary) { continue }
     id = candidate.id
-    var fit: Adaptation? = none
-    if solver.might_fit(candidate.summary) {
-      fit = solver.adapt(@operations[id]) catch _ {
-        left.undecided.push(id)
-        none
-      }
-    }
-
-    adaptation = fit else {
-      left.unmatched.push(candidate)
+    operation = @operations[id]
+    fit = solver.adapt(operation) catch _ {
+      tally.undecided.push(id)
       continue
     }
 
-    Operation { name, signature, .. } = @operations[id]
-    shortlist.offer(Match { id, name, signature, adaptation, is_favorite: @favorites.has(id) })
+    if fit is some(adaptation) {
+      tally.matched.add(id)
+      shortlist.offer(Match {
+        id,
+        name: operation.name,
+        signature: operation.signature,
+        adaptation,
+        is_favorite: @favorites.has(id),
+      })
+
+      if shortlist.max_cost is some(cost) { solver.lower_max_cost(cost) }
+    }
   }
 
-  left
+  tally
 }
 
 // The operations whose shapes could fit, in the order that they were added.
