@@ -22,7 +22,7 @@ import ./pairing { Table }
 import ./query_port { QueryPort, empty_route }
 import ./routes { Conversions, Route }
 import ./summary { Filter, Summary, could_wire, could_wire_query }
-import ./swaps { undo_swaps }
+import ./swaps { swaps_nothing, undo_swaps }
 import ./terms { Pattern, Query, Symbol, Template, Term }
 import ./types { Bindings }
 import ./unifier { Instance, Mark, Ref, Unifier }
@@ -32,7 +32,7 @@ const few_steps = 200_000
 
 // Holds what one search knows about its query.
 pub type Solver {
-  query: Query,
+  pub readonly query: Query,
   pub readonly conversions: read Conversions,
   pub readonly limits: Limits,
   query_ports: List<QueryPort>,
@@ -84,7 +84,9 @@ type Attached { id: Size, instance: Instance }
 
 pub fn Solver.new(take query: Query, conversions: Conversions, limits: Limits) -> Solver {
   claim if succeeds {
-    identical(result.conversions, conversions) and result.limits == limits
+    identical(result.conversions, conversions)
+      and result.limits == limits
+      and result.query.signature == (old query).signature
   }
 
   var unifier = Unifier.new(), shared_ends = Map<Pattern, Ref>(), query_ports = List<QueryPort>()
@@ -118,7 +120,10 @@ fn Solver.affords(self, least: Int?) -> Bool { least is some(cost) and @limits.a
 
 // The operation has to have a shape that could fit the query.
 pub fn Solver.adapt(edit self, operation: Operation) -> Adaptation? {
-  claim if succeeds and result is some(found) { operation.agrees_with(found) }
+  claim if succeeds and result is some(found) {
+    operation.agrees_with(found) and swaps_nothing(found, operation.signature, @query.signature)
+  }
+
   claim if succeeds and result is some(found) {
     is_within(found.total_cost(), @limits.max_cost) and every wire in found.inputs + found.outputs {
       @conversions.permits(wire, @limits.max_chain)
