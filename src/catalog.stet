@@ -11,7 +11,7 @@ import ./summary { Shelf, Summary, ports_of }
 import ./swaps { swaps_nothing }
 import ./terms { Query, Symbols }
 import ./types { Signature, Type }
-import ./shortlist { Shortlist, accounts_for, is_full_at }
+import ./shortlist { Shortlist, accounts_for, is_among, is_full_at, is_no_worse }
 
 // The search gave up on some operations, since they or the query's conversions took more than
 // `max_steps`, or grew a type over 1,000 levels deep. `found` has the best matches among the rest.
@@ -195,11 +195,26 @@ pub fn Catalog.search(self, wanted: Signature, limits: Limits = Limits {}) -> Li
     @loses_none(partial.found, partial.undecided, wanted, limits)
   }
 
-  // However many conversions there are, every operation is tried, if need be without them. Only a
-  // query that's too much for `max_steps` by itself can prevent that.
+  // However many conversions there are, every operation is tried without them, and one that then
+  // fits isn't undecided. Only a query that's too much for `max_steps` by itself can prevent that.
+  claim if succeeds { @tries_all_unconverted(result, [], wanted, limits) }
   claim if fails Unfinished(partial) {
-    Solver.new(limits: Limits { ..limits, max_chain: 0 }) failed _
-      or @tries_all(partial.found, wanted, limits)
+    Solver.new(limits: no_chains(limits)) failed _
+      or @tries_all_unconverted(partial.found, partial.undecided, wanted, limits)
+  }
+
+  // Before it gives up, it tries all the others with conversions, if it can list those.
+  claim if fails Unfinished(partial) {
+    Solver.new failed _ or @tries_all(partial.found, wanted, limits)
+  }
+
+  // Conversions don't fail a search whose list is full without them, except for a favorite's sake.
+  claim if fails Unfinished(partial)
+      and partial.found.size == limits.max_results
+      and are_unconverted(partial.found) {
+    Solver.new(limits: no_chains(limits)) failed _
+      or gave_up(no_chains(limits))
+      or @awaits_favorite(partial.found, partial.undecided)
   }
 
   // It gives up only if the solver does, and then names some operations, none of them a match.
@@ -227,18 +242,59 @@ pub fn Catalog.search(self, wanted: Signature, limits: Limits = Limits {}) -> Li
   var shortlist = Shortlist.new(limits.max_results)
   unconverted = @try_each(solver, candidates, edit shortlist)
   candidates.retain(candidate => not unconverted.matched.has(candidate.id))
+  prove every found in shortlist.matches {
+    @is_sound(found, wanted, limits) and unconverted.matched.has(found.id)
+  }
+
+  prove @tallies_all(unconverted, shortlist.matches, wanted, limits)
+  prove every id in 0..@operations.size {
+    if @is_candidate(id, wanted, limits) and not unconverted.matched.has(id) {
+      any candidate in candidates { candidate.id == id }
+    }
+  }
+
   has_all_unconverted = unconverted.undecided.is_empty()
   if has_all_unconverted and shortlist.matches.size >= limits.max_results {
     best = (copy shortlist).best_first()
+    prove @tallies_all(unconverted, best, wanted, limits)
     if @is_final(best, ids_of(candidates), limits) { return checked(best, wanted) }
   }
 
-  var undecided = unconverted.undecided
+  var undecided = copy unconverted.undecided
   if limits.max_chain > 0 and not @conversions.declared.is_empty() and not candidates.is_empty() {
     undecided = @try_converted(query, limits, candidates, edit shortlist)
   }
 
+  prove @tallies_all(unconverted, shortlist.matches, wanted, limits)
+  prove every id in undecided {
+    @is_candidate(id, wanted, limits) and not unconverted.matched.has(id)
+  }
+
+  prove every kept in shortlist.matches {
+    @is_sound(kept, wanted, limits) and not undecided.has(kept.id)
+  }
+
+  spec used = if @conversions.all().size == 0 { no_chains(limits) } else { limits }
+  prove every id, operation in @operations {
+    if @is_candidate(id, wanted, limits) and not unconverted.matched.has(id) {
+      @is_decided(id, operation, shortlist.matches, used)
+        or (undecided.has(id) and (Solver.new failed _ or gave_up_on(operation, used)))
+    }
+  }
+
   found = checked(shortlist.best_first(), wanted)
+  prove @tallies_all(unconverted, found, wanted, limits)
+  prove every kept in found {
+    @is_sound(kept, wanted, limits) and not undecided.has(kept.id)
+  }
+
+  prove every id, operation in @operations {
+    if @is_candidate(id, wanted, limits) and not unconverted.matched.has(id) {
+      @is_decided(id, operation, found, used)
+        or (undecided.has(id) and (Solver.new failed _ or gave_up_on(operation, used)))
+    }
+  }
+
   if undecided.is_empty() or (has_all_unconverted and @is_final(found, undecided, limits)) {
     return found
   }
@@ -247,7 +303,7 @@ pub fn Catalog.search(self, wanted: Signature, limits: Limits = Limits {}) -> Li
 }
 
 // Returns the candidates that it gave up on, which is all of them if it can't list the conversions.
-fn Catalog.try_converted(
+inline fn Catalog.try_converted(
   self,
   take query: Query,
   limits: Limits,
@@ -265,9 +321,60 @@ fn Catalog.try_each(
   candidates: [Candidate],
   edit shortlist: Shortlist,
 ) -> Tally {
+  spec limits = (old solver).limits
+  spec wanted = (old solver).query.signature
+  spec earlier = (old shortlist).matches
+  proved require identical(solver.conversions, @conversions)
+  proved require shortlist.capacity == solver.limits.max_results
+  proved require @are_untried(candidates, shortlist.matches, solver.query.signature, solver.limits)
+  claim shortlist.capacity == limits.max_results
+  claim is_no_worse(shortlist.matches, earlier, limits.max_results)
+  claim has_best_offers(shortlist.matches, limits)
+  claim shortlist.matches.all_distinct(found => found.id)
+  claim every found in shortlist.matches {
+    is_among(found, earlier) or (result.matched.has(found.id) and @is_sound(found, wanted, limits))
+  }
+
+  claim every candidate in candidates {
+    @is_tallied(candidate.id, result, shortlist.matches, limits)
+  }
+
+  claim result.undecided.size == 0 or gave_up(limits)
+  claim every id in result.undecided {
+    not result.matched.has(id) and any candidate in candidates { candidate.id == id }
+  }
+
   var tally = Tally {}
   if shortlist.max_cost is some(cost) { solver.lower_max_cost(cost) }
-  for candidate in candidates {
+  for position, candidate in candidates {
+    invariant identical(solver.conversions, @conversions)
+      and solver.query.signature == wanted
+      and solver.limits.max_chain == limits.max_chain
+    invariant if limits.max_cost is some(limit) {
+      solver.limits.max_cost is some(lower) and lower <= limit
+    }
+
+    invariant is_no_worse(shortlist.matches, earlier, limits.max_results)
+    invariant has_best_offers(shortlist.matches, limits)
+    invariant is_fair(solver.limits, limits, shortlist.matches)
+    invariant every done in candidates[..position] {
+      @is_tallied(done.id, tally, shortlist.matches, limits)
+    }
+
+    invariant tally.undecided.size == 0 or gave_up(limits)
+    invariant every done in tally.matched {
+      position == candidates.size or done < candidates[position].id
+    }
+
+    invariant every done in tally.undecided {
+      not tally.matched.has(done) and any i in 0..position { candidates[i].id == done }
+    }
+
+    invariant shortlist.matches.all_distinct(found => found.id)
+    invariant every found in shortlist.matches {
+      is_among(found, earlier) or (tally.matched.has(found.id) and @is_sound(found, wanted, limits))
+    }
+
     if not solver.might_fit(candidate.summary) { continue }
     id = candidate.id
     operation = @operations[id]
@@ -341,6 +448,14 @@ fn Catalog.candidates(self, wanted: Signature, limits: Limits) -> List<Candidate
 
 // Whether the list is full of unconverted matches, and converting the others couldn't displace any.
 fn Catalog.is_final(self, matches: [Match], others: [OperationId], limits: Limits) -> Bool {
+  claim result
+    == (matches.size == limits.max_results
+      and are_unconverted(matches)
+      and not @awaits_favorite(matches, others))
+  claim if result {
+    every id in others { @cannot_pass_by_converting(id, matches) }
+  }
+
   matches.size == limits.max_results
     and matches.all(found => found.kind() != :converted)
     and not @might_displace(others, matches)
@@ -417,18 +532,109 @@ spec fn Catalog.loses_none(
     if @is_candidate(id, wanted, limits) {
       undecided.has(id)
         or @is_decided(id, operation, matches, limits)
-        or (Solver.new failed _ and @is_decided_without_conversions(id, operation, matches, limits))
+        or @is_decided_without_conversions(id, operation, matches, limits)
+    }
+  }
+}
+
+spec fn Catalog.tries_all_unconverted(
+  self,
+  matches: [Match],
+  undecided: [OperationId],
+  wanted: Signature,
+  limits: Limits,
+) -> Bool {
+  every id, operation in @operations {
+    if @is_candidate(id, wanted, limits) {
+      (@is_matched(id, operation, matches, no_chains(limits)) and not undecided.has(id))
+        or is_refused(operation, matches, no_chains(limits))
+        or gave_up_on(operation, no_chains(limits))
     }
   }
 }
 
 spec fn Catalog.tries_all(self, matches: [Match], wanted: Signature, limits: Limits) -> Bool {
-  used = if Solver.new failed _ { Limits { ..limits, max_chain: 0 } } else { limits }
+  used = if @conversions.all().size == 0 { no_chains(limits) } else { limits }
   every id, operation in @operations {
     if @is_candidate(id, wanted, limits) {
-      @is_decided(id, operation, matches, used) or Solver.adapt(_, operation) failed _
+      @is_matched(id, operation, matches, no_chains(limits))
+        or @is_decided(id, operation, matches, used)
+        or gave_up_on(operation, used)
     }
   }
+}
+
+spec fn no_chains(limits: Limits) -> Limits { Limits { ..limits, max_chain: 0 } }
+
+spec fn gave_up(limits: Limits) -> Bool {
+  any Solver.adapt(solver, _) failed _ { solver.limits.max_chain == limits.max_chain }
+}
+
+spec fn gave_up_on(operation: Operation, limits: Limits) -> Bool {
+  any Solver.adapt(solver, asked) failed _ {
+    asked == operation and solver.limits.max_chain == limits.max_chain
+  }
+}
+
+// Whether an undecided favorite would pass one of the matches, if free conversions made it fit.
+spec fn Catalog.awaits_favorite(self, matches: [Match], undecided: [OperationId]) -> Bool {
+  (any id in undecided { @favorites.has(id) })
+    and (any conversion in @conversions.all() { conversion.cost == 0 })
+    and any found in matches { not found.is_favorite and found.kind() != :exact }
+}
+
+// Whether these are candidates, by rising id, and the matches are each of some other operation.
+spec fn Catalog.are_untried(
+  self,
+  candidates: [Candidate],
+  matches: [Match],
+  wanted: Signature,
+  limits: Limits,
+) -> Bool {
+  matches.all_distinct(found => found.id) and every j, candidate in candidates {
+    @is_candidate(candidate.id, wanted, limits)
+      and candidate.summary.describes(@operations[candidate.id])
+      and (every i in 0..j { candidates[i].id < candidate.id })
+      and every found in matches { found.id != candidate.id }
+  }
+}
+
+spec fn Catalog.tallies_all(
+  self,
+  unconverted: Tally,
+  matches: [Match],
+  wanted: Signature,
+  limits: Limits,
+) -> Bool {
+  every id in 0..@operations.size {
+    if @is_candidate(id, wanted, limits) {
+      @is_tallied(id, unconverted, matches, no_chains(limits))
+    }
+  }
+}
+
+// Whether the tally says what the solver made of an operation.
+spec fn Catalog.is_tallied(
+  self,
+  id: OperationId,
+  tally: Tally,
+  matches: [Match],
+  limits: Limits,
+) -> Bool {
+  @operations.get(id) is some(operation)
+    and if tally.matched.has(id) {
+      @is_matched(id, operation, matches, limits)
+    } else {
+      is_refused(operation, matches, limits)
+        or (tally.undecided.has(id) and gave_up_on(operation, limits))
+    }
+}
+
+spec fn Catalog.is_sound(self, found: Match, wanted: Signature, limits: Limits) -> Bool {
+  @is_registered(found)
+    and @is_candidate(found.id, wanted, limits)
+    and @is_permitted(found.adaptation, limits)
+    and swaps_nothing(found.adaptation, found.signature, wanted)
 }
 
 spec fn Catalog.is_candidate(self, id: Int, wanted: Signature, limits: Limits) -> Bool {
@@ -449,30 +655,44 @@ spec fn Catalog.is_decided(
   matches: [Match],
   limits: Limits,
 ) -> Bool {
-  Operation { name, signature, .. } = operation
-  is_favorite = @favorites.has(id)
+  is_refused(operation, matches, limits) or @is_matched(id, operation, matches, limits)
+}
+
+spec fn is_refused(operation: Operation, matches: [Match], limits: Limits) -> Bool {
   is_ruled_out = any Solver.might_fit(solver, _) returned false {
     is_fair(solver.limits, limits, matches) and not solver.could_fit(operation)
   }
 
   is_ruled_out
-    or any Solver.adapt(solver, asked) returned fit {
-      asked == operation
-        and is_fair(solver.limits, limits, matches)
-        and if fit is some(adaptation) {
-          accounts_for(matches, limits.max_results, Match {
-            id,
-            name,
-            signature,
-            adaptation,
-            is_favorite,
-          })
-        }
+    or any Solver.adapt(solver, asked) returned none {
+      asked == operation and is_fair(solver.limits, limits, matches)
     }
 }
 
+spec fn Catalog.is_matched(
+  self,
+  id: OperationId,
+  operation: Operation,
+  matches: [Match],
+  limits: Limits,
+) -> Bool {
+  Operation { name, signature, .. } = operation
+  is_favorite = @favorites.has(id)
+  any Solver.adapt(solver, asked) returned some(adaptation) {
+    asked == operation
+      and is_fair(solver.limits, limits, matches)
+      and accounts_for(matches, limits.max_results, Match {
+        id,
+        name,
+        signature,
+        adaptation,
+        is_favorite,
+      })
+  }
+}
+
 // Whether conversions would make no difference to an operation. It's a match without them, or it
-// was tried without them and the list is full of matches that outrank any converted one.
+// was tried without them, and there are none or the list is full of matches that it couldn't pass.
 spec fn Catalog.is_decided_without_conversions(
   self,
   id: OperationId,
@@ -480,11 +700,12 @@ spec fn Catalog.is_decided_without_conversions(
   matches: [Match],
   limits: Limits,
 ) -> Bool {
-  is_match = any found in matches { found.id == id }
   is_outranked = matches.size == limits.max_results
-    and @is_decided(id, operation, matches, Limits { ..limits, max_chain: 0 })
+    and are_unconverted(matches)
     and @cannot_pass_by_converting(id, matches)
-  (is_match or is_outranked) and are_unconverted(matches)
+  @is_matched(id, operation, matches, no_chains(limits))
+    or (is_refused(operation, matches, no_chains(limits))
+      and (@conversions.all().size == 0 or is_outranked))
 }
 
 // Whether no use of the declared conversions would put an operation ahead of any of the matches.

@@ -7,13 +7,7 @@ fn best(take matches: List<Match>, count: Size) -> List<Match> {
   claim is_in_order(result)
   claim every kept in result { is_among(kept, old matches) }
   claim if (old matches).all_distinct(found => found.id) { result.all_distinct(found => found.id) }
-  claim every found: Match {
-    if accounts_for(old matches, count, found) { accounts_for(result, count, found) }
-  }
-
-  claim every cost: Int {
-    if is_full_at(old matches, count, cost) { is_full_at(result, count, cost) }
-  }
+  claim is_no_worse(result, old matches, count)
 
   spec unsorted = matches
   var ranked = matches
@@ -37,13 +31,7 @@ pub fn Shortlist.new(capacity: Size) -> Shortlist { Shortlist { capacity } }
 
 pub fn Shortlist.offer(edit self, take found: Match) {
   claim accounts_for(@matches, @capacity, old found)
-  claim every earlier: Match {
-    if accounts_for(old @matches, @capacity, earlier) { accounts_for(@matches, @capacity, earlier) }
-  }
-
-  claim every cost: Int {
-    if is_full_at(old @matches, @capacity, cost) { is_full_at(@matches, @capacity, cost) }
-  }
+  claim is_no_worse(@matches, old @matches, @capacity)
 
   @matches.push(found)
 
@@ -71,6 +59,16 @@ pub spec fn is_full_at(matches: [Match], count: Size, cost: Int) -> Bool {
   count <= matches.size and every i in 0..count { matches[i].adaptation.total_cost() <= cost }
 }
 
+// Whether a list still accounts for all that an earlier one did, and is full at the same costs.
+pub spec fn is_no_worse(matches: [Match], earlier: [Match], count: Size) -> Bool {
+  (every found: Match {
+    if accounts_for(earlier, count, found) { accounts_for(matches, count, found) }
+  })
+    and every cost: Int {
+      if is_full_at(earlier, count, cost) { is_full_at(matches, count, cost) }
+    }
+}
+
 // No `count` matches can all be ahead of the one that sorting puts in place number `count`.
 proof fn sorting_improves_the_top(unsorted: [Match], sorted: [Match], count: Size) {
   require is_permutation(sorted, unsorted), is_in_order(sorted)
@@ -85,6 +83,6 @@ proof fn sorting_improves_the_top(unsorted: [Match], sorted: [Match], count: Siz
   }
 }
 
-spec fn is_among(found: Match, matches: [Match]) -> Bool {
+pub spec fn is_among(found: Match, matches: [Match]) -> Bool {
   any other in matches { identical(other, found) }
 }
