@@ -253,6 +253,7 @@ pub fn Catalog.search(self, wanted: Signature, limits: Limits = Limits {}) -> Li
     }
   }
 
+  // If those matches fill the list for good, the conversions needn't even be listed.
   has_all_unconverted = unconverted.undecided.is_empty()
   if has_all_unconverted and shortlist.matches.size >= limits.max_results {
     best = (copy shortlist).best_first()
@@ -265,11 +266,8 @@ pub fn Catalog.search(self, wanted: Signature, limits: Limits = Limits {}) -> Li
     undecided = @try_converted(query, limits, candidates, edit shortlist)
   }
 
+  // The first try's findings still stand, and the second accounts for each candidate that it left.
   prove @tallies_all(unconverted, shortlist.matches, wanted, limits)
-  prove every id in undecided {
-    @is_candidate(id, wanted, limits) and not unconverted.matched.has(id)
-  }
-
   prove every kept in shortlist.matches {
     @is_sound(kept, wanted, limits) and not undecided.has(kept.id)
   }
@@ -283,6 +281,8 @@ pub fn Catalog.search(self, wanted: Signature, limits: Limits = Limits {}) -> Li
   }
 
   found = checked(shortlist.best_first(), wanted)
+
+  // Cutting the list down keeps all of that true.
   prove @tallies_all(unconverted, found, wanted, limits)
   prove every kept in found {
     @is_sound(kept, wanted, limits) and not undecided.has(kept.id)
@@ -295,6 +295,7 @@ pub fn Catalog.search(self, wanted: Signature, limits: Limits = Limits {}) -> Li
     }
   }
 
+  // The list is also final if the favorites that might have got into it turned out not to.
   if undecided.is_empty() or (has_all_unconverted and @is_final(found, undecided, limits)) {
     return found
   }

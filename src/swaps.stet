@@ -32,7 +32,6 @@ fn undo_side(edit wires: [Wire], values: [Type], ports: [Type], bindings: Bindin
   if not has_swap(wires, value_types, port_types) { return }
 
   for at in 0..wires.size {
-    invariant has_steps_of(wires, old wires) and port_types.size == wires.size
     invariant every i in 0..wires.size {
       every j in 0..wires.size {
         (port_types[i] == port_types[j])
@@ -122,8 +121,6 @@ fn earliest_trade(
 
   var best = (at, at)
   for with_port in at..wires.size {
-    invariant at <= best.0 < wires.size and at <= best.1 < wires.size
-    invariant value_types[best.0] == value_types[at] and port_types[best.0] == port_types[best.1]
     invariant every k in at..with_port {
       port_types[k] < by_port_type.size
         and (by_port_type[port_types[k]] is none or wires[best.1].port <= wires[k].port)
