@@ -1,8 +1,8 @@
 # Notes
 
 ## Open questions
-- **May a favorite pass an exact match, or a cheaper one?** Taken as no. It's to come "as near the top as it can", and rule 4 always holds. So `max_results` can still cut a favorite off.
-- **Is a `specialized` match exact or adapted, for rule 4?** Taken as adapted, since it isn't the query's signature until it's bound. So a specialized favorite stays behind the exact matches, and any favorite that costs nothing passes a specialized match that isn't one.
+- **Does a favorite still keep a full list open once it's known to stay out of it?** Taken as no, since no free conversion might then bring it in. So the search succeeds, even if an operation that isn't a favorite ran out of steps among the conversions. If a favorite does get in, or runs out of steps itself, all such operations stay undecided.
+- **Should the other invisible letters and marks be refused after ASCII too,** such as U+034F, U+3164 or U+E0100? Taken as no, since the rule names just U+200C, U+200D and U+FE00 to U+FE0F. So one of those pasted after `Int` still makes another name.
 
 ## Rules that always hold
 1. Applying a match's bindings and adaptations gives exactly the signature that I asked for, by conversions that I declared.

@@ -97,33 +97,40 @@ Pass them as `catalog.search(query, Limits { max_cost: 3 })`.
 | `max_results` | 20 | The matches returned |
 | `max_cost` | none | The total cost of a match's conversions |
 | `max_chain` | 2 | The conversions in a row on one wire |
-| `max_steps` | 10,000,000 | The work on each operation, and on the conversions of each of the query's types |
+| `max_steps` | 10,000,000 | The work on each operation without conversions, again with them, and on the conversions of each of the query's types |
 | `max_unwired` | none | A match's unwired inputs and outputs together |
 
 A search only looks at the *candidates*: the operations that could fit going by their numbers of ports and defaults, and by `max_unwired`. Matching can take exponential time, so a search that runs out of steps fails with `Unfinished`. That lists the `undecided` operations, and has the matches `found` among the rest. To use those anyway, write `catalog.search(query) catch Unfinished(partial) { partial.found }`.
 
-A search starts by listing the conversions of the query's types. If that runs out of steps, or grows a type over 1,000 levels deep, you still get the matches that `max_chain: 0` would give: the exact, specialized, reordered and trimmed ones. Every other candidate is then `undecided`. The search succeeds if there's no such operation. It also succeeds if the matches fill `max_results` and `max_chain: 0` leaves nothing undecided, provided that no converted match could displace them. One could if you've declared a conversion of cost 0, a favorite is among the other candidates, and some match is neither exact nor a favorite.
+A search starts by finding the matches that `max_chain: 0` would give: the exact, specialized, reordered and trimmed ones. So declaring conversions never loses one of those, and its operation is never `undecided`, even if `max_results` cuts it off.
+
+If those matches fill `max_results` and `max_chain: 0` leaves nothing undecided, the search succeeds, unless a free conversion might bring a favorite into the list. One might if you've declared a conversion of cost 0, a favorite is among the other candidates, and some match is neither exact nor a favorite.
+
+Otherwise the search lists the conversions of the query's types, and tries the other candidates with them. One that then runs out of steps is `undecided`. They all are if the listing runs out of steps, or grows a type over 1,000 levels deep. Conversions between types that have no variables are looked up by their whole types, so they may share an outer name. The default steps are enough for 100,000 such as `Ref<C0>` to `Ref<Object>`, or for those between every two of 500 currencies.
 
 test/large_catalog.stet measured these times, for 100,000 operations with defaults on about half of their inputs. All but the last row are for 200 queries among 600 conversions.
 
 | Searches | Median | Slowest |
 |-|-|-|
-| For a registered signature, with `max_unwired: 0` | 4.7 ms | 35 ms |
-| The same with no bound | 9.5 ms | 65 ms |
-| The same with 10,000 favorites | 9 ms | 60 ms |
-| For a signature less its defaulted inputs and spare outputs | 5.5 ms | 50 ms |
-| When all 100,000 operations fit | 170 ms | 210 ms |
+| For a registered signature, with `max_unwired: 0` | 10 ms | 105 ms |
+| The same with no bound | 18 ms | 160 ms |
+| The same with 10,000 favorites | 20 ms | 140 ms |
+| For a signature less its defaulted inputs and spare outputs | 6.5 ms | 110 ms |
+| When all 100,000 operations fit | 490 ms | 550 ms |
+
+A candidate that doesn't fit without conversions may be tried twice, which up to doubles its time.
 
 Operations with two or more variables on about ten ports, among generic conversions, can need more than the default steps, and spare ports make that likelier. So can smaller ones once `max_chain` is raised. So can reordering some 270 inputs of one type, if any port is unwired.
 
 Nothing limits a search as a whole, since each operation and each of the query's types has its own steps. Giving up on conversions that multiply without end took up to a second and 550 MB. Twelve inputs whose conversions each stopped short of the limit took 7 seconds and 1.1 GB. If strangers supply the catalog or the query, lower `max_steps` and limit their sizes.
 
 ## What's proved
-The proofs say that the matches you get are in order and within your limits on results, cost, chains and unwired ports. That a search finds every operation that fits, each with its best adaptation, is only partly proved: the *solver*, which looks for one operation's adaptation, is only tested for that.
+The proofs say that the matches you get swap no values, and are in order and within your limits on results, cost, chains and unwired ports. That a search finds every operation that fits, each with its best adaptation, is only partly proved: the *solver*, which looks for one operation's adaptation, is only tested for that.
 
 These hold for the matches that `search` returns, and for those in an `Unfinished`.
 - Each has the name and signature that were added under its id, and no operation appears twice. It's a favorite just when that id is marked.
 - Each unwired input has the default that was added for that very input. The unwired ports are listed by rising number, and there are at most `max_unwired`. If the operation has outputs, at least one is wired.
+- None swaps two of your inputs, or two of your outputs, if they have the same type or their ports do once bound.
 - Each uses only conversions that you declared, at most `max_chain` on a wire. `cost()` is the sum of their costs, and is within `max_cost`.
 - They're in the order given above, with every tie-break, so exact ones come first and `cost()` never falls. The tie-break on fewer variables counts a match's bindings, and it's only tested that there's one for each variable.
 - A favorite is ahead of every match that isn't one, unless that match is cheaper, or is exact when the favorite isn't. Favorites keep the usual order among themselves, and so do the others.
@@ -135,10 +142,11 @@ A default is only accepted for an input that exists and has no variable, and a r
 
 Marking or unmarking changes the mark of just that operation, and no other call changes any. It's refused just when no operation has the id, and then names the id and changes nothing.
 
-A search first lists the chains of conversions from each of the query's types. Then it rules out candidates by the outermost name of each port's type, and gives the rest to the solver.
-- No candidate is skipped, whatever its number of ports. It's ruled out, or the solver's answer for it is used, or it's listed as `undecided`. No other operation is ever `undecided`.
+A search tries the candidates without conversions, and then those that are left with the chains of conversions from each of the query's types. Each time, it rules out candidates by the outermost name of each port's type, and gives the rest to the solver.
+- Every candidate is tried without conversions, whatever its number of ports, unless the search gives up on the query itself even with `max_chain: 0`. If the solver then finds a match, that's used, and the operation isn't `undecided`.
+- No other candidate is skipped if you've declared conversions. It's ruled out with them, or the solver's answer with them is used, or it's listed as `undecided`. The one exception is where its first try finished, and the list is full of matches that no declared conversion could put it ahead of. Only candidates are ever `undecided`.
 - A candidate is only ruled out if the listed chains can't make it fit, or if it would cost more than `max_cost` or than every match in a full list. It's only tested that no chain is missing, and that types are translated correctly into the form that the search works on.
-- If the chains can't all be listed, each candidate is still tried without conversions, unless the search gives up on the query itself even with `max_chain: 0`. A candidate that isn't returned is `undecided`, unless that try finished and the list is full of matches that no declared conversion could put it ahead of.
+- If an `Unfinished` has a full list of matches with no conversions, then something was given up on even without conversions, or else a favorite is `undecided`, a conversion is free, and some match is neither exact nor a favorite.
 - `Unfinished` is only given when listing the chains or solving gave up. It names at least one operation, and none that's among its matches.
 
 **Checked on every call:** applying each returned match gives exactly the query, and so each input has just one wire or default. The search would panic otherwise, and it's proved that no match skips the check.
@@ -149,7 +157,7 @@ A search first lists the chains of conversions from each of the query's types. T
 - Every variable gets a binding, even one that only unwired outputs have.
 - Renaming variables changes nothing but their names in the results, even when steps run out.
 - `max_steps` bounds the work on each operation and query type, and running out changes no other operation's match.
-- When the chains can't all be listed, the matches are just those of `max_chain: 0`, and the search does succeed in the two cases given under Limits.
-- The default steps are enough for a sample of everyday generic operations and conversions.
+- The first try gives just what a search with `max_chain: 0` does, whatever conversions are declared.
+- The default steps are enough for a sample of everyday generic operations and conversions, and for the numbers of conversions given under Limits.
 - A search ends, and doesn't panic. The proofs cover the calls that return or fail, and assume that `cost()` and `kind()` return.
-- The default limits, the limits on depth, printing matches, and reading and printing types, including which characters a name may have.
+- The default limits, the limits on depth, printing matches, and reading and printing types, including which characters a name may have, and where.
