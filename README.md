@@ -104,7 +104,7 @@ A search only looks at the *candidates*: the operations that could fit going by 
 
 A search starts by finding the matches that `max_chain: 0` would give: the exact, specialized, reordered and trimmed ones. So declaring conversions never loses one of those, and its operation is never `undecided`, even if `max_results` cuts it off.
 
-If those matches fill `max_results` and `max_chain: 0` leaves nothing undecided, the search succeeds, unless a free conversion might bring a favorite into the list. One might if you've declared a conversion of cost 0, a favorite is among the other candidates, and some match is neither exact nor a favorite.
+If those matches fill `max_results` and `max_chain: 0` leaves nothing undecided, the search succeeds, unless a free conversion might bring a favorite into the list. One might if you've declared a conversion of cost 0, whatever its types, a favorite is among the other candidates, and some match is neither exact nor a favorite.
 
 Otherwise the search lists the conversions of the query's types, and tries the other candidates with them. One that then runs out of steps is `undecided`. They all are if the listing runs out of steps, or grows a type over 1,000 levels deep. Conversions between types that have no variables are looked up by their whole types, so they may share an outer name. The default steps are enough for 100,000 such as `Ref<C0>` to `Ref<Object>`, or for those between every two of 500 currencies.
 
