@@ -66,6 +66,12 @@ test "so is a stray dot, colon or invisible character" {
   expect error_position(text) == (1, column)
 }
 
+test "a stray character outside ASCII is reported first, then a stray dot, then other mistakes" {
+  expect error_position("(A B) -> C") == (1, 4)
+  expect error_position("(A B) -> C.") == (1, 11)
+  expect error_position("(A B) -> C.’") == (1, 12)
+}
+
 test "a name may have them where they belong" {
   text = each(
     "(geo.Point, std::string) -> a.b::c",

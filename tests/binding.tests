@@ -72,3 +72,15 @@ test "a tree may have a name that text may not" {
   catalog.add("drop", signature)
   expect catalog.search(signature).map(found => found.kind()) == [:exact]
 }
+
+test "an invisible letter or mark after a name makes another name" {
+  invisible = each("\u{34f}", "\u{3164}", "\u{e0100}")
+  expect names(catalog_of(["neg: Int -> Int"]), "Int{invisible} -> Int") == []
+}
+
+test "a name with another number of arguments is another type" {
+  catalog =
+    catalog_of(["first: Tuple<A> -> A", "head: Tuple<'a> -> 'a", "left: Tuple<'a, 'b> -> 'a"])
+  found = only_match(catalog, "Tuple<A, B> -> A")
+  expect found.name == "left" and found.kind() == :specialized
+}

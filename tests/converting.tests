@@ -142,3 +142,39 @@ test "a match prints its bindings, and the wires that aren't straight" {
       its output 1 -> D -> E -> E -> Y -> your output 1
     """
 }
+
+test "outputs are reordered and converted together" {
+  var catalog = catalog_of(["measure: Image -> (Mask, Int, Int)"])
+  catalog.add_conversion("to_float", parse_type("Int"), parse_type("Float"), cost: 1)
+  expect only_match(catalog, "Image -> (Float, Int, Mask)").text() == """
+    measure: Image -> (Mask, Int, Int)  [converted, cost 1]
+      its output 1 -> to_float -> your output 0
+      its output 2 -> your output 1
+      its output 0 -> your output 2
+    """
+}
+
+test "a type that a conversion leaves open is bound by the next conversion" {
+  (ok, report, plot) =
+    ("'a -> Result<'a, 'e>", "Result<Int, Error> -> Text", "Result<Float, Error> -> Image")
+  catalog =
+    catalog_of(["print: Text -> ()", "view: Image -> ()"], [(ok, 1), (report, 1), (plot, 1)])
+  printed = only_match(catalog, "Int -> ()")
+  expect printed.name == "print" and printed.cost() == 2
+  expect step_names(printed.adaptation.inputs[0]) == [ok, report]
+  expect printed.adaptation.inputs[0].steps[0].bindings.get("e") == parse_type("Error")
+
+  viewed = only_match(catalog, "Float -> ()")
+  expect viewed.name == "view" and viewed.cost() == 2
+  expect names(catalog, "Bool -> ()") == []
+}
+
+test "the cheapest conversion that applies is used, whether or not it's generic" {
+  var catalog = catalog_of(["use: Ref<B> -> ()"])
+  catalog.add_conversion("dear", parse_type("Ref<A>"), parse_type("Ref<B>"), cost: 3)
+  catalog.add_conversion("cheap", parse_type("Ref<A>"), parse_type("Ref<B>"), cost: 1)
+  catalog.add_conversion("any", parse_type("Ref<'a>"), parse_type("Ref<B>"), cost: 2)
+  (query, conversion, cost) = each(("Ref<A> -> ()", "cheap", 1), ("Ref<C> -> ()", "any", 2))
+  found = only_match(catalog, query)
+  expect step_names(found.adaptation.inputs[0]) == [conversion] and found.cost() == cost
+}

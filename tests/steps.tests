@@ -53,6 +53,14 @@ test "40 variables that each disagree at first are settled within the default st
     == :reordered
 }
 
+test "ten variables that are passed through need more than the default steps to be ruled out" {
+  (variables, types) = (numbered("'v", 10).join(", "), numbered("T", 11))
+  catalog = catalog_of(["pass: ({variables}) -> ({variables})"])
+  query = "({types[..10].join(", ")}) -> ({types[1..].join(", ")})"
+  expect names(catalog, query) fails Unfinished { undecided: [0], found: [], .. }
+  expect names(catalog, query, Limits { max_steps: 100_000_000 }) == []
+}
+
 test "ten inputs that share a variable are decided, when any type can be cast to any other" {
   catalog =
     catalog_of(["list: ({repeated("'a", 10)}) -> List<'a>"], [("'a -> Any", 1), ("Any -> 'a", 1)])

@@ -31,6 +31,15 @@ test "a trimmed match prints its defaults and its unused outputs" {
     """
 }
 
+test "a default is printed as it was given, even with a line break" {
+  catalog = catalog_of(["label: (Image, Text) -> Image [1 = two\nlines]"])
+  expect only_match(catalog, "Image -> Image").text() == """
+    label: (Image, Text) -> Image  [trimmed]
+      its input 1 = two
+    lines
+    """
+}
+
 test "trimmed matches come between reordered and converted ones, and go by their unwired ports" {
   catalog = with_to_float([
     "a: (Image, Float, Bool) -> Image [2 = on]",
