@@ -1,0 +1,329 @@
+// Searches a catalog, first without conversions and then with them.
+part of catalog
+
+// The search gave up on some operations, since they or the query's conversions took more than
+// `max_steps`, or grew a type over 1,000 levels deep. `found` has the best matches among the rest.
+pub data Unfinished { max_steps: Size, undecided: List<OperationId>, found: List<Match> }
+
+Unfinished is Shown {
+  fn text(self) -> Text {
+    operations = @undecided.size.with_noun("operation", "operations")
+    "the search gave up on {operations}, with max_steps at {@max_steps}"
+  }
+}
+
+// An operation whose shape could fit a query.
+type Candidate { id: OperationId, summary: Summary }
+
+// The candidates that a solver found a match for, and those that it gave up on.
+type Tally { matched: Set<OperationId> = Set(), undecided: List<OperationId> = [] }
+
+// Returns the operations that can be adapted to have the wanted signature, best first.
+pub fn Catalog.search(self, wanted: Signature, limits: Limits = Limits {}) -> List<Match>
+    fails Unfinished | TooDeep {
+  claim if succeeds { @is_answer(result, wanted, limits) }
+  claim if fails Unfinished(partial) { @is_answer(partial.found, wanted, limits) }
+
+  // A match that was found is left out only if `max_results` others are as good.
+  claim if succeeds { has_best_offers(result, limits) }
+  claim if fails Unfinished(partial) { has_best_offers(partial.found, limits) }
+
+  // No operation is lost without a word.
+  claim if succeeds { @loses_none(result, [], wanted, limits) }
+  claim if fails Unfinished(partial) {
+    @loses_none(partial.found, partial.undecided, wanted, limits)
+  }
+
+  // However many conversions there are, every operation is tried without them, and one that then
+  // fits isn't undecided. Only a query that's too much for `max_steps` by itself can prevent that.
+  claim if succeeds { @tries_all_unconverted(result, [], wanted, limits) }
+  claim if fails Unfinished(partial) {
+    Solver.new(limits: no_chains(limits)) failed _
+      or @tries_all_unconverted(partial.found, partial.undecided, wanted, limits)
+  }
+
+  // Before it gives up, it tries all the others with conversions, if it can list those.
+  claim if fails Unfinished(partial) {
+    Solver.new failed _ or @tries_all(partial.found, wanted, limits)
+  }
+
+  // Conversions don't fail a search whose list is full without them, except for a favorite's sake.
+  claim if fails Unfinished(partial)
+      and partial.found.size == limits.max_results
+      and are_unconverted(partial.found) {
+    Solver.new(limits: no_chains(limits)) failed _
+      or gave_up(no_chains(limits))
+      or @awaits_favorite(partial.found, partial.undecided)
+  }
+
+  // It gives up only if the solver does, and then names some operations, none of them a match.
+  claim if fails Unfinished(partial) {
+    (Solver.new failed _ or Solver.adapt failed _)
+      and partial.undecided.size > 0
+      and every found in partial.found { not partial.undecided.has(found.id) }
+  }
+
+  // An operation with the wrong numbers of ports and defaults is never undecided.
+  claim if fails Unfinished(partial) {
+    every id in partial.undecided { @is_candidate(id, wanted, limits) }
+  }
+
+  query = @symbols.query(wanted)
+  var candidates = @candidates(wanted, limits)
+  if candidates.is_empty() { return [] }
+
+  // A match with no conversions is an operation's best. Looking for those first, with their own
+  // steps, means that no number of conversions can lose one.
+  solver = Solver.new(query, @conversions, Limits { ..limits, max_chain: 0 }) catch _ {
+    fail Unfinished { max_steps: limits.max_steps, undecided: ids_of(candidates), found: [] }
+  }
+
+  var shortlist = Shortlist.new(limits.max_results)
+  unconverted = @try_each(solver, candidates, edit shortlist)
+  candidates.retain(candidate => not unconverted.matched.has(candidate.id))
+  prove every found in shortlist.matches {
+    @is_sound(found, wanted, limits) and unconverted.matched.has(found.id)
+  }
+
+  prove @tallies_all(unconverted, shortlist.matches, wanted, limits)
+  prove every id in 0..@operations.size {
+    if @is_candidate(id, wanted, limits) and not unconverted.matched.has(id) {
+      any candidate in candidates { candidate.id == id }
+    }
+  }
+
+  // If those matches fill the list for good, the conversions needn't even be listed.
+  has_all_unconverted = unconverted.undecided.is_empty()
+  if has_all_unconverted and shortlist.matches.size >= limits.max_results {
+    best = (copy shortlist).best_first()
+    prove @tallies_all(unconverted, best, wanted, limits)
+    if @is_final(best, ids_of(candidates), limits) { return checked(best, wanted) }
+  }
+
+  var undecided = copy unconverted.undecided
+  if limits.max_chain > 0 and not @conversions.declared.is_empty() and not candidates.is_empty() {
+    undecided = @try_converted(query, limits, candidates, edit shortlist)
+  }
+
+  // The first try's findings still stand, and the second accounts for each candidate that it left.
+  prove @tallies_all(unconverted, shortlist.matches, wanted, limits)
+  prove every kept in shortlist.matches {
+    @is_sound(kept, wanted, limits) and not undecided.has(kept.id)
+  }
+
+  spec used = if @conversions.all().size == 0 { no_chains(limits) } else { limits }
+  prove every id, operation in @operations {
+    if @is_candidate(id, wanted, limits) and not unconverted.matched.has(id) {
+      @is_decided(id, operation, shortlist.matches, used)
+        or (undecided.has(id) and (Solver.new failed _ or gave_up_on(operation, used)))
+    }
+  }
+
+  found = checked(shortlist.best_first(), wanted)
+
+  // Cutting the list down keeps all of that true.
+  prove @tallies_all(unconverted, found, wanted, limits)
+  prove every kept in found {
+    @is_sound(kept, wanted, limits) and not undecided.has(kept.id)
+  }
+
+  prove every id, operation in @operations {
+    if @is_candidate(id, wanted, limits) and not unconverted.matched.has(id) {
+      @is_decided(id, operation, found, used)
+        or (undecided.has(id) and (Solver.new failed _ or gave_up_on(operation, used)))
+    }
+  }
+
+  // The list is also final if the favorites that might have got into it turned out not to.
+  if undecided.is_empty() or (has_all_unconverted and @is_final(found, undecided, limits)) {
+    return found
+  }
+
+  fail Unfinished { max_steps: limits.max_steps, undecided, found }
+}
+
+// Returns the candidates that it gave up on, which is all of them if it can't list the conversions.
+inline fn Catalog.try_converted(
+  self,
+  take query: Query,
+  limits: Limits,
+  candidates: [Candidate],
+  edit shortlist: Shortlist,
+) -> List<OperationId> {
+  solver = Solver.new(query, @conversions, limits) catch _ { return ids_of(candidates) }
+  @try_each(solver, candidates, edit shortlist).undecided
+}
+
+// Offers the shortlist each candidate that the solver can adapt.
+fn Catalog.try_each(
+  self,
+  take solver: Solver,
+  candidates: [Candidate],
+  edit shortlist: Shortlist,
+) -> Tally {
+  spec limits = (old solver).limits
+  spec wanted = (old solver).query.signature
+  spec earlier = (old shortlist).matches
+  proved require identical(solver.conversions, @conversions)
+  proved require shortlist.capacity == solver.limits.max_results
+  proved require @are_untried(candidates, shortlist.matches, solver.query.signature, solver.limits)
+  claim shortlist.capacity == limits.max_results
+  claim is_no_worse(shortlist.matches, earlier, limits.max_results)
+  claim has_best_offers(shortlist.matches, limits)
+  claim shortlist.matches.all_distinct(found => found.id)
+  claim every found in shortlist.matches {
+    is_among(found, earlier) or (result.matched.has(found.id) and @is_sound(found, wanted, limits))
+  }
+
+  claim every candidate in candidates {
+    @is_tallied(candidate.id, result, shortlist.matches, limits)
+  }
+
+  claim result.undecided.size == 0 or gave_up(limits)
+  claim every id in result.undecided {
+    not result.matched.has(id) and any candidate in candidates { candidate.id == id }
+  }
+
+  var tally = Tally {}
+  if shortlist.max_cost is some(cost) { solver.lower_max_cost(cost) }
+  for position, candidate in candidates {
+    invariant identical(solver.conversions, @conversions)
+      and solver.query.signature == wanted
+      and solver.limits.max_chain == limits.max_chain
+    invariant if limits.max_cost is some(limit) {
+      solver.limits.max_cost is some(lower) and lower <= limit
+    }
+
+    invariant is_no_worse(shortlist.matches, earlier, limits.max_results)
+    invariant has_best_offers(shortlist.matches, limits)
+    invariant is_fair(solver.limits, limits, shortlist.matches)
+    invariant every done in candidates[..position] {
+      @is_tallied(done.id, tally, shortlist.matches, limits)
+    }
+
+    invariant tally.undecided.size == 0 or gave_up(limits)
+    invariant every done in tally.matched {
+      position == candidates.size or done < candidates[position].id
+    }
+
+    invariant every done in tally.undecided {
+      not tally.matched.has(done) and any i in 0..position { candidates[i].id == done }
+    }
+
+    invariant shortlist.matches.all_distinct(found => found.id)
+    invariant every found in shortlist.matches {
+      is_among(found, earlier) or (tally.matched.has(found.id) and @is_sound(found, wanted, limits))
+    }
+
+    if not solver.might_fit(candidate.summary) { continue }
+    id = candidate.id
+    operation = @operations[id]
+    fit = solver.adapt(operation) catch _ {
+      tally.undecided.push(id)
+      continue
+    }
+
+    if fit is some(adaptation) {
+      tally.matched.add(id)
+      shortlist.offer(Match {
+        id,
+        name: operation.name,
+        signature: operation.signature,
+        adaptation,
+        is_favorite: @favorites.has(id),
+      })
+
+      if shortlist.max_cost is some(cost) { solver.lower_max_cost(cost) }
+    }
+  }
+
+  tally
+}
+
+// The operations whose shapes could fit, in the order that they were added.
+fn Catalog.candidates(self, wanted: Signature, limits: Limits) -> List<Candidate> {
+  from self
+  claim every candidate in result {
+    @is_candidate(candidate.id, wanted, limits)
+      and candidate.summary.describes(@operations[candidate.id])
+  }
+
+  claim every id in 0..@operations.size {
+    if @is_candidate(id, wanted, limits) {
+      any candidate in result { candidate.id == id }
+    }
+  }
+
+  claim every j in 0..result.size {
+    every i in 0..j { result[i].id < result[j].id }
+  }
+
+  var candidates = List<Candidate>()
+  for shape, shelf in @shelves {
+    invariant candidates.all_distinct(candidate => candidate.id)
+    invariant every candidate in candidates {
+      @operations.get(candidate.id) is some(operation) and not _rest.has(shape_of(operation))
+    }
+
+    invariant every id, operation in @operations {
+      if @is_candidate(id, wanted, limits) and not _rest.has(shape_of(operation)) {
+        any candidate in candidates { candidate.id == id }
+      }
+    }
+
+    if not shape.could_fit(wanted, limits) { continue }
+    spec earlier = candidates
+    for position, id in shelf.ids {
+      invariant candidates.size == earlier.size + position
+      invariant every i in 0..earlier.size { candidates[i].id == earlier[i].id }
+      invariant every i in 0..position { candidates[earlier.size + i].id == shelf.ids[i] }
+
+      candidates.push(Candidate { id, summary: shelf.summary(position) })
+    }
+  }
+
+  candidates.sort_by_int(candidate => candidate.id)
+  candidates
+}
+
+// Whether the list is full of unconverted matches, and converting the others couldn't displace any.
+fn Catalog.is_final(self, matches: [Match], others: [OperationId], limits: Limits) -> Bool {
+  claim result
+    == (matches.size == limits.max_results
+      and are_unconverted(matches)
+      and not @awaits_favorite(matches, others))
+  claim if result {
+    every id in others { @cannot_pass_by_converting(id, matches) }
+  }
+
+  matches.size == limits.max_results
+    and matches.all(found => found.kind() != :converted)
+    and not @might_displace(others, matches)
+}
+
+// Whether one of the other operations, if it were converted, might outrank an unconverted match.
+fn Catalog.might_displace(self, others: [OperationId], unconverted: [Match]) -> Bool {
+  claim if are_unconverted(unconverted) and not result {
+    every id in others { @cannot_pass_by_converting(id, unconverted) }
+  }
+
+  unconverted.any(found => not found.is_favorite and found.kind() != :exact)
+    and @conversions.any_is_free()
+    and others.any(id => @favorites.has(id))
+}
+
+fn ids_of(candidates: [Candidate]) -> List<OperationId> {
+  candidates.map(candidate => candidate.id)
+}
+
+// The solver only proposes. A match that doesn't give the query is a bug in it, and never leaves.
+fn checked(take matches: List<Match>, query: Signature) -> List<Match> {
+  claim identical(result, old matches)
+  claim every found in result { found.adaptation.apply(found.signature) == query }
+
+  for found in matches {
+    if found.adaptation.apply(found.signature) != query { panic("a match must give the query") }
+  }
+
+  matches
+}
