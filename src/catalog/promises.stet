@@ -57,7 +57,7 @@ spec fn Catalog.loses_none(
   }
 }
 
-spec fn Catalog.tries_all_unconverted(
+spec fn Catalog.loses_none_to_conversions(
   self,
   matches: [Match],
   undecided: [OperationId],
@@ -66,8 +66,8 @@ spec fn Catalog.tries_all_unconverted(
 ) -> Bool {
   every id, operation in @operations {
     if @is_candidate(id, wanted, limits) {
-      (@is_matched(id, operation, matches, no_chains(limits)) and not undecided.has(id))
-        or is_refused(operation, matches, no_chains(limits))
+      (@was_matched(id, operation, matches, no_chains(limits)) and not undecided.has(id))
+        or was_ruled_out(operation, matches, no_chains(limits))
         or gave_up_on(operation, no_chains(limits))
     }
   }
@@ -77,7 +77,7 @@ spec fn Catalog.tries_all(self, matches: [Match], wanted: Signature, limits: Lim
   used = if @conversions.all().size == 0 { no_chains(limits) } else { limits }
   every id, operation in @operations {
     if @is_candidate(id, wanted, limits) {
-      @is_matched(id, operation, matches, no_chains(limits))
+      @was_matched(id, operation, matches, no_chains(limits))
         or @is_decided(id, operation, matches, used)
         or gave_up_on(operation, used)
     }
@@ -103,7 +103,7 @@ spec fn Catalog.is_decided(
   matches: [Match],
   limits: Limits,
 ) -> Bool {
-  is_refused(operation, matches, limits) or @is_matched(id, operation, matches, limits)
+  was_ruled_out(operation, matches, limits) or @was_matched(id, operation, matches, limits)
 }
 
 // Whether conversions would make no difference to an operation. It's a match without them, or it
@@ -118,12 +118,12 @@ spec fn Catalog.is_decided_without_conversions(
   is_outranked = matches.size == limits.max_results
     and are_unconverted(matches)
     and @cannot_pass_by_converting(id, matches)
-  @is_matched(id, operation, matches, no_chains(limits))
-    or (is_refused(operation, matches, no_chains(limits))
+  @was_matched(id, operation, matches, no_chains(limits))
+    or (was_ruled_out(operation, matches, no_chains(limits))
       and (@conversions.all().size == 0 or is_outranked))
 }
 
-spec fn Catalog.is_matched(
+spec fn Catalog.was_matched(
   self,
   id: OperationId,
   operation: Operation,
@@ -145,12 +145,12 @@ spec fn Catalog.is_matched(
   }
 }
 
-spec fn is_refused(operation: Operation, matches: [Match], limits: Limits) -> Bool {
-  is_ruled_out = any Solver.might_fit(solver, _) returned false {
+spec fn was_ruled_out(operation: Operation, matches: [Match], limits: Limits) -> Bool {
+  by_summary = any Solver.might_fit(solver, _) returned false {
     is_fair(solver.limits, limits, matches) and not solver.could_fit(operation)
   }
 
-  is_ruled_out
+  by_summary
     or any Solver.adapt(solver, asked) returned none {
       asked == operation and is_fair(solver.limits, limits, matches)
     }

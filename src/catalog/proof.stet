@@ -19,15 +19,13 @@ spec fn Catalog.are_untried(
 
 spec fn Catalog.tallies_all(
   self,
-  unconverted: Tally,
+  first_try: Tally,
   matches: [Match],
   wanted: Signature,
   limits: Limits,
 ) -> Bool {
   every id in 0..@operations.size {
-    if @is_candidate(id, wanted, limits) {
-      @is_tallied(id, unconverted, matches, no_chains(limits))
-    }
+    if @is_candidate(id, wanted, limits) { @is_tallied(id, first_try, matches, no_chains(limits)) }
   }
 }
 
@@ -41,9 +39,9 @@ spec fn Catalog.is_tallied(
 ) -> Bool {
   @operations.get(id) is some(operation)
     and if tally.matched.has(id) {
-      @is_matched(id, operation, matches, limits)
+      @was_matched(id, operation, matches, limits)
     } else {
-      is_refused(operation, matches, limits)
+      was_ruled_out(operation, matches, limits)
         or (tally.undecided.has(id) and gave_up_on(operation, limits))
     }
 }

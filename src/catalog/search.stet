@@ -36,10 +36,10 @@ pub fn Catalog.search(self, wanted: Signature, limits: Limits = Limits {}) -> Li
 
   // However many conversions there are, every operation is tried without them, and one that then
   // fits isn't undecided. Only a query that's too much for `max_steps` by itself can prevent that.
-  claim if succeeds { @tries_all_unconverted(result, [], wanted, limits) }
+  claim if succeeds { @loses_none_to_conversions(result, [], wanted, limits) }
   claim if fails Unfinished(partial) {
     Solver.new(limits: no_chains(limits)) failed _
-      or @tries_all_unconverted(partial.found, partial.undecided, wanted, limits)
+      or @loses_none_to_conversions(partial.found, partial.undecided, wanted, limits)
   }
 
   // Before it gives up, it tries all the others with conversions, if it can list those.
@@ -79,41 +79,41 @@ pub fn Catalog.search(self, wanted: Signature, limits: Limits = Limits {}) -> Li
   }
 
   var shortlist = Shortlist.new(limits.max_results)
-  unconverted = @try_each(solver, candidates, edit shortlist)
-  candidates.retain(candidate => not unconverted.matched.has(candidate.id))
+  first_try = @try_each(solver, candidates, edit shortlist)
+  candidates.retain(candidate => not first_try.matched.has(candidate.id))
   prove every found in shortlist.matches {
-    @is_sound(found, wanted, limits) and unconverted.matched.has(found.id)
+    @is_sound(found, wanted, limits) and first_try.matched.has(found.id)
   }
 
-  prove @tallies_all(unconverted, shortlist.matches, wanted, limits)
+  prove @tallies_all(first_try, shortlist.matches, wanted, limits)
   prove every id in 0..@operations.size {
-    if @is_candidate(id, wanted, limits) and not unconverted.matched.has(id) {
+    if @is_candidate(id, wanted, limits) and not first_try.matched.has(id) {
       any candidate in candidates { candidate.id == id }
     }
   }
 
   // If those matches fill the list for good, the conversions needn't even be listed.
-  has_all_unconverted = unconverted.undecided.is_empty()
-  if has_all_unconverted and shortlist.matches.size >= limits.max_results {
+  is_first_try_whole = first_try.undecided.is_empty()
+  if is_first_try_whole and shortlist.matches.size >= limits.max_results {
     best = (copy shortlist).best_first()
-    prove @tallies_all(unconverted, best, wanted, limits)
+    prove @tallies_all(first_try, best, wanted, limits)
     if @is_final(best, ids_of(candidates), limits) { return checked(best, wanted) }
   }
 
-  var undecided = copy unconverted.undecided
+  var undecided = copy first_try.undecided
   if limits.max_chain > 0 and not @conversions.declared.is_empty() and not candidates.is_empty() {
     undecided = @try_converted(query, limits, candidates, edit shortlist)
   }
 
   // The first try's findings still stand, and the second accounts for each candidate that it left.
-  prove @tallies_all(unconverted, shortlist.matches, wanted, limits)
+  prove @tallies_all(first_try, shortlist.matches, wanted, limits)
   prove every kept in shortlist.matches {
     @is_sound(kept, wanted, limits) and not undecided.has(kept.id)
   }
 
   spec used = if @conversions.all().size == 0 { no_chains(limits) } else { limits }
   prove every id, operation in @operations {
-    if @is_candidate(id, wanted, limits) and not unconverted.matched.has(id) {
+    if @is_candidate(id, wanted, limits) and not first_try.matched.has(id) {
       @is_decided(id, operation, shortlist.matches, used)
         or (undecided.has(id) and (Solver.new failed _ or gave_up_on(operation, used)))
     }
@@ -122,20 +122,20 @@ pub fn Catalog.search(self, wanted: Signature, limits: Limits = Limits {}) -> Li
   found = checked(shortlist.best_first(), wanted)
 
   // Cutting the list down keeps all of that true.
-  prove @tallies_all(unconverted, found, wanted, limits)
+  prove @tallies_all(first_try, found, wanted, limits)
   prove every kept in found {
     @is_sound(kept, wanted, limits) and not undecided.has(kept.id)
   }
 
   prove every id, operation in @operations {
-    if @is_candidate(id, wanted, limits) and not unconverted.matched.has(id) {
+    if @is_candidate(id, wanted, limits) and not first_try.matched.has(id) {
       @is_decided(id, operation, found, used)
         or (undecided.has(id) and (Solver.new failed _ or gave_up_on(operation, used)))
     }
   }
 
   // The list is also final if the favorites that might have got into it turned out not to.
-  if undecided.is_empty() or (has_all_unconverted and @is_final(found, undecided, limits)) {
+  if undecided.is_empty() or (is_first_try_whole and @is_final(found, undecided, limits)) {
     return found
   }
 
@@ -302,12 +302,12 @@ fn Catalog.is_final(self, matches: [Match], others: [OperationId], limits: Limit
 }
 
 // Whether one of the other operations, if it were converted, might outrank an unconverted match.
-fn Catalog.might_displace(self, others: [OperationId], unconverted: [Match]) -> Bool {
-  claim if are_unconverted(unconverted) and not result {
-    every id in others { @cannot_pass_by_converting(id, unconverted) }
+fn Catalog.might_displace(self, others: [OperationId], matches: [Match]) -> Bool {
+  claim if are_unconverted(matches) and not result {
+    every id in others { @cannot_pass_by_converting(id, matches) }
   }
 
-  unconverted.any(found => not found.is_favorite and found.kind() != :exact)
+  matches.any(found => not found.is_favorite and found.kind() != :exact)
     and @conversions.any_is_free()
     and others.any(id => @favorites.has(id))
 }
