@@ -2,6 +2,7 @@
 // a change here changes what's promised.
 part of catalog
 
+// Whether the matches are true, in order and within the limits.
 spec fn Catalog.is_answer(self, matches: [Match], wanted: Signature, limits: Limits) -> Bool {
   matches.size <= limits.max_results
     and ranking.is_ranked(matches)
@@ -16,6 +17,7 @@ spec fn Catalog.is_answer(self, matches: [Match], wanted: Signature, limits: Lim
     }
 }
 
+// Whether a match has what was added and marked under its id.
 spec fn Catalog.is_registered(self, found: Match) -> Bool {
   @operations.get(found.id) is some(operation)
     and found.name == operation.name
@@ -37,10 +39,14 @@ spec fn Catalog.is_permitted(self, adapted: Adaptation, limits: Limits) -> Bool 
     }
 }
 
+// Whether each match that was found is in the list, or else it's full of matches as good.
 spec fn has_best_offers(matches: [Match], limits: Limits) -> Bool {
   every Shortlist.offer(_, found) returned _ { accounts_for(matches, limits.max_results, found) }
 }
 
+// Whether every candidate is accounted for. It's undecided only if the search gave up on it, and
+// otherwise it's settled. A search that leaves nothing undecided may also skip the second try for
+// one that couldn't get into the list.
 spec fn Catalog.loses_none(
   self,
   matches: [Match],
@@ -48,15 +54,26 @@ spec fn Catalog.loses_none(
   wanted: Signature,
   limits: Limits,
 ) -> Bool {
+  first_try = no_chains(limits)
+  last_try = if @conversions.all().size == 0 { first_try } else { limits }
   every id, operation in @operations {
     if @is_candidate(id, wanted, limits) {
-      undecided.has(id)
-        or @is_decided(id, operation, matches, limits)
-        or @is_decided_without_conversions(id, operation, matches, limits)
+      if undecided.has(id) {
+        Solver.new failed _ or gave_up_on(operation, last_try)
+      } else {
+        @was_matched(id, operation, matches, first_try)
+          or @was_matched(id, operation, matches, last_try)
+          or was_ruled_out(operation, matches, last_try)
+          or (undecided.size == 0
+            and was_ruled_out(operation, matches, first_try)
+            and is_full_without_conversions(matches, limits)
+            and @cannot_pass_by_converting(id, matches))
+      }
     }
   }
 }
 
+// Whether every candidate had the first try, and none that it matched is undecided.
 spec fn Catalog.loses_none_to_conversions(
   self,
   matches: [Match],
@@ -64,22 +81,12 @@ spec fn Catalog.loses_none_to_conversions(
   wanted: Signature,
   limits: Limits,
 ) -> Bool {
+  first_try = no_chains(limits)
   every id, operation in @operations {
     if @is_candidate(id, wanted, limits) {
-      (@was_matched(id, operation, matches, no_chains(limits)) and not undecided.has(id))
-        or was_ruled_out(operation, matches, no_chains(limits))
-        or gave_up_on(operation, no_chains(limits))
-    }
-  }
-}
-
-spec fn Catalog.tries_all(self, matches: [Match], wanted: Signature, limits: Limits) -> Bool {
-  used = if @conversions.all().size == 0 { no_chains(limits) } else { limits }
-  every id, operation in @operations {
-    if @is_candidate(id, wanted, limits) {
-      @was_matched(id, operation, matches, no_chains(limits))
-        or @is_decided(id, operation, matches, used)
-        or gave_up_on(operation, used)
+      (@was_matched(id, operation, matches, first_try) and not undecided.has(id))
+        or was_ruled_out(operation, matches, first_try)
+        or gave_up_on(operation, first_try)
     }
   }
 }
@@ -95,34 +102,10 @@ spec fn Catalog.is_candidate(self, id: Int, wanted: Signature, limits: Limits) -
   @operations.get(id) is some(operation) and has_room(operation, wanted, limits.max_unwired)
 }
 
-// Whether an operation was rightly ruled out, or else the solver was asked and its answer was used.
-spec fn Catalog.is_decided(
-  self,
-  id: OperationId,
-  operation: Operation,
-  matches: [Match],
-  limits: Limits,
-) -> Bool {
-  was_ruled_out(operation, matches, limits) or @was_matched(id, operation, matches, limits)
-}
+// A try ends in one of three ways for an operation: it's matched, it's ruled out, or the solver
+// gives up on it. In each of these, `limits` are those of the try that's meant.
 
-// Whether conversions would make no difference to an operation. It's a match without them, or it
-// was tried without them, and there are none or the list is full of matches that it couldn't pass.
-spec fn Catalog.is_decided_without_conversions(
-  self,
-  id: OperationId,
-  operation: Operation,
-  matches: [Match],
-  limits: Limits,
-) -> Bool {
-  is_outranked = matches.size == limits.max_results
-    and are_unconverted(matches)
-    and @cannot_pass_by_converting(id, matches)
-  @was_matched(id, operation, matches, no_chains(limits))
-    or (was_ruled_out(operation, matches, no_chains(limits))
-      and (@conversions.all().size == 0 or is_outranked))
-}
-
+// Whether the solver found an adaptation, and it's in the list unless matches as good cut it off.
 spec fn Catalog.was_matched(
   self,
   id: OperationId,
@@ -145,6 +128,7 @@ spec fn Catalog.was_matched(
   }
 }
 
+// Whether its summary or the solver showed that it doesn't fit, or not cheaply enough for the list.
 spec fn was_ruled_out(operation: Operation, matches: [Match], limits: Limits) -> Bool {
   by_summary = any Solver.might_fit(solver, _) returned false {
     is_fair(solver.limits, limits, matches) and not solver.could_fit(operation)
@@ -162,7 +146,7 @@ spec fn gave_up_on(operation: Operation, limits: Limits) -> Bool {
   }
 }
 
-spec fn gave_up(limits: Limits) -> Bool {
+spec fn gave_up_on_any(limits: Limits) -> Bool {
   any Solver.adapt(solver, _) failed _ { solver.limits.max_chain == limits.max_chain }
 }
 
@@ -191,6 +175,10 @@ spec fn Catalog.is_converted(self, found: Match) -> Bool {
     and every wire in found.adaptation.inputs + found.adaptation.outputs {
       @conversions.permits(wire, wire.steps.size)
     }
+}
+
+spec fn is_full_without_conversions(matches: [Match], limits: Limits) -> Bool {
+  matches.size == limits.max_results and are_unconverted(matches)
 }
 
 spec fn are_unconverted(matches: [Match]) -> Bool {

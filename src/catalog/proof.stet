@@ -40,9 +40,10 @@ spec fn Catalog.is_tallied(
   @operations.get(id) is some(operation)
     and if tally.matched.has(id) {
       @was_matched(id, operation, matches, limits)
+    } else if tally.undecided.has(id) {
+      gave_up_on(operation, limits)
     } else {
       was_ruled_out(operation, matches, limits)
-        or (tally.undecided.has(id) and gave_up_on(operation, limits))
     }
 }
 

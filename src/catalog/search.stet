@@ -28,7 +28,7 @@ pub fn Catalog.search(self, wanted: Signature, limits: Limits = Limits {}) -> Li
   claim if succeeds { has_best_offers(result, limits) }
   claim if fails Unfinished(partial) { has_best_offers(partial.found, limits) }
 
-  // No operation is lost without a word.
+  // No operation is lost without a word, and none is undecided without a reason.
   claim if succeeds { @loses_none(result, [], wanted, limits) }
   claim if fails Unfinished(partial) {
     @loses_none(partial.found, partial.undecided, wanted, limits)
@@ -42,17 +42,10 @@ pub fn Catalog.search(self, wanted: Signature, limits: Limits = Limits {}) -> Li
       or @loses_none_to_conversions(partial.found, partial.undecided, wanted, limits)
   }
 
-  // Before it gives up, it tries all the others with conversions, if it can list those.
-  claim if fails Unfinished(partial) {
-    Solver.new failed _ or @tries_all(partial.found, wanted, limits)
-  }
-
   // Conversions don't fail a search whose list is full without them, except for a favorite's sake.
-  claim if fails Unfinished(partial)
-      and partial.found.size == limits.max_results
-      and are_unconverted(partial.found) {
+  claim if fails Unfinished(partial) and is_full_without_conversions(partial.found, limits) {
     Solver.new(limits: no_chains(limits)) failed _
-      or gave_up(no_chains(limits))
+      or gave_up_on_any(no_chains(limits))
       or @awaits_favorite(partial.found, partial.undecided)
   }
 
@@ -114,8 +107,12 @@ pub fn Catalog.search(self, wanted: Signature, limits: Limits = Limits {}) -> Li
   spec used = if @conversions.all().size == 0 { no_chains(limits) } else { limits }
   prove every id, operation in @operations {
     if @is_candidate(id, wanted, limits) and not first_try.matched.has(id) {
-      @is_decided(id, operation, shortlist.matches, used)
-        or (undecided.has(id) and (Solver.new failed _ or gave_up_on(operation, used)))
+      if undecided.has(id) {
+        Solver.new failed _ or gave_up_on(operation, used)
+      } else {
+        @was_matched(id, operation, shortlist.matches, used)
+          or was_ruled_out(operation, shortlist.matches, used)
+      }
     }
   }
 
@@ -129,8 +126,11 @@ pub fn Catalog.search(self, wanted: Signature, limits: Limits = Limits {}) -> Li
 
   prove every id, operation in @operations {
     if @is_candidate(id, wanted, limits) and not first_try.matched.has(id) {
-      @is_decided(id, operation, found, used)
-        or (undecided.has(id) and (Solver.new failed _ or gave_up_on(operation, used)))
+      if undecided.has(id) {
+        Solver.new failed _ or gave_up_on(operation, used)
+      } else {
+        @was_matched(id, operation, found, used) or was_ruled_out(operation, found, used)
+      }
     }
   }
 
@@ -179,7 +179,7 @@ fn Catalog.try_each(
     @is_tallied(candidate.id, result, shortlist.matches, limits)
   }
 
-  claim result.undecided.size == 0 or gave_up(limits)
+  claim result.undecided.size == 0 or gave_up_on_any(limits)
   claim every id in result.undecided {
     not result.matched.has(id) and any candidate in candidates { candidate.id == id }
   }
@@ -201,7 +201,7 @@ fn Catalog.try_each(
       @is_tallied(done.id, tally, shortlist.matches, limits)
     }
 
-    invariant tally.undecided.size == 0 or gave_up(limits)
+    invariant tally.undecided.size == 0 or gave_up_on_any(limits)
     invariant every done in tally.matched {
       position == candidates.size or done < candidates[position].id
     }
@@ -289,9 +289,7 @@ fn Catalog.candidates(self, wanted: Signature, limits: Limits) -> List<Candidate
 // Whether the list is full of unconverted matches, and converting the others couldn't displace any.
 fn Catalog.is_final(self, matches: [Match], others: [OperationId], limits: Limits) -> Bool {
   claim result
-    == (matches.size == limits.max_results
-      and are_unconverted(matches)
-      and not @awaits_favorite(matches, others))
+    == (is_full_without_conversions(matches, limits) and not @awaits_favorite(matches, others))
   claim if result {
     every id in others { @cannot_pass_by_converting(id, matches) }
   }
