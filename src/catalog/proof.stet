@@ -17,15 +17,40 @@ spec fn Catalog.are_untried(
   }
 }
 
-spec fn Catalog.tallies_all(
+// Whether the list has every candidate that the first try didn't match.
+spec fn Catalog.has_the_rest(
   self,
+  candidates: [Candidate],
   first_try: Tally,
-  matches: [Match],
   wanted: Signature,
   limits: Limits,
 ) -> Bool {
   every id in 0..@operations.size {
-    if @is_candidate(id, wanted, limits) { @is_tallied(id, first_try, matches, no_chains(limits)) }
+    if @is_candidate(id, wanted, limits) and not first_try.matched.has(id) {
+      any candidate in candidates { candidate.id == id }
+    }
+  }
+}
+
+// Whether the last try accounts for every candidate that the first didn't match.
+spec fn Catalog.has_retried_the_rest(
+  self,
+  first_try: Tally,
+  matches: [Match],
+  undecided: [OperationId],
+  wanted: Signature,
+  limits: Limits,
+) -> Bool {
+  last_try = if @conversions.all().size == 0 { no_chains(limits) } else { limits }
+  every id, operation in @operations {
+    if @is_candidate(id, wanted, limits) and not first_try.matched.has(id) {
+      if undecided.has(id) {
+        Solver.new failed _ or gave_up_on(operation, last_try)
+      } else {
+        @was_matched(id, operation, matches, last_try)
+          or was_ruled_out(operation, matches, last_try)
+      }
+    }
   }
 }
 
@@ -47,6 +72,21 @@ spec fn Catalog.is_tallied(
     }
 }
 
+// Whether each match is sound, and isn't also undecided.
+spec fn Catalog.are_sound(
+  self,
+  matches: [Match],
+  undecided: [OperationId],
+  wanted: Signature,
+  limits: Limits,
+) -> Bool {
+  every found in matches {
+    @is_sound(found, wanted, limits) and not undecided.has(found.id)
+  }
+}
+
+// What's known of a match as soon as it's found. The rest of `is_answer` follows once the list has
+// been sorted and checked.
 spec fn Catalog.is_sound(self, found: Match, wanted: Signature, limits: Limits) -> Bool {
   @is_registered(found)
     and @is_candidate(found.id, wanted, limits)

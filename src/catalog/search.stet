@@ -19,6 +19,9 @@ type Candidate { id: OperationId, summary: Summary }
 type Tally { matched: Set<OperationId> = Set(), undecided: List<OperationId> = [] }
 
 // Returns the operations that can be adapted to have the wanted signature, best first.
+//
+// Its claims are the promises to a caller, and promises.stet defines their terms. Those of the
+// `prove` steps and the helpers' claims are in proof.stet.
 pub fn Catalog.search(self, wanted: Signature, limits: Limits = Limits {}) -> List<Match>
     fails Unfinished | TooDeep {
   claim if succeeds { @is_answer(result, wanted, limits) }
@@ -65,74 +68,32 @@ pub fn Catalog.search(self, wanted: Signature, limits: Limits = Limits {}) -> Li
   var candidates = @candidates(wanted, limits)
   if candidates.is_empty() { return [] }
 
-  // A match with no conversions is an operation's best. Looking for those first, with their own
-  // steps, means that no number of conversions can lose one.
-  solver = Solver.new(query, @conversions, Limits { ..limits, max_chain: 0 }) catch _ {
-    fail Unfinished { max_steps: limits.max_steps, undecided: ids_of(candidates), found: [] }
-  }
-
+  // The first try is without conversions. A match that needs none is its operation's best, and
+  // giving those their own steps means that no number of conversions can lose one.
   var shortlist = Shortlist.new(limits.max_results)
-  first_try = @try_each(solver, candidates, edit shortlist)
+  first_try = @try_each(query, Limits { ..limits, max_chain: 0 }, candidates, edit shortlist)
+    else fail Unfinished { max_steps: limits.max_steps, undecided: ids_of(candidates), found: [] }
+
   candidates.retain(candidate => not first_try.matched.has(candidate.id))
-  prove every found in shortlist.matches {
-    @is_sound(found, wanted, limits) and first_try.matched.has(found.id)
-  }
+  prove @has_the_rest(candidates, first_try, wanted, limits)
 
-  prove @tallies_all(first_try, shortlist.matches, wanted, limits)
-  prove every id in 0..@operations.size {
-    if @is_candidate(id, wanted, limits) and not first_try.matched.has(id) {
-      any candidate in candidates { candidate.id == id }
-    }
-  }
-
-  // If those matches fill the list for good, the conversions needn't even be listed.
+  // If its matches fill the list for good, the conversions needn't even be listed.
   is_first_try_whole = first_try.undecided.is_empty()
   if is_first_try_whole and shortlist.matches.size >= limits.max_results {
     best = (copy shortlist).best_first()
-    prove @tallies_all(first_try, best, wanted, limits)
     if @is_final(best, ids_of(candidates), limits) { return checked(best, wanted) }
   }
 
+  // The second try is with conversions, for the candidates that are left.
   var undecided = copy first_try.undecided
   if limits.max_chain > 0 and not @conversions.declared.is_empty() and not candidates.is_empty() {
-    undecided = @try_converted(query, limits, candidates, edit shortlist)
-  }
-
-  // The first try's findings still stand, and the second accounts for each candidate that it left.
-  prove @tallies_all(first_try, shortlist.matches, wanted, limits)
-  prove every kept in shortlist.matches {
-    @is_sound(kept, wanted, limits) and not undecided.has(kept.id)
-  }
-
-  spec used = if @conversions.all().size == 0 { no_chains(limits) } else { limits }
-  prove every id, operation in @operations {
-    if @is_candidate(id, wanted, limits) and not first_try.matched.has(id) {
-      if undecided.has(id) {
-        Solver.new failed _ or gave_up_on(operation, used)
-      } else {
-        @was_matched(id, operation, shortlist.matches, used)
-          or was_ruled_out(operation, shortlist.matches, used)
-      }
-    }
+    second_try = @try_each(query, limits, candidates, edit shortlist)
+    undecided = second_try?.undecided else ids_of(candidates)
   }
 
   found = checked(shortlist.best_first(), wanted)
-
-  // Cutting the list down keeps all of that true.
-  prove @tallies_all(first_try, found, wanted, limits)
-  prove every kept in found {
-    @is_sound(kept, wanted, limits) and not undecided.has(kept.id)
-  }
-
-  prove every id, operation in @operations {
-    if @is_candidate(id, wanted, limits) and not first_try.matched.has(id) {
-      if undecided.has(id) {
-        Solver.new failed _ or gave_up_on(operation, used)
-      } else {
-        @was_matched(id, operation, found, used) or was_ruled_out(operation, found, used)
-      }
-    }
-  }
+  prove @are_sound(found, undecided, wanted, limits)
+  prove @has_retried_the_rest(first_try, found, undecided, wanted, limits)
 
   // The list is also final if the favorites that might have got into it turned out not to.
   if undecided.is_empty() or (is_first_try_whole and @is_final(found, undecided, limits)) {
@@ -142,48 +103,47 @@ pub fn Catalog.search(self, wanted: Signature, limits: Limits = Limits {}) -> Li
   fail Unfinished { max_steps: limits.max_steps, undecided, found }
 }
 
-// Returns the candidates that it gave up on, which is all of them if it can't list the conversions.
-inline fn Catalog.try_converted(
+// Offers the shortlist each candidate that fits within the limits. Returns none, having tried none,
+// if it gives up on the query's own types or on listing their conversions.
+fn Catalog.try_each(
   self,
   take query: Query,
   limits: Limits,
   candidates: [Candidate],
   edit shortlist: Shortlist,
-) -> List<OperationId> {
-  solver = Solver.new(query, @conversions, limits) catch _ { return ids_of(candidates) }
-  @try_each(solver, candidates, edit shortlist).undecided
-}
-
-// Offers the shortlist each candidate that the solver can adapt.
-fn Catalog.try_each(
-  self,
-  take solver: Solver,
-  candidates: [Candidate],
-  edit shortlist: Shortlist,
-) -> Tally {
-  spec limits = (old solver).limits
-  spec wanted = (old solver).query.signature
+) -> Tally? {
+  spec wanted = (old query).signature
   spec earlier = (old shortlist).matches
-  proved require identical(solver.conversions, @conversions)
-  proved require shortlist.capacity == solver.limits.max_results
-  proved require @are_untried(candidates, shortlist.matches, solver.query.signature, solver.limits)
+  proved require shortlist.capacity == limits.max_results
+  proved require @are_untried(candidates, shortlist.matches, query.signature, limits)
   claim shortlist.capacity == limits.max_results
   claim is_no_worse(shortlist.matches, earlier, limits.max_results)
   claim has_best_offers(shortlist.matches, limits)
   claim shortlist.matches.all_distinct(found => found.id)
-  claim every found in shortlist.matches {
-    is_among(found, earlier) or (result.matched.has(found.id) and @is_sound(found, wanted, limits))
+  claim if result is some(tally) {
+    every found in shortlist.matches {
+      is_among(found, earlier) or (tally.matched.has(found.id) and @is_sound(found, wanted, limits))
+    }
+  } else {
+    Solver.new(limits: limits) failed _ and identical(shortlist, old shortlist)
   }
 
-  claim every candidate in candidates {
-    @is_tallied(candidate.id, result, shortlist.matches, limits)
+  // The tally stays true however the list is later added to and cut down.
+  claim if result is some(tally) {
+    every later: List<Match> {
+      if is_no_worse(later, shortlist.matches, limits.max_results) {
+        every candidate in candidates { @is_tallied(candidate.id, tally, later, limits) }
+      }
+    }
   }
 
-  claim result.undecided.size == 0 or gave_up_on_any(limits)
-  claim every id in result.undecided {
-    not result.matched.has(id) and any candidate in candidates { candidate.id == id }
+  claim if result is some(tally) {
+    (tally.undecided.size == 0 or gave_up_on_any(limits)) and every id in tally.undecided {
+      not tally.matched.has(id) and any candidate in candidates { candidate.id == id }
+    }
   }
 
+  var solver = Solver.new(query, @conversions, limits) catch _ { return none }
   var tally = Tally {}
   if shortlist.max_cost is some(cost) { solver.lower_max_cost(cost) }
   for position, candidate in candidates {
