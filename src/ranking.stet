@@ -35,12 +35,8 @@ Match is Shown {
 }
 
 pub fn Match.kind(self) -> Kind {
-  claim (result is :exact | :specialized) == not is_adapted(self)
-  claim if result == :exact { is_renaming(@adaptation.bindings) }
-  claim if result == :specialized { not is_renaming(@adaptation.bindings) }
+  claim result == kind_of(self)
   claim result == :converted or @cost() == 0
-  claim (result == :converted) == (step_count(self) > 0)
-  claim (result == :trimmed) == (step_count(self) == 0 and unwired_total(self) > 0)
 
   if @conversion_count() > 0 { return :converted }
   if @unwired_count() > 0 { return :trimmed }
@@ -125,18 +121,16 @@ pub Rank is Ordered
 internal fn Match.rank(self) -> Rank {
   claim result.kind == Int(@kind()) and result.cost == @cost()
   claim result.cost >= 0 and (result.cost == 0 or @kind() == :converted)
-  claim tier(self) == (result.is_inexact, result.cost, result.is_unmarked)
-  claim standing(self)
-    == (
-      result.kind,
-      result.cost,
-      result.conversion_count,
-      result.unwired_count,
-      result.is_reordered,
-      result.generality.0,
-      result.generality.1,
-      Int(result.id),
-    )
+  claim group(self) == (result.is_inexact, result.cost) and result.is_unmarked == not @is_favorite
+  claim standing(self) == Standing {
+    kind: result.kind,
+    conversions: result.conversion_count,
+    unwired_ports: result.unwired_count,
+    is_reordered: result.is_reordered,
+    minus_names: result.generality.0,
+    variables: result.generality.1,
+    id: result.id,
+  }
 
   // An operation that names more types, or else has fewer variables, is likelier to be the one
   // meant.
@@ -161,14 +155,99 @@ fn name_count(types: [Type]) -> Int {
   types.sum(tree => if tree is :named(_, arguments) { 1 + name_count(arguments) } else { 0 })
 }
 
-// Whether any port is unwired, or any value is out of order or goes through a conversion.
-pub spec fn is_adapted(found: Match) -> Bool {
-  unwired_total(found) > 0
-    or not (is_straight(found.adaptation.inputs) and is_straight(found.adaptation.outputs))
+// The rest is for claims, and is kept apart from the code that it checks. It gives the order in two
+// ways, so that a slip in either would show: `obeys_rank_rules` states rule 4 of NOTES.md, and
+// `is_best_first` goes by README.md's groups.
+
+// Exact matches come first, and cheaper ones before dearer ones. Nothing else holds a favorite
+// back, and no match leaves its usual order except for a favorite to pass one that isn't.
+pub spec fn obeys_rank_rules(matches: [Match]) -> Bool {
+  every j in 0..matches.size {
+    every i in 0..j { may_precede(matches[i], matches[j]) }
+  }
 }
 
-spec fn is_straight(wires: [Wire]) -> Bool {
-  not has_moves(wires) and every wire in wires { wire.steps.size == 0 }
+spec fn may_precede(first: Match, second: Match) -> Bool {
+  not must_precede(second, first) and match (first.is_favorite, second.is_favorite) {
+    (true, false) => true
+    (false, true) => must_precede(first, second)
+    else => must_precede(first, second) or standing(first) <= standing(second)
+  }
+}
+
+spec fn must_precede(first: Match, second: Match) -> Bool {
+  (first.kind() == :exact and second.kind() != :exact) or first.cost() < second.cost()
+}
+
+pub spec fn is_best_first(matches: [Match]) -> Bool {
+  every j in 0..matches.size {
+    every i in 0..j { not is_ahead(matches[j], matches[i]) }
+  }
+}
+
+// Matches go by their groups, and favorites go to the top of each. Here and below the smaller is
+// better, and the first part that differs decides.
+pub spec fn is_ahead(a: Match, b: Match) -> Bool {
+  (group(a), not a.is_favorite, standing(a)) < (group(b), not b.is_favorite, standing(b))
+}
+
+// The exact matches are the first group, and the others have one for each cost.
+spec fn group(found: Match) -> (Bool, Int) {
+  (kind_of(found) != :exact, found.adaptation.total_cost())
+}
+
+// A match's usual place within its group.
+spec data Standing {
+  kind: Int,
+  conversions: Int,
+  unwired_ports: Int,
+  is_reordered: Bool,
+  minus_names: Int,  // Negated, since it's better to name more types.
+  variables: Int,
+  id: Int,
+}
+
+Standing is Ordered
+
+// A kind's number is its place in this list.
+claim Kind.all == [:exact, :specialized, :reordered, :trimmed, :converted]
+
+spec fn standing(found: Match) -> Standing {
+  names = found.signature.inputs.sum(tree => names_in(tree))
+    + found.signature.outputs.sum(tree => names_in(tree))
+  Standing {
+    kind: Int(kind_of(found)),
+    conversions: step_count(found),
+    unwired_ports: unwired_total(found),
+    is_reordered: is_out_of_order(found),
+    minus_names: -names,
+    variables: found.adaptation.bindings.size,
+    id: found.id,
+  }
+}
+
+spec fn kind_of(found: Match) -> Kind {
+  if step_count(found) > 0 { return :converted }
+  if unwired_total(found) > 0 { return :trimmed }
+  if is_out_of_order(found) { return :reordered }
+  if is_renaming(found.adaptation.bindings) { :exact } else { :specialized }
+}
+
+pub spec fn step_count(found: Match) -> Int {
+  found.adaptation.inputs.sum(wire => wire.steps.size)
+    + found.adaptation.outputs.sum(wire => wire.steps.size)
+}
+
+spec fn unwired_total(found: Match) -> Int {
+  found.adaptation.unwired_inputs.size + found.adaptation.unwired_outputs.size
+}
+
+spec fn is_out_of_order(found: Match) -> Bool {
+  has_moves(found.adaptation.inputs) or has_moves(found.adaptation.outputs)
+}
+
+spec fn has_moves(wires: [Wire]) -> Bool {
+  any i in 1..wires.size { wires[i - 1].port >= wires[i].port }
 }
 
 // Whether each variable is bound to a variable, and no two to the same one.
@@ -179,97 +258,7 @@ spec fn is_renaming(bindings: Bindings) -> Bool {
   }
 }
 
-spec fn is_exact(found: Match) -> Bool {
-  not is_adapted(found) and is_renaming(found.adaptation.bindings)
-}
-
-// Matches go by their tier, and then by their standing. The smaller is better, and the first part
-// that differs decides.
-spec fn tier(found: Match) -> (Bool, Int, Bool) {
-  (not is_exact(found), found.adaptation.total_cost(), not found.is_favorite)
-}
-
-// The README's order when there are no favorites.
-spec fn standing(found: Match) -> (Int, Int, Int, Int, Bool, Int, Int, Int) {
-  adapted = found.adaptation
-  moved = has_moves(adapted.inputs) or has_moves(adapted.outputs)
-  kind = if step_count(found) > 0 {
-    4
-  } else if unwired_total(found) > 0 {
-    3
-  } else if moved {
-    2
-  } else if is_renaming(adapted.bindings) {
-    0
-  } else {
-    1
-  }
-
-  names = found.signature.inputs.sum(tree => names_in(tree))
-    + found.signature.outputs.sum(tree => names_in(tree))
-  (
-    kind,
-    adapted.total_cost(),
-    step_count(found),
-    unwired_total(found),
-    moved,
-    -names,
-    Int(adapted.bindings.size),
-    Int(found.id),
-  )
-}
-
-spec fn has_moves(wires: [Wire]) -> Bool {
-  any i in 1..wires.size { wires[i - 1].port >= wires[i].port }
-}
-
-spec fn unwired_total(found: Match) -> Int {
-  found.adaptation.unwired_inputs.size + found.adaptation.unwired_outputs.size
-}
-
-pub spec fn step_count(found: Match) -> Int {
-  found.adaptation.inputs.sum(wire => wire.steps.size)
-    + found.adaptation.outputs.sum(wire => wire.steps.size)
-}
-
 spec fn names_in(tree: Type) -> Int {
   :named(_, arguments) = tree else return 0
   1 + arguments.sum(argument => names_in(argument))
-}
-
-pub spec fn is_ahead(a: Match, b: Match) -> Bool {
-  if tier(a) == tier(b) { standing(a) < standing(b) } else { tier(a) < tier(b) }
-}
-
-pub spec fn is_in_order(matches: [Match]) -> Bool {
-  every j in 0..matches.size {
-    every i in 0..j { not is_ahead(matches[j], matches[i]) }
-  }
-}
-
-pub spec fn is_ranked(matches: [Match]) -> Bool {
-  every j in 0..matches.size {
-    every i in 0..j { may_precede(matches[i], matches[j]) }
-  }
-}
-
-// Exact matches come first, and cheaper ones before dearer ones. Nothing else holds a favorite
-// back, and no match leaves its usual order except for a favorite to pass one that isn't.
-spec fn may_precede(first: Match, second: Match) -> Bool {
-  not must_precede(second, first) and match (first.is_favorite, second.is_favorite) {
-    (true, false) => true
-    (false, true) => must_precede(first, second)
-    else => is_usual_order(first, second)
-  }
-}
-
-spec fn must_precede(first: Match, second: Match) -> Bool {
-  (first.kind() == :exact and second.kind() != :exact) or first.cost() < second.cost()
-}
-
-// The first isn't of a worse kind, adapted when the second isn't, or behind it by any tie-break.
-spec fn is_usual_order(first: Match, second: Match) -> Bool {
-  Int(first.kind()) <= Int(second.kind())
-    and (is_adapted(second) or not is_adapted(first))
-    and standing(first) <= standing(second)
 }

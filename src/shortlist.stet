@@ -1,10 +1,10 @@
 // Keeps the best few of the matches that a search finds.
-import ./ranking { Match, is_ahead, is_in_order, is_ranked }
+import ./ranking { Match, is_ahead, is_best_first, obeys_rank_rules }
 
 // Returns the best few matches, best first.
 fn best(take matches: List<Match>, count: Size) -> List<Match> {
-  claim is_ranked(result) and result.size == min(count, (old matches).size)
-  claim is_in_order(result)
+  claim obeys_rank_rules(result) and result.size == min(count, (old matches).size)
+  claim is_best_first(result)
   claim every kept in result { is_among(kept, old matches) }
   claim if (old matches).all_distinct(found => found.id) { result.all_distinct(found => found.id) }
   claim is_no_worse(result, old matches, count)
@@ -43,7 +43,7 @@ pub fn Shortlist.offer(edit self, take found: Match) {
 }
 
 pub fn Shortlist.best_first(take self) -> List<Match> {
-  claim is_ranked(result) and is_in_order(result) and result.size <= old @capacity
+  claim obeys_rank_rules(result) and is_best_first(result) and result.size <= old @capacity
 
   best(@matches, @capacity)
 }
@@ -71,7 +71,7 @@ pub spec fn is_no_worse(matches: [Match], earlier: [Match], count: Size) -> Bool
 
 // No `count` matches can all be ahead of the one that sorting puts in place number `count`.
 proof fn sorting_improves_the_top(unsorted: [Match], sorted: [Match], count: Size) {
-  require is_permutation(sorted, unsorted), is_in_order(sorted)
+  require is_permutation(sorted, unsorted), is_best_first(sorted)
   claim if 0 < count <= sorted.size {
     any i in 0..count { not is_ahead(unsorted[i], sorted[count - 1]) }
   }

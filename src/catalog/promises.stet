@@ -5,8 +5,8 @@ part of catalog
 // Whether the matches are true, in order and within the limits.
 spec fn Catalog.is_answer(self, matches: [Match], wanted: Signature, limits: Limits) -> Bool {
   matches.size <= limits.max_results
-    and ranking.is_ranked(matches)
-    and ranking.is_in_order(matches)
+    and ranking.obeys_rank_rules(matches)
+    and ranking.is_best_first(matches)
     and matches.all_distinct(found => found.id)
     and every found in matches {
       @is_registered(found)
