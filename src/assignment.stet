@@ -3,8 +3,10 @@
 // This is the Hungarian method, by shortest augmenting paths. graph.min_cost_assignment would need
 // an Effort to fit in 32 bits, and has no way to forbid a pair or to stop early.
 
-// Efforts are compared by these fields in turn. `moves` counts the ports that change position.
-pub data Effort { cost: Int = 0, conversions: Int = 0, moves: Int = 0 }
+// What it takes to pair two ports, or the sum of that over several pairs. Efforts are compared by
+// these fields in turn, so `tie_break` only chooses among pairings that are otherwise as good.
+// Whoever fills a table gives a higher one to the pairs that it would rather avoid.
+pub data Effort { cost: Int = 0, conversions: Int = 0, tie_break: Int = 0 }
 
 pub Effort is Ordered
 
@@ -12,7 +14,7 @@ pub fn Effort.plus(self, other: Effort) -> Effort {
   Effort {
     cost: @cost + other.cost,
     conversions: @conversions + other.conversions,
-    moves: @moves + other.moves,
+    tie_break: @tie_break + other.tie_break,
   }
 }
 
@@ -20,7 +22,7 @@ pub fn Effort.minus(self, other: Effort) -> Effort {
   Effort {
     cost: @cost - other.cost,
     conversions: @conversions - other.conversions,
-    moves: @moves - other.moves,
+    tie_break: @tie_break - other.tie_break,
   }
 }
 

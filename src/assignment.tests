@@ -16,7 +16,7 @@ test "it finds a pairing as cheap as trying every order does" (seed: u64) {
   for size in 0..=6 {
     efforts: List<Effort?> = List.filled_by(size * size, _ => {
       if rng.below(3) == 0 { return none }
-      some(Effort { cost: rng.below(4), conversions: rng.below(3), moves: rng.below(2) })
+      some(Effort { cost: rng.below(4), conversions: rng.below(3), tie_break: rng.below(2) })
     })
 
     all: List<Size> = List.filled_by(size, i => i)

@@ -75,7 +75,7 @@ pub fn History.record(
 fn Scores.new(edit unifier: Unifier, pairs: Table, is_linked: [Bool]) -> Scores? {
   sets = try set_scores(edit unifier, pairs, is_linked)
 
-  // With no spare ports, an effort's moves already say whether the ports are in order.
+  // With no spare ports, an effort's tie-break already says whether the ports are in order.
   if pairs.is_square() { return Scores { sets } }
   Scores { sets, layouts: try layout_scores(edit unifier, pairs, is_linked) }
 }

@@ -48,7 +48,7 @@ test "guesses count only if they take some port for less than all before them" {
 }
 
 test "leaving a port in place counts as less" {
-  moved = Outcome { types: "A, 'a, 'a", row: [Effort { moves: 1 }] }
+  moved = Outcome { types: "A, 'a, 'a", row: [Effort { tie_break: 1 }] }
   expect verdicts([moved, Outcome { types: "A, 'a, 'a" }, moved]) == [true, true, false]
 }
 

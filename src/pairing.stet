@@ -2,8 +2,10 @@
 import ./assignment { Effort }
 
 // Has a row for each of the operation's ports, and `width` columns for the query's, with none for a
-// pair that's forbidden. Only an optional port may be left unwired. If there are more rows than
-// columns, a port has no position to stay in, so the efforts mustn't count moves.
+// pair that's forbidden. Only an optional port may be left unwired.
+//
+// In a square table, a pair's `tie_break` is 1 if it moves the port, and otherwise 0. With more
+// rows than columns, a port has no position to stay in, so it has to be 0.
 pub data Table { width: Size, efforts: List<Effort?>, is_optional: List<Bool> }
 
 pub fn Table.height(self) -> Size { @is_optional.size }
@@ -64,7 +66,7 @@ fn Table.best_in_any_order<E>(self, spend: fn(Size) fails E) -> List<Size>? fail
   height = @height()
   transposed = List.filled_by(@efforts.size, at => {
     (column, port) = (at / height, at % height)
-    extra = Effort { cost: if @is_optional[port] { surcharge } else { 0 }, moves: port }
+    extra = Effort { cost: if @is_optional[port] { surcharge } else { 0 }, tie_break: port }
     @row(port)[column].map(effort => effort.plus(extra))
   })
 

@@ -53,14 +53,18 @@ type Loaded { instance: Instance, input_count: Size, port_count: Size }
 // Connects one of the operation's ports to one of the query's, by one of the latter's routes.
 type Choice { port: Size, query_port: Size, route: Size = empty_route }
 
-// A choice for each of the operation's wired ports, by rising number. The effort has one move if
-// they're out of order, and otherwise none. The ranking asks no more, and showing that a plan has
-// the fewest moves can take factorial time.
-type Plan { choices: List<Choice>, effort: Effort }
+// A choice for each of the operation's wired ports, by rising number.
+type Plan { choices: List<Choice>, rank: PlanRank }
 
-// A choice to explore, and the least effort of any plan that makes it. An optional port also has a
+// Plans are compared by these fields in turn, and the smaller is better. The ranking doesn't ask
+// how many ports move, and showing that a plan moves the fewest can take factorial time.
+type PlanRank { cost: Int = 0, conversions: Int = 0, is_reordered: Bool }
+
+PlanRank is Ordered
+
+// A choice to explore, and the best rank of any plan that makes it. An optional port also has a
 // branch with no choice, which binds nothing.
-type Branch { choice: Choice?, bound: Effort }
+type Branch { choice: Choice?, bound: PlanRank }
 
 // Whether a plan has to wire a port.
 type Role = wired | optional | unwired
@@ -187,7 +191,7 @@ fn Solver.explore(edit self, operation: Loaded, edit guesses: Guesses, edit best
   claim is_affordable(@query_ports, best, @limits.max_cost)
 
   (relaxed, pairs) = @relaxed_plan(operation, edit guesses) else return
-  if not @is_worthwhile(relaxed.effort, relaxed.choices, best) { return }
+  if not @is_worthwhile(relaxed.rank, relaxed.choices, best) { return }
   port = @first_conflict(operation, relaxed.choices) else {
     best = relaxed
     return
@@ -200,7 +204,7 @@ fn Solver.explore(edit self, operation: Loaded, edit guesses: Guesses, edit best
   twins = @twins(terms, port, guesses)
   var tried = Set<Pattern>()
   if not twins.is_empty() { tried.add(@unifier.extract(terms[port])) }
-  for branch in @branches(operation, port, role, relaxed.effort) {
+  for branch in @branches(operation, port, role, relaxed.rank) {
     if not @is_worthwhile(branch.bound, relaxed.choices, best) { return }
     choice = branch.choice else {
       if twins.is_empty() { guesses.settle(port, :unwired) }
@@ -223,6 +227,14 @@ fn Solver.explore(edit self, operation: Loaded, edit guesses: Guesses, edit best
 
     @unifier.undo(mark)
   }
+}
+
+fn PlanRank.plus(self, route: Route) -> PlanRank {
+  PlanRank { ..self, cost: @cost + route.cost, conversions: @conversions + route.chain.size }
+}
+
+fn PlanRank.minus(self, route: Route) -> PlanRank {
+  PlanRank { ..self, cost: @cost - route.cost, conversions: @conversions - route.chain.size }
 }
 
 fn Guesses.settle(edit self, port: Size, role: Role) {
@@ -248,13 +260,13 @@ fn Solver.twins(edit self, terms: [Ref], port: Size, guesses: Guesses) -> List<S
 }
 
 // Lists the choices for a port, most promising first. The relaxed plan could only use each pair's
-// cheapest route, so a dearer one adds at least the difference to its effort.
+// cheapest route, so a dearer one adds at least the difference to its rank.
 fn Solver.branches(
   edit self,
   operation: Loaded,
   port: Size,
   role: Role,
-  relaxed: Effort,
+  relaxed: PlanRank,
 ) -> List<Branch> {
   term = operation.term(port)
   fingerprint = @unifier.fingerprint(term)
@@ -262,11 +274,11 @@ fn Solver.branches(
   for query_port in @same_side(operation, port) {
     cheapest =
       @query_ports[query_port].cheapest_route(edit @unifier, term, fingerprint) else continue
-    others = relaxed.minus(@effort(Choice { port, query_port, route: cheapest }))
+    others = relaxed.minus(@route(Choice { port, query_port, route: cheapest }))
     for route in @query_ports[query_port].likely_routes(edit @unifier, term) {
       choice = Choice { port, query_port, route }
       if route >= cheapest {
-        branches.push(Branch { choice, bound: others.plus(@effort(choice)) })
+        branches.push(Branch { choice, bound: others.plus(@route(choice)) })
       }
     }
   }
@@ -277,10 +289,10 @@ fn Solver.branches(
   branches
 }
 
-// Whether a plan with this effort, which wires the same ports as these choices, would be the best.
-fn Solver.is_worthwhile(self, effort: Effort, choices: [Choice], best: Plan?) -> Bool {
-  plan = best else return @limits.allows_cost(effort.cost)
-  if effort != plan.effort { return effort < plan.effort }
+// Whether a plan with this rank, which wires the same ports as these choices, would be the best.
+fn Solver.is_worthwhile(self, rank: PlanRank, choices: [Choice], best: Plan?) -> Bool {
+  plan = best else return @limits.allows_cost(rank.cost)
+  if rank != plan.rank { return rank < plan.rank }
   choices.map(choice => choice.port) < plan.choices.map(choice => choice.port)
 }
 
@@ -288,7 +300,7 @@ fn Solver.is_worthwhile(self, effort: Effort, choices: [Choice], best: Plan?) ->
 // each other, and the table that it was picked from.
 fn Solver.relaxed_plan(edit self, operation: Loaded, edit guesses: Guesses) -> (Plan, Table)? {
   claim if succeeds and result is some((found, _)) {
-    total_cost(@query_ports, found.choices) <= found.effort.cost
+    total_cost(@query_ports, found.choices) <= found.rank.cost
   }
 
   (height, width) = (operation.port_count, @query_ports.size)
@@ -301,25 +313,27 @@ fn Solver.relaxed_plan(edit self, operation: Loaded, edit guesses: Guesses) -> (
     if guesses.roles[port] == :wired and row.all(route => route is none) { return none }
     for query_port, cheapest in row {
       route = cheapest else continue
-      moves = Int(height == width and port != query_port)
+      taken = @route(Choice { port, query_port, route })
+      is_moved = height == width and port != query_port
       routes[port * width + query_port] = route
       efforts[port * width + query_port] = Effort {
-        ..@effort(Choice { port, query_port, route }),
-        moves,
+        cost: taken.cost,
+        conversions: taken.chain.size,
+        tie_break: Int(is_moved),
       }
     }
   }
 
   pairs = Table { width, efforts, is_optional: guesses.roles.map(role => role != :wired) }
   ports = try pairs.best_pairing(steps => @unifier.spend(steps))
-  var plan = Plan { choices: [], effort: Effort { moves: Int(not ports.is_sorted()) } }
+  var plan = Plan { choices: [], rank: PlanRank { is_reordered: not ports.is_sorted() } }
   for query_port, port in ports {
-    invariant total_cost(@query_ports, plan.choices) <= plan.effort.cost
+    invariant total_cost(@query_ports, plan.choices) <= plan.rank.cost
 
     route = routes[port * width + query_port] else panic("no forbidden pair is assigned")
     choice = Choice { port, query_port, route }
     plan.choices.push(choice)
-    plan.effort = plan.effort.plus(@effort(choice))
+    plan.rank = plan.rank.plus(@route(choice))
   }
 
   plan.choices.sort_by(choice => choice.port)
@@ -381,11 +395,6 @@ fn Solver.route(self, choice: Choice) -> read Route {
 }
 
 fn Solver.end(self, choice: Choice) -> Ref { @query_ports[choice.query_port].ends[choice.route] }
-
-fn Solver.effort(self, choice: Choice) -> Effort {
-  route = @route(choice)
-  Effort { cost: route.cost, conversions: route.chain.size }
-}
 
 // Makes the bindings that a choice needs. If it returns false, the caller has to undo them.
 fn Solver.connect(edit self, operation: Loaded, choice: Choice) -> Bool {
@@ -525,7 +534,7 @@ pub spec fn Solver.could_fit(self, operation: Operation) -> Bool {
 // Whether the best plan so far, if there is one, is within the limit and owns up to all it costs.
 spec fn is_affordable(ports: [QueryPort], best: Plan?, max_cost: Size?) -> Bool {
   plan = best else return true
-  total_cost(ports, plan.choices) <= plan.effort.cost and is_within(plan.effort.cost, max_cost)
+  total_cost(ports, plan.choices) <= plan.rank.cost and is_within(plan.rank.cost, max_cost)
 }
 
 spec fn total_cost(ports: [QueryPort], choices: [Choice]) -> Int {
