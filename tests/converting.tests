@@ -1,5 +1,5 @@
 import sigsearch { Limits, Match, Unfinished, Wire, parse_type }
-import ./helpers { catalog_of, names, only_match, wiring }
+import ./helpers { at_cost_one, catalog_of, names, only_match, wiring }
 
 fn step_names(wire: Wire) -> List<Text> { wire.steps.map(step => step.conversion.name) }
 
@@ -87,30 +87,24 @@ test "conversions that grow a type without end make the search give up" {
 test "a wide generic operation is decided among many conversions" {
   types = List.filled_by(20, i => "T{i}")
   texts = types.flat_map(source => types.map(target => "{source} -> {target}"))
-  catalog = catalog_of(
-    ["merge: ('a, 'b, 'a, 'b, 'a, 'b, 'a, 'b) -> 'a"],
-    texts.map(text => (text[..], u32(1))),
-  )
+  catalog = catalog_of(["merge: ('a, 'b, 'a, 'b, 'a, 'b, 'a, 'b) -> 'a"], at_cost_one(texts))
   expect only_match(catalog, "({types[..8].join(", ")}) -> T0").cost() == 6
 }
 
 test "a known type finds its route without trying the others" {
   types = List.filled_by(400, i => "List<T{i}>")
   texts = types.map(target => "A -> {target}") + types.map(target => "B -> {target}")
-  catalog = catalog_of(
-    ["f: ('a, 'a) -> 'a"],
-    texts.map(text => (text[..], u32(1))) + [("List<T399> -> C", u32(1))],
-  )
+  catalog = catalog_of(["f: ('a, 'a) -> 'a"], at_cost_one(texts + ["List<T399> -> C"]))
   expect only_match(catalog, "(A, B) -> C", Limits { max_steps: 50_000 }).cost() == 3
 }
 
 test "an operation is found among 5,000 upcasts, or as many downcasts" {
   upcasts = List.filled_by(5000, i => "Ref<C{i}> -> Ref<Object>")
-  up = catalog_of(["load: Text -> Ref<C0>"], upcasts.map(text => (text[..], u32(1))))
+  up = catalog_of(["load: Text -> Ref<C0>"], at_cost_one(upcasts))
   expect wiring(only_match(up, "Text -> Ref<Object>")) == "converted 1 [0] [0]"
 
   downcasts = List.filled_by(5000, i => "Ref<Object> -> Ref<C{i}>")
-  down = catalog_of(["name: Ref<C4999> -> Text"], downcasts.map(text => (text[..], u32(1))))
+  down = catalog_of(["name: Ref<C4999> -> Text"], at_cost_one(downcasts))
   expect wiring(only_match(down, "Ref<Object> -> Text")) == "converted 1 [0] [0]"
 }
 

@@ -1,4 +1,4 @@
-import sigsearch { Catalog, Cost, Defaults, Limits, Match, parse_signature }
+import sigsearch { Catalog, Cost, Defaults, Limits, Match, Unfinished, parse_signature }
 
 pub const everyday_conversions: List<Text> = [
   "Int -> Float",
@@ -24,8 +24,8 @@ pub const everyday_conversions: List<Text> = [
   "Result<'a, 'e> -> Option<'a>",
 ]
 
-// Each line is a name, a colon, a signature and any defaults, as in "f: (A, B) -> C [0 = a, 1 =
-// b]". A conversion is named by its own text.
+// Each line is a name, a colon, a signature and any defaults, as in
+// "f: (A, B) -> C [0 = a, 1 = b]". A conversion is named by its own text.
 pub fn catalog_of(operations: [Str], conversions: [(Str, Cost)] = []) -> Catalog {
   var catalog = Catalog.new()
   for line in operations {
@@ -46,6 +46,10 @@ pub fn catalog_of(operations: [Str], conversions: [(Str, Cost)] = []) -> Catalog
   catalog
 }
 
+pub fn at_cost_one(conversions: [Text]) -> List<(Str, Cost)> {
+  conversions.map(text => (text[..], Cost(1)))
+}
+
 fn parse_defaults(text: Str) -> Defaults {
   Map.of_pairs(text.trim_suffix("]").split(',').map(item => {
     (input, value) = item.cut('=')
@@ -56,6 +60,20 @@ fn parse_defaults(text: Str) -> Defaults {
 
 pub fn names(catalog: Catalog, query: Str, limits: Limits = Limits {}) -> List<Text> {
   catalog.search(parse_signature(query), limits).map(found => found.name)
+}
+
+// The names of the matches, and the ids of the operations that were given up on.
+pub fn outcome(
+  catalog: Catalog,
+  query: Str,
+  limits: Limits = Limits {},
+) -> (List<Text>, List<Size>) {
+  found = names(catalog, query, limits) catch Unfinished(partial) {
+    expect partial.max_steps == limits.max_steps and not partial.undecided.is_empty()
+    return (partial.found.map(kept => kept.name), partial.undecided)
+  }
+
+  (found, [])
 }
 
 pub fn only_match(catalog: Catalog, query: Str, limits: Limits = Limits {}) -> Match {

@@ -1,15 +1,5 @@
-import sigsearch { Catalog, Limits, Type, Unfinished, parse_signature, parse_type }
-import ./helpers { catalog_of, names, only_match }
-
-// The ids of the matches, and of the operations that were given up on.
-fn outcome(catalog: Catalog, query: Str, limits: Limits = Limits {}) -> (List<Size>, List<Size>) {
-  matches = catalog.search(parse_signature(query), limits) catch Unfinished(partial) {
-    expect partial.max_steps == limits.max_steps and not partial.undecided.is_empty()
-    return (partial.found.map(found => found.id), partial.undecided)
-  }
-
-  (matches.map(found => found.id), [])
-}
+import sigsearch { Catalog, Limits, Type, parse_signature, parse_type }
+import ./helpers { catalog_of, names, only_match, outcome }
 
 fn wrapped(inner: Str, times: Size) -> Text { "L<".repeat(times) + inner + ">".repeat(times) }
 
@@ -58,11 +48,13 @@ test "a max_cost of 0 allows a free conversion, and a max_chain of 0 doesn't" {
 }
 
 test "if a query's conversions run out of steps, just the operations of its shape are undecided" {
-  operations = List.filled_by(600, id => if id % 2 == 0 { "f: A -> B" } else { "g: (A, A) -> B" })
-  catalog = catalog_of(operations, [(each("'a -> List<'a>", "List<'a> -> 'a"), 0)])
+  operations =
+    List.filled_by(600, id => if id % 2 == 0 { "f{id}: A -> B" } else { "g{id}: (A, A) -> B" })
+  catalog =
+    catalog_of(operations.map(line => line[..]), [(each("'a -> List<'a>", "List<'a> -> 'a"), 0)])
   limits = Limits { max_chain: 100, max_steps: 500 }
   expect outcome(catalog, "C -> B", limits) == ([], List.filled_by(300, i => 2 * i))
-  expect outcome(catalog, "A -> B", limits) == (List.filled_by(20, i => 2 * i), [])
+  expect outcome(catalog, "A -> B", limits) == (List.filled_by(20, i => "f{2 * i}"), [])
 }
 
 test "only an operation with the right numbers of ports and defaults is ever undecided" {
@@ -89,7 +81,7 @@ test "every operation that runs out of steps is undecided, however few matches a
   wide = "wide: {row(200)} -> B"
   catalog = catalog_of(List.filled(50, wide[..]) + ["f: 'a -> B", "g: 'a -> B"])
   expect outcome(catalog, "Row<Int> -> B", Limits { max_results: 1, max_steps: 100 })
-    == ([50], List.filled_by(50, id => id))
+    == (["f"], List.filled_by(50, id => id))
 }
 
 test "each operation has its own steps" {
@@ -101,8 +93,8 @@ test "each of the query's types has its own steps" {
   // Each input spends over half of its steps on finding that the conversion doesn't apply.
   conversion = "Row<'a, {row(600)}> -> Z"
   catalog = catalog_of(["f: ('a, 'a) -> B", "g: (Z, Z) -> B"], [(conversion, 1)])
-  expect outcome(catalog, "(Row<Int>, Row<Int>) -> B", Limits { max_steps: 1000 }) == ([0], [])
-  expect outcome(catalog, "(Row<Int>, Row<Int>) -> B", Limits { max_steps: 500 }) == ([0], [1])
+  expect outcome(catalog, "(Row<Int>, Row<Int>) -> B", Limits { max_steps: 1000 }) == (["f"], [])
+  expect outcome(catalog, "(Row<Int>, Row<Int>) -> B", Limits { max_steps: 500 }) == (["f"], [1])
 }
 
 test "a type of 100 levels is matched, bound, reordered and converted" {

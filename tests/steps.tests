@@ -1,6 +1,6 @@
 // Each kind of work that can grow has to be paid for in steps, or `max_steps` wouldn't bound it.
 import sigsearch { Catalog, Limits, Unfinished }
-import ./helpers { catalog_of, names, only_match }
+import ./helpers { at_cost_one, catalog_of, names, only_match }
 
 fn numbered(prefix: Str, count: Size) -> List<Text> { List.filled_by(count, i => "{prefix}{i}") }
 
@@ -33,16 +33,13 @@ test "a pairing that keeps changing its mind is paid for" {
 
 test "the types that are listed for a variable are paid for, even if the first one fits" {
   texts = numbered("A -> T", 2000)
-  catalog = catalog_of(
-    ["f: ('a, 'a, {numbered("'v", 38).join(", ")}) -> ()"],
-    texts.map(text => (text[..], u32(1))),
-  )
+  catalog = catalog_of(["f: ('a, 'a, {numbered("'v", 38).join(", ")}) -> ()"], at_cost_one(texts))
   expect_steps_between(50_000, 200_000, catalog, "(B, {repeated("A", 39)}) -> ()")
 }
 
 test "a chain is paid for by its length each time that it grows" {
   texts = List.filled_by(200, i => "T{i} -> T{i + 1}")
-  catalog = catalog_of(["f: T200 -> ()"], texts.map(text => (text[..], u32(1))))
+  catalog = catalog_of(["f: T200 -> ()"], at_cost_one(texts))
   expect_steps_between(10_000, 40_000, catalog, "T0 -> ()")
 }
 
@@ -92,7 +89,7 @@ test "steps grow with the number of casts and not its square, however their type
   casts = classes.flat_map(class => ["{class} -> {root}", "{root} -> {class}"])
   texts = if each(false, true) { casts + generic_conversions } else { casts }
   operation = "f: {classes[1]} -> {classes[2]}"
-  catalog = catalog_of([operation], texts.map(text => (text[..], u32(1))))
+  catalog = catalog_of([operation], at_cost_one(texts))
   limits = Limits { max_chain: 3, max_steps: 500 * casts.size }
   expect only_match(catalog, "{root} -> {root}", limits).cost() == 2
 }

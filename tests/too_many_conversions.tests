@@ -2,19 +2,9 @@
 // are too many to try for an operation.
 import random
 import sigsearch { Catalog, Conversion, Limits, Match, Unfinished, parse_signature, parse_type }
-import ./helpers { catalog_of, everyday_conversions, only_match }
+import ./helpers { at_cost_one, catalog_of, everyday_conversions, only_match, outcome }
 import ./rich_worlds { rich_world }
 import ./worlds { World, crowded_world, random_world, with_favorites, with_spare_ports }
-
-// The names of the matches, and the ids of the operations that were given up on.
-fn outcome(catalog: Catalog, query: Str, limits: Limits = Limits {}) -> (List<Text>, List<Size>) {
-  matches = catalog.search(parse_signature(query), limits) catch Unfinished(partial) {
-    expect partial.max_steps == limits.max_steps and not partial.undecided.is_empty()
-    return (partial.found.map(found => found.name), partial.undecided)
-  }
-
-  (matches.map(found => found.name), [])
-}
 
 const money_query = "(Money<C0>, Float) -> Money<C0>"
 
@@ -118,7 +108,7 @@ test "an operation that fits without conversions isn't undecided, even if it's c
 test "the everyday conversions don't lose a wide generic operation that needs none" {
   catalog = catalog_of(
     ["f: ('a, 'b, 'c, 'd, 'c, 'e, 'f, 'f) -> ('a, 'f, 'b, 'd, 'e)"],
-    everyday_conversions.map(text => (text[..], u32(1))),
+    at_cost_one(everyday_conversions),
   )
   query = "(Mask, Vector, Audio, Text, Bool, Color, Audio, Bool) -> (Vector, Mask, Bool)"
   found = only_match(catalog, query)
@@ -137,7 +127,7 @@ fn variants(exact_count: Size, append_id: Size) -> Catalog {
       .filled_by(1000, i => "T{i}")
       .flat_map(name => ["Variant -> {name}", "{name} -> Variant"])
     + everyday_conversions
-  catalog_of(operations, texts.map(text => (text[..], u32(1))))
+  catalog_of(operations, at_cost_one(texts))
 }
 
 test "a search succeeds if exact matches fill the list, whatever the order of adding" {
@@ -154,7 +144,7 @@ test "with a place left in the list, the operation that ran out of steps is unde
 
 const int_query = "(Int, Text) -> Int"
 
-fn five_operations(conversions: [Str]) -> Catalog {
+fn five_operations(conversions: [Text]) -> Catalog {
   catalog_of(
     [
       "a: (Int, Text) -> Int",
@@ -163,7 +153,7 @@ fn five_operations(conversions: [Str]) -> Catalog {
       "d: (List<Int>, Text) -> Int",
       "e: (Mesh, Mesh) -> Mesh",
     ],
-    conversions.map(text => (text, u32(1))),
+    at_cost_one(conversions),
   )
 }
 
@@ -220,7 +210,7 @@ test "the same goes for a favorite that runs out of its own steps" {
   texts = List.filled_by(200, i => if i < 100 { "A -> T{i}" } else { "B -> T{i}" })
   var catalog = catalog_of(
     ["hard: ('a, 'a, 'a) -> ()", "easy: ('a, 'b, 'b) -> ()", "other: (C, B, B) -> ()"],
-    texts.map(text => (text[..], u32(1))),
+    at_cost_one(texts),
   )
   (query, limits) = ("(A, B, B) -> ()", Limits { max_results: 1, max_steps: 3000 })
   expect outcome(catalog, query, Limits { ..limits, max_chain: 0 }) == (["easy"], [])
