@@ -1,9 +1,8 @@
 import random
 import sigsearch { Bindings, Catalog, Conversion, Limits, Match, Step, Type, Wire }
+import ./batches { Batch, draw, draw_half_starved }
 import ./rich_worlds { rich_world, variable_names }
-import ./worlds {
-  World, outcome, random_world, replaced, replaced_in, search, with_favorites, with_spare_ports,
-}
+import ./worlds { World, outcome, replaced, replaced_in, search, with_favorites }
 
 // Gives the variables new names, which may be each other's or a type's.
 fn random_renaming(edit rng: random.Rng) -> Bindings {
@@ -69,11 +68,14 @@ test "renaming variables changes only their names in the results, even when step
   seed: u64,
 ) {
   var rng = random.new(seed)
-  for round in 0..90 {
-    var world = if round % 40 < 20 { random_world(edit rng) } else { rich_world(edit rng) }
-    if round >= 40 { world = with_spare_ports(edit rng, world) }
-    if round >= 80 { world = with_favorites(edit rng, world) }
-    if round % 2 == 0 { world.limits.max_steps = rng.below(300) }
+  mix = [
+    Batch { count: 20, family: :random },
+    Batch { count: 20, family: :rich },
+    Batch { count: 20, family: :random, spare_ports: true },
+    Batch { count: 20, family: :rich, spare_ports: true },
+    Batch { count: 10, family: :random, spare_ports: true, favorites: true },
+  ]
+  for world in draw_half_starved(edit rng, mix) {
     renamings = Renamings {
       query: random_renaming(edit rng),
       operations: world.operations.map(_ => random_renaming(edit rng)),
@@ -100,22 +102,27 @@ fn expect_no_silent_loss(edit rng: random.Rng, world: World) {
 
 test "running out of steps changes no match, and loses none without saying so" (seed: u64) {
   var rng = random.new(seed)
-  for round in 0..80 {
-    var world = if round % 40 < 20 { random_world(edit rng) } else { rich_world(edit rng) }
-    if round >= 40 { world = with_spare_ports(edit rng, world) }
-    expect_no_silent_loss(edit rng, world)
-  }
+  mix = [
+    Batch { count: 20, family: :random },
+    Batch { count: 20, family: :rich },
+    Batch { count: 20, family: :random, spare_ports: true },
+    Batch { count: 20, family: :rich, spare_ports: true },
+  ]
+  for world in draw(edit rng, mix) { expect_no_silent_loss(edit rng, world) }
 }
 
 test "nor does it lose a favorite, even one that free conversions would raise" (seed: u64) {
   var rng = random.new(seed)
-  for round in 0..40 {
-    var world = if round < 20 { random_world(edit rng) } else { rich_world(edit rng) }
+  mix = [
+    Batch { count: 20, family: :random, favorites: true },
+    Batch { count: 20, family: :rich, favorites: true },
+  ]
+  var drawn = draw(edit rng, mix)
+  for edit world in drawn {
     for edit conversion in world.conversions {
       if rng.below(2) == 0 { conversion.cost = 0 }
     }
 
-    world = with_favorites(edit rng, world)
     expect_no_silent_loss(edit rng, world)
   }
 }
@@ -124,10 +131,13 @@ test "favorites change neither what fits nor how it's adapted, even when steps r
   seed: u64,
 ) {
   var rng = random.new(seed)
-  for round in 0..40 {
-    var world = if round % 20 < 10 { random_world(edit rng) } else { rich_world(edit rng) }
-    if round >= 20 { world = with_spare_ports(edit rng, world) }
-    if round % 2 == 0 { world.limits.max_steps = rng.below(300) }
+  mix = [
+    Batch { count: 10, family: :random },
+    Batch { count: 10, family: :rich },
+    Batch { count: 10, family: :random, spare_ports: true },
+    Batch { count: 10, family: :rich, spare_ports: true },
+  ]
+  for world in draw_half_starved(edit rng, mix) {
     (before, undecided_before) = outcome(world)
     (after, undecided_after) = outcome(with_favorites(edit rng, world))
     expect undecided_after == undecided_before

@@ -7,12 +7,10 @@
 // The search in reference.tests has no such limit, so the results have to be just the same.
 import random
 import sigsearch { Bindings, Kind, Limits, Match, Signature, Type, Wire, parse_type }
+import ./batches { Batch, draw, draw_half_starved }
 import ./reference
 import ./rich_worlds { rich_world }
-import ./worlds {
-  World, crowded_world, random_world, replaced, replaced_in, search, wide_world, with_favorites,
-  with_spare_ports,
-}
+import ./worlds { World, random_world, replaced, replaced_in, search, wide_world, with_spare_ports }
 
 // A cost and a number of conversions.
 type Price = (Int, Int)
@@ -189,9 +187,11 @@ test "every match is sound, none is missed or dearer than it need be, and the be
   set_time_limit(120s)
   var rng = random.new(seed)
   all_bindings = small_bindings()
-  for round in 0..13 {
-    var world = random_world(edit rng)
-    if round >= 10 { world = with_spare_ports(edit rng, world) }
+  mix = [
+    Batch { count: 10, family: :random },
+    Batch { count: 3, family: :random, spare_ports: true },
+  ]
+  for world in draw(edit rng, mix) {
     matches = search(world)
     ranks = matches.map(found => {
       (cost, conversions, is_reordered, _) = verified_price(world, found)
@@ -241,6 +241,12 @@ fn expect_same_as_reference(world: World) {
   }
 }
 
+// With spare ports and longer chains, the reference can take minutes.
+fn with_short_chains(take world: World) -> World {
+  world.limits.max_chain = min(world.limits.max_chain, 2)
+  world
+}
+
 table kind_of(is_converted: Bool, is_trimmed: Bool, is_reordered: Bool, is_exact: Bool) -> Kind {
   true | _    | _    | _    => :converted
   _    | true | _    | _    => :trimmed
@@ -254,31 +260,25 @@ test "the matches, their prices and their order are the reference's, at every ma
 ) {
   set_time_limit(120s)
   var rng = random.new(seed)
-  for _ in 0..5 {
-    expect_same_as_reference(random_world(edit rng))
-    expect_same_as_reference(rich_world(edit rng))
-  }
+  mix = [Batch { count: 5, family: :random }, Batch { count: 5, family: :rich }]
+  for world in draw(edit rng, mix) { expect_same_as_reference(world) }
 }
 
 test "with spare ports, so are the ports that are wired" (seed: u64) {
   set_time_limit(120s)
   var rng = random.new(seed)
-  for round in 0..10 {
-    var world = if round < 5 { random_world(edit rng) } else { rich_world(edit rng) }
-
-    // With this many ports and longer chains, the reference can take minutes.
-    world.limits.max_chain = min(world.limits.max_chain, 2)
-    expect_same_as_reference(with_spare_ports(edit rng, world))
-  }
+  mix = [
+    Batch { count: 5, family: :random, spare_ports: true },
+    Batch { count: 5, family: :rich, spare_ports: true },
+  ]
+  for world in draw(edit rng, mix) { expect_same_as_reference(with_short_chains(world)) }
 }
 
 test "and so are they when many ports share a few variables" (seed: u64) {
   set_time_limit(120s)
   var rng = random.new(seed)
-  for _ in 0..10 {
-    world = crowded_world(edit rng)
-    expect_same_as_reference(with_spare_ports(edit rng, world))
-  }
+  mix = [Batch { count: 10, family: :crowded, spare_ports: true }]
+  for world in draw(edit rng, mix) { expect_same_as_reference(world) }
 }
 
 test "nothing is swapped when many values of a few types are converted to a few others" (
@@ -296,21 +296,20 @@ test "nothing is swapped when many values of a few types are converted to a few 
 test "with favorites, the order is still the reference's" (seed: u64) {
   set_time_limit(120s)
   var rng = random.new(seed)
-  for round in 0..6 {
-    var world = if round % 2 == 0 { random_world(edit rng) } else { rich_world(edit rng) }
-    world.limits.max_chain = min(world.limits.max_chain, 2)
-    if round >= 4 { world = with_spare_ports(edit rng, world) }
-    expect_same_as_reference(with_favorites(edit rng, world))
-  }
+  mix = [
+    Batch { count: 2, family: :random, favorites: true },
+    Batch { count: 2, family: :rich, favorites: true },
+    Batch { count: 1, family: :random, spare_ports: true, favorites: true },
+    Batch { count: 1, family: :rich, spare_ports: true, favorites: true },
+  ]
+  for world in draw(edit rng, mix) { expect_same_as_reference(with_short_chains(world)) }
 }
 
 test "with max_unwired at 0, defaults change nothing, even when steps run out" (seed: u64) {
   var rng = random.new(seed)
-  for round in 0..20 {
-    plain = rich_world(edit rng)
-    var world = with_spare_ports(edit rng, plain)
+  var drawn = draw_half_starved(edit rng, [Batch { count: 20, family: :rich, spare_ports: true }])
+  for edit world in drawn {
     world.limits.max_unwired = 0
-    if round % 2 == 0 { world.limits.max_steps = rng.below(300) }
     expect worlds.outcome(world) == worlds.outcome(World { ..world, defaults: Map() })
   }
 }

@@ -2,6 +2,7 @@
 // are too many to try for an operation.
 import random
 import sigsearch { Catalog, Conversion, Limits, Match, Unfinished, parse_signature, parse_type }
+import ./batches { Batch, draw }
 import ./helpers { at_cost_one, catalog_of, everyday_conversions, only_match, outcome }
 import ./rich_worlds { rich_world }
 import ./worlds { World, crowded_world, random_world, with_favorites, with_spare_ports }
@@ -261,13 +262,18 @@ fn without_conversions(world: World) -> (List<Match>, List<Size>) {
 
 test "however many conversions there are, a search gives the matches that need none" (seed: u64) {
   var rng = random.new(seed)
-  for round in 0..60 {
-    var world = if round % 20 < 10 { random_world(edit rng) } else { rich_world(edit rng) }
-    if 20 <= round < 50 { world = with_spare_ports(edit rng, world) }
-    if round >= 40 { world = with_favorites(edit rng, world) }
-    shape = (world.query.inputs.size, world.query.outputs.size)
+  mix = [
+    Batch { count: 10, family: :random },
+    Batch { count: 10, family: :rich },
+    Batch { count: 10, family: :random, spare_ports: true },
+    Batch { count: 10, family: :rich, spare_ports: true },
+    Batch { count: 10, family: :random, spare_ports: true, favorites: true },
+    Batch { count: 10, family: :rich, favorites: true },
+  ]
+  for drawn in draw(edit rng, mix) {
+    shape = (drawn.query.inputs.size, drawn.query.outputs.size)
     if shape == (0, 0) { continue }  // It has no types to convert.
-    world = flooded(edit rng, world)
+    var world = flooded(edit rng, drawn)
     world.limits.max_results = [0, 1, 2, 3, 20][rng.below(5)]
 
     (fits, too_hard) = without_conversions(world)
@@ -288,7 +294,7 @@ test "however many conversions there are, a search gives the matches that need n
   }
 }
 
-// A world with so few steps that they may run out anywhere.
+// A world of any sort, with so few steps that they may run out anywhere.
 fn starved_world(edit rng: random.Rng) -> World {
   var world = match rng.below(3) {
     0 => random_world(edit rng)
