@@ -146,6 +146,15 @@ test "favorites change neither what fits nor how it's adapted, even when steps r
   }
 }
 
+test "with max_unwired at 0, defaults change nothing, even when steps run out" (seed: u64) {
+  var rng = random.new(seed)
+  var drawn = draw_half_starved(edit rng, [Batch { count: 20, family: :rich, spare_ports: true }])
+  for edit world in drawn {
+    world.limits.max_unwired = 0
+    expect outcome(world) == outcome(World { ..world, defaults: Map() })
+  }
+}
+
 test "a catalog gives the same matches however its operations and conversions were interleaved" (
   seed: u64,
 ) {

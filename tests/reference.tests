@@ -1,6 +1,6 @@
 // A slow search that gives the exact answer for types of any size, and shares no code with the real
 // one. It tries every choice and order of ports and every chain of conversions, and unifies plain
-// trees.
+// trees. comparing.tests checks the real search against it.
 import sigsearch { Bindings, Conversion, Signature, Type }
 import ./worlds { World, replaced }
 
