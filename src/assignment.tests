@@ -11,7 +11,7 @@ fn least_total(size: Size, efforts: [Effort?], row: Size, free: [Size]) -> Effor
     .min()
 }
 
-test "it finds a pairing as cheap as trying every order does" (seed: u64) {
+test "the assignment is as cheap as the best of every order" (seed: u64) {
   var rng = random.new(seed)
   for size in 0..=6 {
     efforts: List<Effort?> = List.filled_by(size * size, _ => {

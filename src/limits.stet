@@ -10,8 +10,9 @@ pub data Limits {
   // How many conversions in a row one input or output may go through.
   max_chain: Size = 2,
 
-  // The work to spend on each operation, and on the conversions of each of the query's types. A
-  // step is about one look at one name in a type.
+  // The work to spend on each operation without conversions, as much again on it with them, and as
+  // much on listing the conversions of each of the query's types. It doesn't bound a search as a
+  // whole. A step is about one look at one name in a type.
   max_steps: Size = 10_000_000,
 
   // How many of a match's inputs and outputs together may be unwired, if there's a limit.

@@ -13,7 +13,8 @@ fn all_pairings(width: Size, height: Size) -> List<List<Size>> {
   pairings
 }
 
-// The ticket's order, or none if the pairing isn't allowed.
+// The smaller is better: the least effort, then ports in order, then the earliest ports wired. It's
+// none if the pairing isn't allowed.
 fn standing(grid: Table, ports: [Size]) -> (Effort, Bool, List<Bool>)? {
   is_unwired = List.filled_by(grid.height(), port => not ports.has(port))
   for port, is_optional in grid.is_optional {
@@ -25,7 +26,7 @@ fn standing(grid: Table, ports: [Size]) -> (Effort, Bool, List<Bool>)? {
   (total, not ports.is_sorted(), is_unwired)
 }
 
-test "with spare ports, it finds a pairing as good as trying every one does" (seed: u64) {
+test "with spare ports, the pairing is as good as the best of them all" (seed: u64) {
   var rng = random.new(seed)
   for _ in 0..40 {
     width = rng.below(5)

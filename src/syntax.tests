@@ -51,7 +51,7 @@ test "stray punctuation is refused where it stands" {
   expect error_position(text) == (1, column)
 }
 
-test "so is a stray dot, colon or invisible character" {
+test "a stray dot, colon or invisible character is refused where it stands" {
   (text, column) = each(
     ("Int -> Int.", 11),
     ("(x:Int, y:Int) -> Int", 3),
@@ -72,7 +72,7 @@ test "a stray character outside ASCII is reported first, then a stray dot, then 
   expect error_position("(A B) -> C.’") == (1, 12)
 }
 
-test "a name may have them where they belong" {
+test "a name may have dots, colons, joiners and variation selectors where they belong" {
   text = each(
     "(geo.Point, std::string) -> a.b::c",
     "\u{2764}\u{fe0f} -> \u{d28}\u{d4d}\u{200d}",

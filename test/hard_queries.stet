@@ -23,7 +23,12 @@ fn wide_operation() {
   catalog.add("wide", parse_signature("({types.join(", ")}) -> A"))
   run("1,000 inputs reversed", catalog, "({types.reversed().join(", ")}) -> A", "found [0]")
   catalog.add("wider", parse_signature("({types.join(", ")}) -> (C, B)"))
-  run("and a spare output", catalog, "({types.reversed().join(", ")}) -> B", "found [1]")
+  run(
+    "1,000 inputs reversed, with a spare output",
+    catalog,
+    "({types.reversed().join(", ")}) -> B",
+    "found [1]",
+  )
 }
 
 fn many_spare_ports() {

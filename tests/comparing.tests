@@ -164,7 +164,7 @@ test "the matches, their prices and their order are the reference's, at every ma
   for world in draw(edit rng, mix) { expect_same_as_reference(world) }
 }
 
-test "with spare ports, so are the ports that are wired" (seed: u64) {
+test "with spare ports, the matches and the ports that they wire are the reference's" (seed: u64) {
   set_time_limit(120s)
   var rng = random.new(seed)
   mix = [
@@ -174,7 +174,9 @@ test "with spare ports, so are the ports that are wired" (seed: u64) {
   for world in draw(edit rng, mix) { expect_same_as_reference(with_short_chains(world)) }
 }
 
-test "and so are they when many ports share a few variables" (seed: u64) {
+test "when many ports share a few variables, the matches and wired ports are the reference's" (
+  seed: u64,
+) {
   set_time_limit(120s)
   var rng = random.new(seed)
   mix = [Batch { count: 10, family: :crowded, spare_ports: true }]
@@ -193,7 +195,7 @@ test "nothing is swapped when many values of a few types are converted to a few 
   }
 }
 
-test "with favorites, the order is still the reference's" (seed: u64) {
+test "with favorites, the order is the reference's" (seed: u64) {
   set_time_limit(120s)
   var rng = random.new(seed)
   mix = [

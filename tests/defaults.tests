@@ -24,7 +24,7 @@ test "a variable anywhere in an input's type rules out a default" {
   ])) fails InvalidDefault.generic_input(1)
 }
 
-test "the error names the input" {
+test "an InvalidDefault names the input" {
   expect InvalidDefault.no_such_input(2).text()
     == "input 2 can't have a default, since there's no such input"
   expect InvalidDefault.generic_input(0).text()

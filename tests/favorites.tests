@@ -94,7 +94,7 @@ test "an id that no operation has is refused, and nothing changes" {
   expect marks(catalog) == [(0, true), (1, false), (2, false)]
 }
 
-test "the error names the id" {
+test "a NoSuchOperation names the id" {
   expect NoSuchOperation { id: 2 }.text() == "no operation has the id 2"
 }
 

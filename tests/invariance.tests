@@ -111,7 +111,9 @@ test "running out of steps changes no match, and loses none without saying so" (
   for world in draw(edit rng, mix) { expect_no_silent_loss(edit rng, world) }
 }
 
-test "nor does it lose a favorite, even one that free conversions would raise" (seed: u64) {
+test "running out of steps loses no favorite without saying so, even among free conversions" (
+  seed: u64,
+) {
   var rng = random.new(seed)
   mix = [
     Batch { count: 20, family: :random, favorites: true },

@@ -52,7 +52,7 @@ test "among 160 currencies, the matches that need no conversion are found" {
   panic("the search should have given up on fee")
 }
 
-test "the search succeeds just when those matches fill max_results" {
+test "with too few steps, a search succeeds just when matches with no conversion fill the list" {
   max_results = each(2..=4)
   best: List<Text> = ["scale", "times", "share"]
   (found, undecided) =
@@ -61,12 +61,12 @@ test "the search succeeds just when those matches fill max_results" {
   expect undecided == if max_results == 4 { [0] } else { [] }
 }
 
-test "the search succeeds if every operation is one of those matches" {
+test "with too few steps, a search succeeds if every operation fits with no conversion" {
   expect outcome(currencies(has_fee: false), money_query, few_steps)
     == (["scale", "times", "share"], [])
 }
 
-test "a trimmed match needs no conversion, so it's found too" {
+test "with too few steps for the conversions, a trimmed match is still found" {
   catalog = with_currencies([
     "fee: (Money<C1>, Float) -> Money<C1> [1 = 0.02]",
     "round: (Money<C0>, Int) -> Money<C0> [1 = 2]",
@@ -162,12 +162,12 @@ fn four_wrappers() -> Catalog {
   five_operations(["'a -> List<'a>", "'a -> Option<'a>", "'a -> Set<'a>", "'a -> Field<'a>"])
 }
 
-test "conversions that multiply leave the other operations undecided" {
+test "conversions that multiply leave undecided the operations that don't fit without them" {
   expect outcome(four_wrappers(), int_query, Limits { max_chain: 10, max_steps: 10_000 })
     == (["a", "b", "c"], [3, 4])
 }
 
-test "so does a conversion that grows a type too deep" {
+test "a conversion that grows a type too deep leaves undecided those that don't fit without it" {
   conversion = "'a -> {"List<".repeat(50)}'a{">".repeat(50)}"
   expect outcome(five_operations([conversion]), int_query, Limits { max_chain: 30 })
     == (["a", "b", "c"], [3, 4])
@@ -187,7 +187,7 @@ test "a full list is no whole answer if an operation is too hard even without co
   expect outcome(catalog, int_query, limits) == (["a", "b"], [3, 4, 5])
 }
 
-test "nor is it if a free conversion might get a favorite into it" {
+test "a full list is no whole answer if a free conversion might get a favorite into it" {
   var catalog = four_wrappers()
   limits = Limits { max_results: 2, max_chain: 10, max_steps: 1000 }
   catalog.mark_favorite(3)
@@ -207,7 +207,7 @@ test "nor is it if a free conversion might get a favorite into it" {
   expect outcome(catalog, int_query, Limits { ..limits, max_results: 3 }) == (["a", "c", "b"], [])
 }
 
-test "the same goes for a favorite that runs out of its own steps" {
+test "a favorite that runs out of its own steps keeps a full list open, if a conversion is free" {
   texts = List.filled_by(200, i => if i < 100 { "A -> T{i}" } else { "B -> T{i}" })
   var catalog = catalog_of(
     ["hard: ('a, 'a, 'a) -> ()", "easy: ('a, 'b, 'b) -> ()", "other: (C, B, B) -> ()"],
@@ -323,7 +323,9 @@ test "wherever steps run out, conversions never lose a match that needs none" (s
   }
 }
 
-test "nor do they fail a search whose list those matches fill" (seed: u64) {
+test "wherever steps run out, conversions don't fail a search whose list is full without them" (
+  seed: u64,
+) {
   var rng = random.new(seed)
   for _ in 0..20 {
     world = starved_world(edit rng)
