@@ -1,7 +1,8 @@
 # sigsearch
-A Stet package that finds operations by their types. You say what you have and what you want, and it returns the operations that fit, best first, each with the variable bindings, reordering, defaults and conversions that make it fit.
+This Stet package finds operations by their types. It's for a node editor or a plugin catalog, whose users often know what they have and what they want, but not the name of the operation that does it. A search returns the operations that fit, best first, and says how to wire each one up.
 
-Add it with `stet add DIR local/sigsearch`, where DIR is this folder.
+## Running a search
+Run `stet add DIR local/sigsearch` in your project, where DIR is this folder. Then add your operations to a `Catalog`, declare any conversions between types, and search it with the signature that you want, which is called the *query*. An operation's inputs and outputs are its *ports*.
 
 ```stet
 import local/sigsearch { Catalog, parse_signature, parse_type }
@@ -19,6 +20,7 @@ fn main() {
   }
 }
 ```
+Save that as main.stet, and `stet run main.stet` prints:
 ```text
 pixelate: (Int, Image) -> Image  [exact]
 blur: (Image, Float) -> Image  [converted, cost 1]
@@ -29,7 +31,11 @@ repeat: (Int, 'a) -> List<'a>  [converted, cost 5]
   its output 0 -> stack -> your output 0
 ```
 
-demo/main.stet searches a node editor's catalog. Build it with `stet build demo/main.stet -o tmp/demo`, and run `tmp/demo "List<Image> -> Float"`.
+`pixelate` fits as it is. `blur` fits once your inputs change places and the `Int` becomes a `Float`. `repeat` fits with `Image` for its variable, once its list is stacked into one image.
+
+A search that takes too much work fails with `Unfinished`, and [Limits](#limits) says what to do then. [What's proved](#whats-proved) says what you can rely on.
+
+For a larger example, demo/main.stet searches a node editor's catalog. Build it with `stet build demo/main.stet -o tmp/demo`, and run `tmp/demo "List<Image> -> Float"`.
 
 ## Types
 A quote marks a variable, so `List<'t>` is generic and `List<T>` is a list of a type named T. A signature has any number of inputs and outputs, as in `() -> Time` or `Image -> (Image, Mask)`. You can also build the trees yourself, with any names: `Type.named("List", [Type.variable("t")])` and `Signature { inputs, outputs }`. A type that nests over 100 levels fails with `TooDeep`.
@@ -47,7 +53,7 @@ Each of your inputs and outputs gets its own port, and the operation's other por
 resize = parse_signature("(Image, Filter, Int, Int) -> (Image, Float)")
 catalog.add_with_defaults("resize", resize, Map.of_pairs([(1, "bicubic")]))
 ```
-A search for `(Image, Int, Int) -> Image` then finds:
+A search for `(Image, Int, Int) -> Image` then has this among its matches:
 ```text
 resize: (Image, Filter, Int, Int) -> (Image, Float)  [trimmed]
   your input 1 -> its input 2
@@ -69,7 +75,14 @@ A `Match` has the `id` that `add` returned, the operation's `name` and `signatur
 | `unwired_outputs` | The outputs that have no wire, by rising number. |
 | `apply(signature)` | The signature that the operation has once it's adapted, which is your query. It gives none unless each port is wired or listed as unwired, exactly once. |
 
-Favorites aside, matches are ranked by `kind()`: `exact` (the same but for variables' names), `specialized` (only needs bindings), `reordered`, `trimmed` (has unwired ports, and no conversion) and then `converted`. Within a kind they go by lower `cost()`, fewer conversions, fewer unwired ports, and ports in their own order. That means that the wired port numbers rise on each side, so a gap isn't a reordering. Ties go to the operation whose whole signature names more types, then has fewer variables, and then to the one that was added first.
+Favorites aside, matches are ranked by `kind()`, in this order:
+1. An `exact` match has the query's signature, apart from the names of its variables.
+2. A `specialized` one only needs its variables bound.
+3. A `reordered` one has its ports in another order.
+4. A `trimmed` one has unwired ports, and no conversion.
+5. A `converted` one has at least one conversion.
+
+Within a kind they go by lower `cost()`, fewer conversions, fewer unwired ports, and ports in their own order. That means that the wired port numbers rise on each side, so a gap isn't a reordering. Ties go to the operation whose whole signature names more types, then has fewer variables, and then to the one that was added first.
 
 Each operation appears once, with its best adaptation by that order. Of equally good ones, it's the one that wires the earliest inputs, and then the earliest outputs.
 
@@ -80,7 +93,7 @@ A width and a height are never swapped. If two of your inputs have the same type
 id = catalog.add("grayscale", parse_signature("Image -> Image"))
 catalog.mark_favorite(id)
 ```
-Its matches then have `is_favorite` set, and print as `[exact, favorite]` or `[converted, cost 1, favorite]`, until you call `catalog.unmark_favorite(id)`. Repeating either call does nothing. An id that no operation has fails with a `NoSuchOperation` that has the `id`, and nothing changes.
+That operation's matches then have `is_favorite` set, and print as `[exact, favorite]` or `[converted, cost 1, favorite]`, until you call `catalog.unmark_favorite(id)`. Repeating either call does nothing. An id that no operation has fails with a `NoSuchOperation` that has the `id`, and nothing changes.
 
 A favorite ranks as high as it can while exact matches still come before all others, and cheaper ones before dearer ones. So it goes to the top of its group:
 1. The exact matches.
@@ -90,7 +103,13 @@ A favorite ranks as high as it can while exact matches still come before all oth
 Favorites keep the usual order among themselves, and so do the others. `max_results` cuts the list after that, so a favorite is only cut off by exact matches, cheaper ones or other favorites. The same goes for the matches in an `Unfinished`. A favorite still has to fit within your limits, and is adapted just as it would be otherwise.
 
 ## Limits
-Pass them as `catalog.search(query, Limits { max_cost: 3 })`.
+Matching can take exponential time, so a search counts its work in steps, and fails with `Unfinished` if it runs out of them. That error lists the ids of the `undecided` operations, and has the best matches `found` among the rest. Those matches are sound, but an undecided operation might have ranked above them. To use them anyway, import `Unfinished` and catch it:
+
+```stet
+matches = catalog.search(query) catch Unfinished(partial) { partial.found }
+```
+
+If you need the whole answer, search again with a higher `max_steps`, or allow fewer conversions with a lower `max_chain`. You pass limits as in `catalog.search(query, Limits { max_steps: 100_000_000 })`.
 
 | Limit | Default | What it bounds |
 |-|-|-|
@@ -100,14 +119,24 @@ Pass them as `catalog.search(query, Limits { max_cost: 3 })`.
 | `max_steps` | 10,000,000 | The work on each operation without conversions, again with them, and on the conversions of each of the query's types |
 | `max_unwired` | none | A match's unwired inputs and outputs together |
 
-A search only looks at the *candidates*: the operations that could fit going by their numbers of ports and defaults, and by `max_unwired`. Matching can take exponential time, so a search that runs out of steps fails with `Unfinished`. That lists the `undecided` operations, and has the matches `found` among the rest. To use those anyway, write `catalog.search(query) catch Unfinished(partial) { partial.found }`.
+### When the default steps aren't enough
+- An operation that passes ten variables from its inputs to its outputs can be undecided, even with no conversions declared.
+- A small generic operation, such as `append: (List<'a>, 'a) -> List<'a>`, can be undecided among 2,000 conversions to and from one type.
+- Among generic conversions, an operation with two or more variables on about ten ports can be undecided, and spare ports make that likelier. Smaller ones can be too, once you raise `max_chain`.
+- An operation that needs some 270 inputs of one type reordered can be undecided, if any of its ports is unwired.
 
-A search starts by finding the matches that `max_chain: 0` would give: the exact, specialized, reordered and trimmed ones. So declaring conversions never loses one of those, and its operation is never `undecided`, even if `max_results` cuts it off.
+Listing conversions takes few steps if their types have no variables. The default is enough for 100,000 such as `Ref<C0>` to `Ref<Object>`, or those between every two of 500 currencies.
 
-If those matches fill `max_results` and `max_chain: 0` leaves nothing undecided, the search succeeds, unless a free conversion might bring a favorite into the list. One might if you've declared a conversion of cost 0, whatever its types, a favorite is among the other candidates, and some match is neither exact nor a favorite.
+### Which operations are undecided
+A search only looks at the *candidates*, which are the operations that could fit going by their numbers of ports and defaults, and by `max_unwired`. It gives them up to two tries.
 
-Otherwise the search lists the conversions of the query's types, and tries the other candidates with them. One that then runs out of steps is `undecided`. They all are if the listing runs out of steps, or grows a type over 1,000 levels deep. Conversions between types that have no variables are looked up by their whole types, so they may share an outer name. The default steps are enough for 100,000 such as `Ref<C0>` to `Ref<Object>`, or for those between every two of 500 currencies.
+The first try is without conversions, and finds the matches that `max_chain: 0` would give. So declaring conversions never loses one of those, and its operation is never `undecided`, even if `max_results` cuts it off.
 
+If those matches fill `max_results` and the first try left nothing undecided, the search succeeds, unless a free conversion might bring a favorite into the list. One might if you've declared a conversion of cost 0, whatever its types, a favorite is among the other candidates, and some match is neither exact nor a favorite.
+
+Otherwise the search lists the conversions of the query's types, and gives the other candidates a second try with them. One that then runs out of steps is `undecided`. They all are if the listing runs out of steps, or grows a type over 1,000 levels deep.
+
+### Time and memory
 test/large_catalog.stet measured these times, for 100,000 operations with defaults on about half of their inputs. All but the last row are for 200 queries among 600 conversions.
 
 | Searches | Median | Slowest |
@@ -120,44 +149,40 @@ test/large_catalog.stet measured these times, for 100,000 operations with defaul
 
 A candidate that doesn't fit without conversions may be tried twice, which up to doubles its time.
 
-Operations with two or more variables on about ten ports, among generic conversions, can need more than the default steps, and spare ports make that likelier. So can smaller ones once `max_chain` is raised. So can reordering some 270 inputs of one type, if any port is unwired.
+Declaring many generic conversions takes quadratic memory, and no limit bounds that. It took 23 MB for 2,000 of them, and 216 MB for 6,000.
 
 Nothing limits a search as a whole, since each operation and each of the query's types has its own steps. Giving up on conversions that multiply without end took up to a second and 550 MB. Twelve inputs whose conversions each stopped short of the limit took 7 seconds and 1.1 GB. If strangers supply the catalog or the query, lower `max_steps` and limit their sizes.
 
 ## What's proved
-The proofs say that the matches you get swap no values, and are in order and within your limits on results, cost, chains and unwired ports. That a search finds every operation that fits, each with its best adaptation, is only partly proved: the *solver*, which looks for one operation's adaptation, is only tested for that.
+You can rely on the matches that you get. Each is checked to give your query, and it's proved that they're in order and within your limits on results, cost, chains and unwired ports. It's only tested that a search finds every operation that fits, each with its best adaptation.
 
-These hold for the matches that `search` returns, and for those in an `Unfinished`.
-- Each has the name and signature that were added under its id, and no operation appears twice. It's a favorite just when that id is marked.
-- Each unwired input has the default that was added for that very input. The unwired ports are listed by rising number, and there are at most `max_unwired`. If the operation has outputs, at least one is wired.
-- None swaps two of your inputs, or two of your outputs, if they have the same type or their ports do once bound.
-- Each uses only conversions that you declared, at most `max_chain` on a wire. `cost()` is the sum of their costs, and is within `max_cost`.
-- They're in the order given above, with every tie-break, so exact ones come first and `cost()` never falls. The tie-break on fewer variables counts a match's bindings, and it's only tested that there's one for each variable.
-- A favorite is ahead of every match that isn't one, unless that match is cheaper, or is exact when the favorite isn't. Favorites keep the usual order among themselves, and so do the others.
-- There are at most `max_results`, and they're the best of those found. One is left out only if the list is full of matches that rank at least as high.
-- A match is called exact just when it has no unwired port, its wires are in order with no conversions, and its bindings only rename variables. It's called trimmed just when it has an unwired port and no conversion.
-- When `apply` gives a signature, each port either has one wire or is listed once as unwired, each conversion takes just the type that it's handed, and each variable of the operation stands for one type on all its wired ports.
+**Checked on every call.** Applying a match gives exactly your query, and the search panics rather than return one that doesn't. It's proved that no match skips this check. It's also proved that a match which passes has each port wired or listed as unwired just once, hands each conversion the type that it takes, and gives each variable one type on all its wired ports.
 
-A default is only accepted for an input that exists and has no variable, and a refusal adds no operation. That valid defaults, operations, conversions and queries are always accepted is only tested.
+**Proved of the matches,** whether they're returned or are in an `Unfinished`:
+- Each is an operation that you added, with its own defaults and favorite mark, and none appears twice.
+- Each uses only conversions that you declared, and `cost()` is the sum of their costs.
+- They keep to `max_results`, `max_cost`, `max_chain` and `max_unwired`, and an operation that has outputs has at least one wired.
+- None swaps two values of one type, or the values of two ports of one type.
+- Each has the `kind()` that its adaptation calls for, and they're in the order given under Matches and Favorites. A match that was found is left out only if the list is full of matches that rank at least as high.
 
-Marking or unmarking changes the mark of just that operation, and no other call changes any. It's refused just when no operation has the id, and then names the id and changes nothing.
+**Proved of the search:**
+- No candidate is silently skipped. Each is tried with your conversions or is listed as `undecided`, unless it was matched without them, or no conversion could get it into a full list.
+- An operation that's matched without conversions is never `undecided`.
+- An `Unfinished` lists at least one operation. Each is a candidate that a try gave up on, unless the search gave up on the query's own types or their conversions. If its list is full of matches with no conversions, then the first try gave up on something, or a free conversion might bring in an undecided favorite.
 
-A search tries the candidates without conversions, and then those that are left with the chains of conversions from each of the query's types. Each time, it rules out candidates by the outermost name of each port's type, and gives the rest to the solver.
-- Every candidate is tried without conversions, whatever its number of ports, unless the search gives up on the query itself even with `max_chain: 0`. If the solver then finds a match, that's used, and the operation isn't `undecided`.
-- No other candidate is skipped if you've declared conversions. It's ruled out with them, or the solver's answer with them is used, or it's listed as `undecided`. The one exception is where its first try finished, and the list is full of matches that no declared conversion could put it ahead of. Only candidates are ever `undecided`.
-- A candidate is only ruled out if the listed chains can't make it fit, or if it would cost more than `max_cost` or than every match in a full list. It's only tested that no chain is missing, and that types are translated correctly into the form that the search works on.
-- If an `Unfinished` has a full list of matches with no conversions, then something was given up on even without conversions, or else a favorite is `undecided`, a conversion is free, and some match is neither exact nor a favorite.
-- `Unfinished` is only given when listing the chains or solving gave up. It names at least one operation, and none that's among its matches.
+**Proved of the catalog:**
+- A default is accepted only for an input that exists and has no variable, and a refusal adds no operation.
+- Marking or unmarking changes just that operation's mark, and no other call changes any. It's refused just when no operation has the id.
 
-**Checked on every call:** applying each returned match gives exactly the query, and so each input has just one wire or default. The search would panic otherwise, and it's proved that no match skips the check.
+The proofs cover the calls that return or fail, and assume that `cost()` and `kind()` return.
 
 **Only tested:**
-- The solver finds an adaptation whenever there is one, and finds the best, down to which ports are wired. Random catalogs are compared with two slow searches. One tries every binding to small types. The other handles types of any size, and has to give the same operations, at the same costs, with the same ports wired and in the same order. Those operations have up to four variables, and up to six ports with three conversions in a row, or ten ports with two.
-- Marking favorites changes neither which operations fit nor their adaptations, even when steps run out.
-- Every variable gets a binding, even one that only unwired outputs have.
-- Renaming variables changes nothing but their names in the results, even when steps run out.
-- `max_steps` bounds the work on each operation and query type, and running out changes no other operation's match.
-- The first try gives just what a search with `max_chain: 0` does, whatever conversions are declared.
-- The default steps are enough for a sample of everyday generic operations and conversions, and for the numbers of conversions given under Limits.
-- A search ends, and doesn't panic. The proofs cover the calls that return or fail, and assume that `cost()` and `kind()` return.
-- The default limits, the limits on depth, printing matches, and reading and printing types, including which characters a name may have, and where.
+- A try finds an adaptation whenever there is one, and finds the best. Random catalogs are compared with two slow searches, on operations with up to four variables and ten ports.
+- Every variable gets a binding. The tie-break on fewer variables relies on that.
+- Renaming variables changes nothing but their names in the results.
+- Marking favorites changes neither which operations fit nor their adaptations.
+- The first try gives just what a search with `max_chain: 0` does.
+- `max_steps` bounds the work, and running out of steps on one operation changes no other's match.
+- The default steps are enough for a sample of everyday generic operations, and for the numbers of conversions given under Limits.
+- Valid operations, defaults, conversions and queries are accepted, and a search ends without a panic.
+- Types are read and printed, and matches are printed, as this page says. The default limits and the limits on depth are as it says too.
