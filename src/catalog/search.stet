@@ -20,8 +20,8 @@ type Tally { matched: Set<OperationId> = Set(), undecided: List<OperationId> = [
 
 // Returns the operations that can be adapted to have the wanted signature, best first.
 //
-// Its claims are the promises to a caller, and promises.stet defines their terms. Those of the
-// `prove` steps and the helpers' claims are in proof.stet.
+// Its claims are the promises to a caller, and promises.stet defines their terms. The `prove` steps
+// and the helpers' claims only serve to prove them, with further terms from proof.stet.
 pub fn Catalog.search(self, wanted: Signature, limits: Limits = Limits {}) -> List<Match>
     fails Unfinished | TooDeep {
   claim if succeeds { @is_answer(result, wanted, limits) }
@@ -75,6 +75,10 @@ pub fn Catalog.search(self, wanted: Signature, limits: Limits = Limits {}) -> Li
     else fail Unfinished { max_steps: limits.max_steps, undecided: ids_of(candidates), found: [] }
 
   candidates.retain(candidate => not first_try.matched.has(candidate.id))
+  prove every found in shortlist.matches {
+    @is_sound(found, wanted, limits) and first_try.matched.has(found.id)
+  }
+
   prove @has_the_rest(candidates, first_try, wanted, limits)
 
   // If its matches fill the list for good, the conversions needn't even be listed.
