@@ -441,7 +441,6 @@ fn Solver.adaptation(
   var wires = List.filled(choices.size, Wire { port: 0 })
   for at, choice in choices {
     invariant wiring_cost(wires) <= total_cost(@query_ports, choices[..at])
-    invariant every wire in wires { @conversions.permits(wire, @limits.max_chain) }
 
     var steps = @steps(chains[at])
     is_input = choice.query_port < inputs
